@@ -2,76 +2,76 @@
 
 // The keys that type characters, and so differ between layouts. `code` is the W3C name of the
 // position, and the last two columns are what a US keyboard types there.
-pub table TypingKey | code: Str | row: u8 | column: u8 | us_plain: Char? | us_shifted: Char? {
-  backquote | "Backquote" | 0 | 0 | '`' | '~'
-  digit_1 | "Digit1" | 0 | 1 | '1' | '!'
-  digit_2 | "Digit2" | 0 | 2 | '2' | '@'
-  digit_3 | "Digit3" | 0 | 3 | '3' | '#'
-  digit_4 | "Digit4" | 0 | 4 | '4' | '$'
-  digit_5 | "Digit5" | 0 | 5 | '5' | '%'
-  digit_6 | "Digit6" | 0 | 6 | '6' | '^'
-  digit_7 | "Digit7" | 0 | 7 | '7' | '&'
-  digit_8 | "Digit8" | 0 | 8 | '8' | '*'
-  digit_9 | "Digit9" | 0 | 9 | '9' | '('
-  digit_0 | "Digit0" | 0 | 10 | '0' | ')'
-  minus | "Minus" | 0 | 11 | '-' | '_'
-  equal | "Equal" | 0 | 12 | '=' | '+'
-  intl_yen | "IntlYen" | 0 | 13 | none | none
-  key_q | "KeyQ" | 1 | 1 | 'q' | 'Q'
-  key_w | "KeyW" | 1 | 2 | 'w' | 'W'
-  key_e | "KeyE" | 1 | 3 | 'e' | 'E'
-  key_r | "KeyR" | 1 | 4 | 'r' | 'R'
-  key_t | "KeyT" | 1 | 5 | 't' | 'T'
-  key_y | "KeyY" | 1 | 6 | 'y' | 'Y'
-  key_u | "KeyU" | 1 | 7 | 'u' | 'U'
-  key_i | "KeyI" | 1 | 8 | 'i' | 'I'
-  key_o | "KeyO" | 1 | 9 | 'o' | 'O'
-  key_p | "KeyP" | 1 | 10 | 'p' | 'P'
-  bracket_left | "BracketLeft" | 1 | 11 | '[' | '{'
-  bracket_right | "BracketRight" | 1 | 12 | ']' | '}'
-  backslash | "Backslash" | 1 | 13 | '\\' | '|'
-  key_a | "KeyA" | 2 | 1 | 'a' | 'A'
-  key_s | "KeyS" | 2 | 2 | 's' | 'S'
-  key_d | "KeyD" | 2 | 3 | 'd' | 'D'
-  key_f | "KeyF" | 2 | 4 | 'f' | 'F'
-  key_g | "KeyG" | 2 | 5 | 'g' | 'G'
-  key_h | "KeyH" | 2 | 6 | 'h' | 'H'
-  key_j | "KeyJ" | 2 | 7 | 'j' | 'J'
-  key_k | "KeyK" | 2 | 8 | 'k' | 'K'
-  key_l | "KeyL" | 2 | 9 | 'l' | 'L'
-  semicolon | "Semicolon" | 2 | 10 | ';' | ':'
-  quote | "Quote" | 2 | 11 | '\'' | '"'
-  intl_backslash | "IntlBackslash" | 3 | 0 | none | none
-  key_z | "KeyZ" | 3 | 1 | 'z' | 'Z'
-  key_x | "KeyX" | 3 | 2 | 'x' | 'X'
-  key_c | "KeyC" | 3 | 3 | 'c' | 'C'
-  key_v | "KeyV" | 3 | 4 | 'v' | 'V'
-  key_b | "KeyB" | 3 | 5 | 'b' | 'B'
-  key_n | "KeyN" | 3 | 6 | 'n' | 'N'
-  key_m | "KeyM" | 3 | 7 | 'm' | 'M'
-  comma | "Comma" | 3 | 8 | ',' | '<'
-  period | "Period" | 3 | 9 | '.' | '>'
-  slash | "Slash" | 3 | 10 | '/' | '?'
-  intl_ro | "IntlRo" | 3 | 11 | none | none
+pub table TypingKey | code: Str       | row: u8 | column: u8 | us_plain: Char? | us_shifted: Char? {
+  backquote         | "Backquote"     | 0       | 0          | '`'             | '~'
+  digit_1           | "Digit1"        | 0       | 1          | '1'             | '!'
+  digit_2           | "Digit2"        | 0       | 2          | '2'             | '@'
+  digit_3           | "Digit3"        | 0       | 3          | '3'             | '#'
+  digit_4           | "Digit4"        | 0       | 4          | '4'             | '$'
+  digit_5           | "Digit5"        | 0       | 5          | '5'             | '%'
+  digit_6           | "Digit6"        | 0       | 6          | '6'             | '^'
+  digit_7           | "Digit7"        | 0       | 7          | '7'             | '&'
+  digit_8           | "Digit8"        | 0       | 8          | '8'             | '*'
+  digit_9           | "Digit9"        | 0       | 9          | '9'             | '('
+  digit_0           | "Digit0"        | 0       | 10         | '0'             | ')'
+  minus             | "Minus"         | 0       | 11         | '-'             | '_'
+  equal             | "Equal"         | 0       | 12         | '='             | '+'
+  intl_yen          | "IntlYen"       | 0       | 13         | none            | none
+  key_q             | "KeyQ"          | 1       | 1          | 'q'             | 'Q'
+  key_w             | "KeyW"          | 1       | 2          | 'w'             | 'W'
+  key_e             | "KeyE"          | 1       | 3          | 'e'             | 'E'
+  key_r             | "KeyR"          | 1       | 4          | 'r'             | 'R'
+  key_t             | "KeyT"          | 1       | 5          | 't'             | 'T'
+  key_y             | "KeyY"          | 1       | 6          | 'y'             | 'Y'
+  key_u             | "KeyU"          | 1       | 7          | 'u'             | 'U'
+  key_i             | "KeyI"          | 1       | 8          | 'i'             | 'I'
+  key_o             | "KeyO"          | 1       | 9          | 'o'             | 'O'
+  key_p             | "KeyP"          | 1       | 10         | 'p'             | 'P'
+  bracket_left      | "BracketLeft"   | 1       | 11         | '['             | '{'
+  bracket_right     | "BracketRight"  | 1       | 12         | ']'             | '}'
+  backslash         | "Backslash"     | 1       | 13         | '\\'            | '|'
+  key_a             | "KeyA"          | 2       | 1          | 'a'             | 'A'
+  key_s             | "KeyS"          | 2       | 2          | 's'             | 'S'
+  key_d             | "KeyD"          | 2       | 3          | 'd'             | 'D'
+  key_f             | "KeyF"          | 2       | 4          | 'f'             | 'F'
+  key_g             | "KeyG"          | 2       | 5          | 'g'             | 'G'
+  key_h             | "KeyH"          | 2       | 6          | 'h'             | 'H'
+  key_j             | "KeyJ"          | 2       | 7          | 'j'             | 'J'
+  key_k             | "KeyK"          | 2       | 8          | 'k'             | 'K'
+  key_l             | "KeyL"          | 2       | 9          | 'l'             | 'L'
+  semicolon         | "Semicolon"     | 2       | 10         | ';'             | ':'
+  quote             | "Quote"         | 2       | 11         | '\''            | '"'
+  intl_backslash    | "IntlBackslash" | 3       | 0          | none            | none
+  key_z             | "KeyZ"          | 3       | 1          | 'z'             | 'Z'
+  key_x             | "KeyX"          | 3       | 2          | 'x'             | 'X'
+  key_c             | "KeyC"          | 3       | 3          | 'c'             | 'C'
+  key_v             | "KeyV"          | 3       | 4          | 'v'             | 'V'
+  key_b             | "KeyB"          | 3       | 5          | 'b'             | 'B'
+  key_n             | "KeyN"          | 3       | 6          | 'n'             | 'N'
+  key_m             | "KeyM"          | 3       | 7          | 'm'             | 'M'
+  comma             | "Comma"         | 3       | 8          | ','             | '<'
+  period            | "Period"        | 3       | 9          | '.'             | '>'
+  slash             | "Slash"         | 3       | 10         | '/'             | '?'
+  intl_ro           | "IntlRo"        | 3       | 11         | none            | none
 }
 
 // The keys that are the same on every layout.
-pub table NamedKey | code: Str | label: Str {
-  escape | "Escape" | "Esc"
-  tab | "Tab" | "Tab"
-  space | "Space" | "Space"
-  enter | "Enter" | "Enter"
-  backspace | "Backspace" | "Backspace"
-  insert | "Insert" | "Insert"
-  delete | "Delete" | "Del"
-  home | "Home" | "Home"
-  end | "End" | "End"
-  page_up | "PageUp" | "PgUp"
-  page_down | "PageDown" | "PgDn"
-  up | "ArrowUp" | "Up"
-  down | "ArrowDown" | "Down"
-  left | "ArrowLeft" | "Left"
-  right | "ArrowRight" | "Right"
+pub table NamedKey | code: Str    | label: Str {
+  escape           | "Escape"     | "Esc"
+  tab              | "Tab"        | "Tab"
+  space            | "Space"      | "Space"
+  enter            | "Enter"      | "Enter"
+  backspace        | "Backspace"  | "Backspace"
+  insert           | "Insert"     | "Insert"
+  delete           | "Delete"     | "Del"
+  home             | "Home"       | "Home"
+  end              | "End"        | "End"
+  page_up          | "PageUp"     | "PgUp"
+  page_down        | "PageDown"   | "PgDn"
+  up               | "ArrowUp"    | "Up"
+  down             | "ArrowDown"  | "Down"
+  left             | "ArrowLeft"  | "Left"
+  right            | "ArrowRight" | "Right"
 }
 
 pub type FunctionNumber = Int where 1 <= it <= 12
@@ -94,7 +94,12 @@ pub fn Key.code(self) -> Text {
 pub fn Key.from_code(code: Str) -> Key? { all_keys().first_where(key => key.code() == code) }
 
 // Meta is the Windows, Super or Command key.
-pub data Modifiers { ctrl: Bool = false, alt: Bool = false, shift: Bool = false, meta: Bool = false }
+pub data Modifiers {
+  ctrl: Bool = false,
+  alt: Bool = false,
+  shift: Bool = false,
+  meta: Bool = false,
+}
 
 pub fn Modifiers.plus(self, other: Modifiers) -> Modifiers {
   Modifiers {
@@ -108,7 +113,10 @@ pub fn Modifiers.plus(self, other: Modifiers) -> Modifiers {
 pub fn Modifiers.has_all(self, other: Modifiers) -> Bool { @plus(other) == self }
 
 pub fn Modifiers.has_any(self, other: Modifiers) -> Bool {
-  (@ctrl and other.ctrl) or (@alt and other.alt) or (@shift and other.shift) or (@meta and other.meta)
+  (@ctrl and other.ctrl)
+    or (@alt and other.alt)
+    or (@shift and other.shift)
+    or (@meta and other.meta)
 }
 
 // A real key combination: one key, pressed while exactly these modifiers are held.

@@ -1,0 +1,130 @@
+// Keyboard layouts: which keys a keyboard has, and what each of them types.
+import unicode
+import ./keys { Chord, Key, Modifiers, TypingKey }
+import ./shortcuts { Mistake }
+
+// The physical shapes of keyboard: American, European, Brazilian and Japanese.
+pub type Board = ansi | iso | abnt | jis
+
+pub const row_count = 4
+
+// Rows count down from the digits, and Q, A and Z on a US keyboard are all in column 1.
+pub data Place { row: u8, column: u8 }
+
+pub table has_key(board: Board, key: TypingKey) -> Bool {
+  :ansi or :jis          | :intl_backslash => false
+  :ansi or :iso          | :intl_ro        => false
+  :ansi or :iso or :abnt | :intl_yen       => false
+  _                      | _               => true
+}
+
+// A key that the board lacks still has a place, from which to look for its neighbors.
+pub fn Board.place(self, key: TypingKey) -> Place {
+  // A tall Enter key pushes this one down to the end of the home row.
+  if key is :backslash and self is not :ansi { return Place { row: 2, column: 12 } }
+  Place { row: key.row, column: key.column }
+}
+
+// Returns a row's keys from left to right.
+pub fn Board.row(self, row: Int) -> List<TypingKey> {
+  TypingKey.all
+    .filter(key => has_key(self, key) and @place(key).row == row)
+    .sorted_by(key => @place(key).column)
+}
+
+// A dead key types nothing until the next key, which gets its accent.
+pub type Legend = blank | symbol(Char) | dead(Char)
+
+pub fn Legend.character(self) -> Char? {
+  match self {
+    :blank => none
+    :symbol(character) | :dead(character) => character
+  }
+}
+
+pub data Keycap { plain: Legend = :blank, shifted: Legend = :blank, alt_gr: Legend = :blank }
+
+// Whether Shift only makes a capital of the key's letter.
+pub fn Keycap.is_cased(self) -> Bool {
+  @plain is :symbol(small) and @shifted is :symbol(capital) and unicode.lower_char(capital) == small
+}
+
+// Returns the character that a label calls this key by, or none for a blank or dead key.
+pub fn Keycap.name(self) -> Char? {
+  :symbol(character) = @plain else return none
+  if @is_cased() { @shifted.character() } else { character }
+}
+
+pub data Layout {
+  id: Text,
+  title: Text,
+  systems: List<Text> = [],  // If it's empty, every system has the layout.
+  board: Board = :ansi,
+  keycaps: Map<TypingKey, Keycap> = Map(),
+}
+
+pub fn Layout.keycap(self, key: TypingKey) -> Keycap { @keycaps.get(key) else Keycap {} }
+
+pub type Level = plain | shifted | alt_gr
+
+// Sets what a row types at one level. Each word is a character, a dead key such as (^), or --.
+pub fn Layout.set_row(edit self, row: Int, level: Level, words: [Str]) {
+  row_keys = @board.row(row)
+  if words.size != row_keys.size {
+    fail Mistake {
+      message: "row {row + 1} of the {@board.name} board has {row_keys.size} keys, not {words.size}",
+    }
+  }
+
+  for at, key in row_keys {
+    legend = parse_legend(words[at])
+    edit keycap = @keycaps.get_or_insert(key, Keycap {})
+    match level {
+      :plain => keycap.plain = legend
+      :shifted => keycap.shifted = legend
+      :alt_gr => keycap.alt_gr = legend
+    }
+  }
+}
+
+fn parse_legend(word: Str) -> Legend {
+  match word.char_list() {
+    ['-', '-'] => :blank
+    ['(', accent, ')'] => :dead(accent)
+    [character] => :symbol(character)
+    else => fail Mistake { message: "'{word}' isn't one character, a dead key such as (^), or --" }
+  }
+}
+
+// Whether the key types this lower-case letter, or other character, with no modifier.
+pub fn Keycap.types(self, letter: Char) -> Bool {
+  @plain is :symbol(character) and unicode.lower_char(character) == letter
+}
+
+// Returns the chord that types a character without AltGr or a dead key. A capital that needs Shift
+// doesn't count as its letter, since Hebrew has all the Latin ones there.
+pub fn Layout.chord_for(self, letter: Char) -> Chord? {
+  if TypingKey.all.first_where(key => @keycap(key).types(letter)) is some(key) {
+    return Chord { modifiers: Modifiers {}, key: :typing(key) }
+  }
+
+  key = try TypingKey.all.first_where(key => @keycap(key).shifted == :symbol(letter))
+  Chord { modifiers: Modifiers { shift: true }, key: :typing(key) }
+}
+
+// Returns what a label calls a key. There's no name for a key that's missing or dead, or that
+// would share its name with another, since a label couldn't tell the user which to press.
+pub fn Layout.key_name(self, key: Key) -> Text? {
+  match key {
+    :typing(typing) => {
+      name = try @keycap(typing).name()
+      if TypingKey.all.any(other => other != typing and @keycap(other).name() == name) {
+        return none
+      }
+
+      "{name}"
+    }
+    :function(number) => "F{number}"
+    :named(named) => named.label
+  }
+}

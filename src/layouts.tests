@@ -1,0 +1,60 @@
+import ./samples { french, russian, us }
+
+table row_sizes(board: Board) -> [Int; 4] {
+  :ansi => [13, 13, 11, 10]
+  :iso  => [13, 12, 12, 11]
+  :abnt => [13, 12, 12, 12]
+  :jis  => [14, 12, 12, 11]
+}
+
+test "each board has the keys of the real one" {
+  board = each(Board.all)
+  row = each(0..row_count)
+  expect board.row(row).size == row_sizes(board)[row]
+}
+
+test "the table of keys agrees with a US keyboard" {
+  layout = us()
+  for key in TypingKey.all {
+    expect layout.keycap(key).plain.character() == key.us_plain
+    expect layout.keycap(key).shifted.character() == key.us_shifted
+  }
+}
+
+test "a character is found on its own key, or with Shift" {
+  expect french().chord_for('z') == Chord { modifiers: Modifiers {}, key: :typing(:key_w) }
+  expect french().chord_for('1')
+    == Chord { modifiers: Modifiers { shift: true }, key: :typing(:digit_1) }
+  expect french().chord_for('*') == Chord { modifiers: Modifiers {}, key: :typing(:backslash) }
+}
+
+test "a character that's dead, behind AltGr or missing isn't found" {
+  expect french().chord_for(each('¨', '^', '[', 'ß')) is none
+}
+
+test "a key is named by what it types, with letters in capitals" {
+  expect french().key_name(:typing(:key_w)) == "Z"
+  expect french().key_name(:typing(:digit_2)) == "é"
+  expect russian().key_name(:typing(:key_z)) == "Я"
+  expect russian().key_name(:named(:page_up)) == "PgUp"
+}
+
+test "a key that's dead, missing or has a twin has no name" {
+  expect french().key_name(:typing(:bracket_left)) is none
+  expect us().key_name(:typing(:intl_backslash)) is none
+  expect russian().key_name(:typing(each(TypingKey.backslash, TypingKey.intl_backslash))) is none
+}
+
+test "the two Greek sigmas have different names" {
+  expect Keycap { plain: :symbol('σ'), shifted: :symbol('Σ') }.name() == 'Σ'
+  expect Keycap { plain: :symbol('ς'), shifted: :symbol('Σ') }.name() == 'ς'
+}
+
+test "a row has to fit the board, and have one character on each key" {
+  var layout = us()
+  expect layout.set_row(3, :plain, ["z", "x"]) fails Mistake {
+    message: "row 4 of the ansi board has 10 keys, not 2",
+  }
+
+  expect layout.set_row(3, :plain, "z x c v b n m , . ab".words().list()) fails Mistake { .. }
+}

@@ -1,0 +1,76 @@
+// Layouts for tests.
+import ./layouts { Board, Layout, Level }
+
+// Each text has a line for each row.
+fn layout(id: Str, board: Board, plain: Str, shifted: Str, alt_gr: Str = "") -> Layout {
+  var built = Layout { id, title: id, board }
+  for (level, text) in [(Level.plain, plain), (Level.shifted, shifted), (Level.alt_gr, alt_gr)] {
+    for row, line in text.lines() {
+      built.set_row(row, level, line.words().list()) catch e { panic("{e.message}") }
+    }
+  }
+
+  built
+}
+
+pub fn us() -> Layout {
+  layout(
+    "us",
+    :ansi,
+    """
+      ` 1 2 3 4 5 6 7 8 9 0 - =
+      q w e r t y u i o p [ ] \\
+      a s d f g h j k l ; '
+      z x c v b n m , . /
+      """,
+    """
+      ~ ! @ # $ % ^ & * ( ) _ +
+      Q W E R T Y U I O P \{ } |
+      A S D F G H J K L : "
+      Z X C V B N M < > ?
+      """,
+  )
+}
+
+pub fn french() -> Layout {
+  layout(
+    "fr",
+    :iso,
+    """
+      ² & é " ' ( - è _ ç à ) =
+      a z e r t y u i o p (^) $
+      q s d f g h j k l m ù *
+      < w x c v b n , ; : !
+      """,
+    """
+      -- 1 2 3 4 5 6 7 8 9 0 ° +
+      A Z E R T Y U I O P (¨) £
+      Q S D F G H J K L M % µ
+      > W X C V B N ? . / §
+      """,
+    """
+      -- -- (~) # \{ [ | (`) \\ ^ @ ] }
+      -- -- € -- -- -- -- -- -- -- -- ¤
+      """,
+  )
+}
+
+// On a European board, it has two backslash keys.
+pub fn russian() -> Layout {
+  layout(
+    "ru",
+    :iso,
+    """
+      ё 1 2 3 4 5 6 7 8 9 0 - =
+      й ц у к е н г ш щ з х ъ
+      ф ы в а п р о л д ж э \\
+      \\ я ч с м и т ь б ю .
+      """,
+    """
+      Ё ! " № ; % : ? * ( ) _ +
+      Й Ц У К Е Н Г Ш Щ З Х Ъ
+      Ф Ы В А П Р О Л Д Ж Э /
+      / Я Ч С М И Т Ь Б Ю ,
+      """,
+  )
+}
