@@ -101,6 +101,10 @@ pub fn Keycap.types(self, letter: Char) -> Bool {
   @plain is :symbol(character) and unicode.lower_char(character) == letter
 }
 
+pub fn Layout.has_plain_key_for(self, letter: Char) -> Bool {
+  TypingKey.all.any(key => @keycap(key).types(letter))
+}
+
 // Returns the chord that types a character without AltGr or a dead key. A capital that needs Shift
 // doesn't count as its letter, since Hebrew has all the Latin ones there.
 pub fn Layout.chord_for(self, letter: Char) -> Chord? {

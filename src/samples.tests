@@ -1,8 +1,35 @@
-// Layouts for tests.
+// Layouts, keyboards and chords for tests.
+import ./keyboards { Keyboard }
+import ./keys { Chord }
 import ./layouts { Board, Layout, Level }
+import ./shortcuts { Shortcut }
+import ./systems { Family, Reservation, System }
+
+pub fn letter(text: Str) -> Shortcut {
+  shortcuts.parse(text, :letter) catch e { panic("{e.message}") }
+}
+
+pub fn position(text: Str) -> Shortcut {
+  shortcuts.parse(text, :position) catch e { panic("{e.message}") }
+}
+
+// The key is named by its US position.
+pub fn chord(text: Str) -> Chord {
+  shortcut = position(text)
+  :position(key) = shortcut.target else panic("a position was asked for")
+  Chord { modifiers: shortcut.held.modifiers, key }
+}
+
+pub fn keyboard(family: Family, take layout: Layout, reserved: [Shortcut] = []) -> Keyboard {
+  reservations = reserved.map(shortcut => Reservation.shortcut(shortcut))
+  Keyboard {
+    system: System { id: family.name, title: family.name, family, reserved: reservations },
+    layout,
+  }
+}
 
 // Each text has a line for each row.
-fn layout(id: Str, board: Board, plain: Str, shifted: Str, alt_gr: Str = "") -> Layout {
+fn from_rows(id: Str, board: Board, plain: Str, shifted: Str, alt_gr: Str = "") -> Layout {
   var built = Layout { id, title: id, board }
   for (level, text) in [(Level.plain, plain), (Level.shifted, shifted), (Level.alt_gr, alt_gr)] {
     for row, line in text.lines() {
@@ -14,7 +41,7 @@ fn layout(id: Str, board: Board, plain: Str, shifted: Str, alt_gr: Str = "") -> 
 }
 
 pub fn us() -> Layout {
-  layout(
+  from_rows(
     "us",
     :ansi,
     """
@@ -33,7 +60,7 @@ pub fn us() -> Layout {
 }
 
 pub fn french() -> Layout {
-  layout(
+  from_rows(
     "fr",
     :iso,
     """
@@ -57,7 +84,7 @@ pub fn french() -> Layout {
 
 // On a European board, it has two backslash keys.
 pub fn russian() -> Layout {
-  layout(
+  from_rows(
     "ru",
     :iso,
     """

@@ -1,0 +1,96 @@
+// One layout on one system: what a written shortcut means there, and which chords may be used.
+import ./keys { Chord, Modifiers }
+import ./layouts { Layout }
+import ./shortcuts { Shortcut }
+import ./systems { Reservation, System }
+
+pub data Keyboard { system: System, layout: Layout }
+
+// Returns the chord that a shortcut asks for, or none if the layout can't type its letter.
+pub fn Keyboard.resolve(self, shortcut: Shortcut) -> Chord? {
+  :letter(letter) = shortcut.target else return @us_position(shortcut)
+
+  // Where the alphabet isn't Latin, people expect Ctrl+Z on the key that has Z in the US.
+  typed = @layout.chord_for(letter)
+    else return if letter is 'a'..='z' { @us_position(shortcut) } else { none }
+  @holding(shortcut, typed)
+}
+
+// Returns the chord that a shortcut would have on a US keyboard.
+pub fn Keyboard.us_position(self, shortcut: Shortcut) -> Chord? {
+  match shortcut.target {
+    :position(key) => @holding(shortcut, Chord { modifiers: Modifiers {}, key })
+    :letter(letter) => @holding(shortcut, try keys.us_chord(letter))
+  }
+}
+
+// Adds a shortcut's modifiers to the chord that types its letter. Shift can't be held twice, so
+// there's no Shift+1 where the 1 already needs it.
+fn Keyboard.holding(self, shortcut: Shortcut, typed: Chord) -> Chord? {
+  held = @system.family.modifiers(shortcut.held)
+  if held.has_any(typed.modifiers) { return none }
+  Chord { modifiers: held.plus(typed.modifiers), key: typed.key }
+}
+
+pub fn Keyboard.is_reserved(self, chord: Chord) -> Bool {
+  @system.reserved.any(reservation => @covers(reservation, chord))
+}
+
+fn Keyboard.covers(self, reservation: Reservation, chord: Chord) -> Bool {
+  match reservation {
+    :modifiers(held) => chord.modifiers.has_all(@system.family.modifiers(held))
+    :shortcut(shortcut) => {
+      held = @system.family.modifiers(shortcut.held)
+      match shortcut.target {
+        :position(key) => chord == Chord { modifiers: held, key }
+        :letter(letter) => @covers_letter(held, letter, chord)
+      }
+    }
+  }
+}
+
+// Systems differ in where they look for a letter, so this errs on the side of reserving too much:
+// every way to type it, and also its US position unless the layout has a plain key for it.
+fn Keyboard.covers_letter(self, held: Modifiers, letter: Char, chord: Chord) -> Bool {
+  :typing(key) = chord.key else return false
+  keycap = @layout.keycap(key)
+  if chord.modifiers == held and (keycap.types(letter) or keycap.plain == :dead(letter)) {
+    return true
+  }
+
+  shifted = held.plus(Modifiers { shift: true })
+  if chord.modifiers == shifted and keycap.shifted.character() == letter { return true }
+  if @system.family.alt_gr is some(alt_gr) and chord.modifiers == held.plus(alt_gr) {
+    if keycap.alt_gr.character() == letter { return true }
+  }
+
+  is_us_position = (chord.modifiers == held and key.us_plain == letter)
+    or (chord.modifiers == shifted and key.us_shifted == letter)
+  is_us_position and not @layout.has_plain_key_for(letter)
+}
+
+// Why a chord can't be a shortcut for any command.
+pub table Refusal | reason: Str {
+  missing_key     | "is missing"
+  dead_key        | "is a dead key"
+  twin_key        | "looks like another key"
+  types_character | "types a character"
+  reserved        | "is reserved"
+}
+
+pub fn Keyboard.refusal(self, chord: Chord) -> Refusal? {
+  if chord.key is :typing(key) {
+    keycap = @layout.keycap(key)
+    if keycap.plain is :blank { return :missing_key }
+    if keycap.plain is :dead(_) or (chord.modifiers.shift and keycap.shifted is :dead(_)) {
+      return :dead_key
+    }
+
+    acts_as_alt_gr = @system.family.alt_gr == Modifiers { ..chord.modifiers, shift: false }
+    if acts_as_alt_gr and keycap.alt_gr is not :blank { return :types_character }
+  }
+
+  if @is_reserved(chord) { return :reserved }
+  if @layout.key_name(chord.key) is none { return :twin_key }
+  none
+}

@@ -1,0 +1,63 @@
+import ./samples { chord, french, keyboard, letter, position, russian, us }
+
+test "a letter moves with the layout, and a position stays" {
+  expect keyboard(:windows, french()).resolve(letter("Primary+Z")) == chord("Ctrl+W")
+  expect keyboard(:windows, french()).resolve(position("Primary+Z")) == chord("Ctrl+Z")
+  expect keyboard(:mac, french()).resolve(letter("Primary+Z")) == chord("Meta+W")
+}
+
+test "a Latin letter that the layout lacks is at its US position, but a symbol isn't" {
+  expect keyboard(:linux, russian()).resolve(letter("Primary+Z")) == chord("Ctrl+Z")
+  expect keyboard(:linux, russian()).resolve(letter("[")) is none
+}
+
+test "Shift is added for a character that needs it, but only once" {
+  expect keyboard(:linux, french()).resolve(letter("Primary+1")) == chord("Ctrl+Shift+1")
+  expect keyboard(:linux, french()).resolve(letter("Shift+1")) is none
+}
+
+test "a reserved letter follows the layout" {
+  quit = [letter("Meta+Q")]
+  expect keyboard(:mac, french(), quit).refusal(chord("Meta+A")) == :reserved
+  expect keyboard(:mac, french(), quit).refusal(chord("Meta+Q")) is none
+  expect keyboard(:mac, french(), quit).refusal(chord("Meta+Shift+A")) is none
+  expect keyboard(:mac, russian(), quit).refusal(chord("Meta+Q")) == :reserved
+}
+
+test "a reserved position stays where it is" {
+  mac = keyboard(:mac, french(), [position("Meta+Q")])
+  expect mac.is_reserved(chord("Meta+Q")) and not mac.is_reserved(chord("Meta+A"))
+}
+
+test "a reserved character that's hard to type is reserved in every place where it might be" {
+  mac = keyboard(:mac, french(), [letter("Meta+3"), letter("Meta+["), letter("Meta+^")])
+  expect mac.is_reserved(chord(each("Meta+3", "Meta+Shift+3")))
+  expect mac.is_reserved(chord(each("Meta+Alt+5", "Meta+[")))
+  expect mac.is_reserved(chord(each("Meta+Alt+9", "Meta+Shift+6")))
+}
+
+test "reserving a shifted character leaves the unshifted one free" {
+  mac = keyboard(:mac, us(), [letter("Meta+?")])
+  expect mac.is_reserved(chord("Meta+Shift+/")) and not mac.is_reserved(chord("Meta+/"))
+}
+
+test "a whole modifier can be reserved" {
+  var windows = keyboard(:windows, us())
+  windows.system.reserved.push(:modifiers(shortcuts.parse_held("Meta")))
+  expect windows.is_reserved(chord(each("Meta+E", "Meta+Ctrl+F1")))
+  expect not windows.is_reserved(chord("Ctrl+E"))
+}
+
+test "keys that are missing, dead or twins are refused" {
+  expect keyboard(:linux, us()).refusal(chord("IntlBackslash")) == :missing_key
+  expect keyboard(:linux, french()).refusal(chord(each("[", "Ctrl+["))) == :dead_key
+  expect keyboard(:linux, russian()).refusal(chord("Backslash")) == :twin_key
+}
+
+test "modifiers that act as AltGr are left to type the euro sign" {
+  expect keyboard(:windows, french()).refusal(chord(each("Ctrl+Alt+E", "Ctrl+Alt+Shift+E")))
+    == :types_character
+  expect keyboard(:mac, french()).refusal(chord("Alt+E")) == :types_character
+  expect keyboard(:windows, french()).refusal(chord(each("Ctrl+Alt+R", "Alt+E"))) is none
+  expect keyboard(:linux, french()).refusal(chord("Ctrl+Alt+E")) is none
+}

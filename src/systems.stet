@@ -1,0 +1,19 @@
+// Operating systems: their modifier keys, and the combinations that they keep for themselves.
+import ./keys { Modifiers }
+import ./shortcuts { Held, Shortcut }
+
+// `alt_gr` is the modifiers that act as AltGr, and `joiner` follows each modifier in a label.
+pub table Family | primary: Modifiers       | alt_gr: Modifiers?                  | names: [Str; 4]                   | joiner: Str {
+  windows        | Modifiers { ctrl: true } | Modifiers { ctrl: true, alt: true } | ["Ctrl", "Alt", "Shift", "Win"]   | "+"
+  mac            | Modifiers { meta: true } | Modifiers { alt: true }             | ["⌃", "⌥", "⇧", "⌘"]              | ""
+  linux          | Modifiers { ctrl: true } | none                                | ["Ctrl", "Alt", "Shift", "Super"] | "+"
+}
+
+pub fn Family.modifiers(self, held: Held) -> Modifiers {
+  if held.primary { held.modifiers.plus(@primary) } else { held.modifiers }
+}
+
+// `modifiers` reserves every chord that holds all of them.
+pub type Reservation = shortcut(Shortcut) | modifiers(Held)
+
+pub data System { id: Text, title: Text, family: Family, reserved: List<Reservation> = [] }
