@@ -1,0 +1,39 @@
+import ./samples { chord, french, keyboard, russian, us }
+
+test "a label is written as the system's menus write it" {
+  everything = chord("Meta+Shift+Alt+Ctrl+F2")
+  expect label(keyboard(:windows, us()), everything) == "Ctrl+Alt+Shift+Win+F2"
+  expect label(keyboard(:linux, us()), everything) == "Ctrl+Alt+Shift+Super+F2"
+  expect label(keyboard(:mac, us()), everything) == "⌃⌥⇧⌘F2"
+}
+
+test "a label names the key that's under the finger" {
+  expect label(keyboard(:windows, french()), chord("Ctrl+W")) == "Ctrl+Z"
+  expect label(keyboard(:windows, french()), chord("Ctrl+Shift+1")) == "Ctrl+Shift+&"
+  expect label(keyboard(:mac, russian()), chord("Meta+Z")) == "⌘Я"
+  expect label(keyboard(:linux, french()), chord("[")) is none
+}
+
+test "no two chords have the same label, even if keys type the modifiers' symbols" {
+  var odd = us()
+  odd.set_row(3, :plain, "⌃ ⌥ ⇧ ⌘ + F C , . /".words().list())
+  layouts = [us(), french(), russian(), odd]
+  tried = keyboard(each(Family.all), layouts[each(0..4)])
+  var seen = Set<Text>()
+  for key in keys.all_keys() {
+    for bits in 0..16 {
+      modifiers = Modifiers {
+        ctrl: (bits & 1) != 0,
+        alt: (bits & 2) != 0,
+        shift: (bits & 4) != 0,
+        meta: (bits & 8) != 0,
+      }
+
+      text = label(tried, Chord { modifiers, key }) else continue
+      expect not seen.has(text)
+      seen.add(text)
+    }
+  }
+
+  expect seen.size > 70 * 16
+}
