@@ -1,0 +1,68 @@
+// The changes that turn a chord that can't be had into a fallback. A pair's chords all get the same
+// move, which keeps them as far apart as they were, with the same difference in modifiers.
+import ./keys { Chord, FunctionNumber, Key, Modifiers, TypingKey }
+import ./layouts { Board, Place }
+import ./systems { Family }
+
+// `Move {}` changes nothing.
+pub data Move { added: Modifiers = Modifiers {}, down: i8 = 0, right: i8 = 0 }
+
+// Returns none if the move leaves the board, or adds a modifier that's already held.
+pub fn Move.apply(self, board: Board, chord: Chord) -> Chord? {
+  if chord.modifiers.has_any(@added) { return none }
+  Chord { modifiers: chord.modifiers.plus(@added), key: try @slide(board, chord.key) }
+}
+
+// A key stays among its own kind, so a shortcut that works while typing never becomes a letter.
+fn Move.slide(self, board: Board, key: Key) -> Key? {
+  if @down == 0 and @right == 0 { return key }
+  match key {
+    :typing(typing) => {
+      from = board.place(typing)
+      :typing(try key_at(board, Int(from.row) + @down, Int(from.column) + @right))
+    }
+    :function(number) => if @down == 0 {
+      :function(try FunctionNumber.of(number + @right))
+    } else {
+      none
+    }
+    :named(_) => none
+  }
+}
+
+fn key_at(board: Board, row: Int, column: Int) -> TypingKey? {
+  place = Place { row: try u8.of(row), column: try u8.of(column) }
+  TypingKey.all.first_where(key => board.place(key) == place and layouts.has_key(board, key))
+}
+
+// Returns the moves that keep the key and add modifiers, easiest first. They never add a modifier
+// that applications seldom use on that system.
+pub fn with_more_modifiers(family: Family) -> List<Move> {
+  shift = Modifiers { shift: true }
+  alt = Modifiers { alt: true }
+  primary = family.primary
+  choices = [
+    shift,
+    alt,
+    primary,
+    primary.plus(shift),
+    alt.plus(shift),
+    primary.plus(alt),
+    primary.plus(alt).plus(shift),
+  ]
+  choices.map(added => Move { added })
+}
+
+// Returns the moves to other keys, nearest first. All are tried before any with more modifiers.
+pub fn to_other_keys(family: Family) -> List<Move> {
+  var slides = List<Move>()
+  for down in -3..=3 {
+    for right in -13..=13 {
+      if down != 0 or right != 0 { slides.push(Move { down: i8(down), right: i8(right) }) }
+    }
+  }
+
+  slides.sort_by(slide => (Int(slide.down).pow(2) + Int(slide.right).pow(2), slide.down.abs()))
+  slides + with_more_modifiers(family)
+    .flat_map(more => slides.map(slide => Move { ..slide, added: more.added }))
+}
