@@ -1,0 +1,135 @@
+// The chords that have been given out on one keyboard. Only `place` gives them out, so the rules
+// hold however the planner searches.
+import ./groups { Group }
+import ./keyboards { Keyboard, Refusal }
+import ./keys { Chord }
+import ./modes { Exclusions, Scope }
+import ./moves { Move }
+
+// `chords` has one for each of the group's commands, or is empty. They're `wanted`, after `move`.
+pub data Placement {
+  group: Group,
+  wanted: List<Chord> = [],
+  move: Move = Move {},
+  chords: List<Chord> = [],
+}
+
+pub type Keymap {
+  pub readonly keyboard: Keyboard,
+  pub readonly exclusions: Exclusions,
+  pub readonly placements: List<Placement>,
+  holders: Map<Chord, List<Size>>,  // The positions of the placements that have each chord.
+}
+  // Commands that can be active together never share a chord.
+  claim every a, first in @placements {
+    every b, second in @placements {
+      every chord in first.chords {
+        if a != b and second.chords.has(chord) {
+          not @exclusions.can_overlap(first.group.scope, second.group.scope)
+        }
+      }
+    }
+  }
+  claim every placement in @placements {
+    every i, chord in placement.chords {
+      every j in 0..i { placement.chords[j] != chord }
+    }
+  }
+
+  // No chord is reserved or awkward.
+  claim every placement in @placements {
+    every chord in placement.chords { @keyboard.refusal(chord) is none }
+  }
+
+  // A group's commands all have a chord, by the same move, or none of them has.
+  claim every placement in @placements {
+    placement.chords.is_empty()
+      or (placement.chords.size == placement.group.commands.size
+        and placement.chords.size == placement.wanted.size
+        and every i, chord in placement.chords {
+          placement.move.apply(@keyboard.layout.board, placement.wanted[i]) == chord
+        })
+  }
+
+  claim every at, placement in @placements {
+    every chord in placement.chords { is_holder(@holders, chord, at) }
+  }
+
+pub type Obstacle =
+  | unreachable      // The letter can't be typed, or the move leads nowhere.
+  | repeated(Chord)  // Two of the group's own commands would have it.
+  | refused(Chord, Refusal)
+  | taken(Chord, holder: Size)
+
+pub fn Keymap.new(take keyboard: Keyboard, take exclusions: Exclusions, all: [Group]) -> Keymap {
+  Keymap { keyboard, exclusions, placements: all.map(group => Placement { group }), holders: Map() }
+}
+
+// Gives the group at this position its wanted chords, after the move, or says what's in the way.
+pub fn Keymap.place(edit self, at: Size, wanted: [Chord], move: Move) -> Obstacle? {
+  require at < @placements.size and @placements[at].chords.is_empty()
+  require wanted.size == @placements[at].group.commands.size
+
+  var chords = List<Chord>()
+  for done, original in wanted {
+    invariant chords.size == done
+    invariant every i, chord in chords { move.apply(@keyboard.layout.board, wanted[i]) == chord }
+    invariant every i, chord in chords {
+      every j in 0..i { chords[j] != chord }
+    }
+
+    invariant every chord in chords { @keyboard.refusal(chord) is none }
+    invariant every chord in chords { @is_free(@placements[at].group.scope, chord) }
+
+    chord = move.apply(@keyboard.layout.board, original) else return :unreachable
+    if chords.has(chord) { return :repeated(chord) }
+    if @rival(@placements[at].group.scope, chord) is some(holder) { return :taken(chord, holder) }
+    if @keyboard.refusal(chord) is some(refusal) { return :refused(chord, refusal) }
+    chords.push(chord)
+  }
+
+  record(edit @holders, chords, at)
+  edit placement = @placements[at]
+  placement.wanted = wanted
+  placement.move = move
+  placement.chords = chords
+  none
+}
+
+spec fn is_holder(holders: Map<Chord, List<Size>>, chord: Chord, at: Int) -> Bool {
+  holders.get(chord) is some(positions) and any position in positions { position == at }
+}
+
+fn record(edit holders: Map<Chord, List<Size>>, chords: [Chord], at: Size) {
+  claim every chord in chords { is_holder(holders, chord, at) }
+  claim every chord: Chord {
+    every other: Size {
+      if is_holder(old holders, chord, other) { is_holder(holders, chord, other) }
+    }
+  }
+
+  for done, added in chords {
+    invariant every chord in chords[..done] { is_holder(holders, chord, at) }
+    invariant every chord: Chord {
+      every other: Size {
+        if is_holder(old holders, chord, other) { is_holder(holders, chord, other) }
+      }
+    }
+
+    holders.get_or_insert(added, []).push(at)
+  }
+}
+
+// Returns the position of a group that has the chord, and can be active in this scope.
+fn Keymap.rival(self, scope: Scope, chord: Chord) -> Size? {
+  claim if result is none { @is_free(scope, chord) }
+
+  holders = try @holders.get(chord)
+  holders.first_where(holder => @exclusions.can_overlap(scope, @placements[holder].group.scope))
+}
+
+spec fn Keymap.is_free(self, scope: Scope, chord: Chord) -> Bool {
+  every placement in @placements {
+    if placement.chords.has(chord) { not @exclusions.can_overlap(scope, placement.group.scope) }
+  }
+}
