@@ -65,9 +65,11 @@ pub fn Keymap.new(take keyboard: Keyboard, take exclusions: Exclusions, all: [Gr
   Keymap { keyboard, exclusions, placements: all.map(group => Placement { group }), holders: Map() }
 }
 
+pub fn Keymap.is_placed(self, at: Size) -> Bool { not @placements[at].chords.is_empty() }
+
 // Gives the group at this position its wanted chords, after the move, or says what's in the way.
 pub fn Keymap.place(edit self, at: Size, wanted: [Chord], move: Move) -> Obstacle? {
-  require at < @placements.size and @placements[at].chords.is_empty()
+  require at < @placements.size and not @is_placed(at)
   require wanted.size == @placements[at].group.commands.size
 
   var chords = List<Chord>()

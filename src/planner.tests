@@ -1,0 +1,109 @@
+import ./groups { Command }
+import ./labels
+import ./modes { Scope }
+import ./samples { chord, french, keyboard, letter, position, russian, us }
+
+fn by_letter(text: Str) -> Preference {
+  Preference { shortcuts: text.words().map(word => letter(word)) }
+}
+
+fn by_position(text: Str) -> Preference {
+  Preference { shortcuts: text.words().map(word => position(word)) }
+}
+
+fn wanting(preferences: [Preference], take scope: Scope = :everywhere) -> Group {
+  Group {
+    commands: List.filled_by(preferences[0].shortcuts.size, at => Command {
+      id: "c{at}",
+      title: "C",
+    }),
+    scope,
+    preferences,
+  }
+}
+
+// Returns each group's labels.
+fn outcome(board: Keyboard, all: [Group]) -> List<Text> {
+  plan(board, Exclusions { sets: [["brush", "text"]] }, all).keymap.placements.map(placement => {
+    placement.chords.map(given => labels.label(board, given) else "?").join(" ")
+  })
+}
+
+test "the earlier command wins a clash, and the later gets its next preference" {
+  all = [wanting([by_letter("B")]), wanting([by_letter("B"), by_letter("N")])]
+  expect outcome(keyboard(:linux, us()), all) == ["B", "N"]
+}
+
+test "tools that exclude each other both get what they asked for" {
+  all = [
+    wanting([by_letter("B")], :in_modes(["brush"])),
+    wanting([by_letter("B")], :in_modes(["text"])),
+  ]
+  expect outcome(keyboard(:linux, us()), all) == ["B", "B"]
+}
+
+test "neither a second preference nor a fallback takes a later command's first preference" {
+  all = [
+    wanting([by_letter("B")]),
+    wanting([by_letter("B"), by_letter("N")]),
+    wanting([by_letter("N")]),
+    wanting([by_letter("Shift+B")]),
+  ]
+  expect outcome(keyboard(:linux, us()), all) == ["B", "Shift+N", "N", "Shift+B"]
+}
+
+test "a letter and a position clash only where the layout brings them together" {
+  all = [wanting([by_letter("Z")]), wanting([by_position("W")])]
+  expect outcome(keyboard(:linux, us()), all) == ["Z", "W"]
+  expect outcome(keyboard(:linux, french()), all) == ["Z", "Shift+Z"]
+}
+
+test "the brackets keep their position if it's usable, and else move next door together" {
+  all = [wanting([by_letter("[ ]")])]
+  expect outcome(keyboard(:linux, us()), all) == ["[ ]"]
+  expect outcome(keyboard(:linux, russian()), all) == ["Х Ъ"]
+  expect outcome(keyboard(:linux, french()), all) == [") ="]
+}
+
+test "a pair moves together when only one of its keys is taken or reserved" {
+  pair = wanting([by_letter("[ ]")])
+  expect outcome(keyboard(:linux, us()), [wanting([by_letter("]")]), pair])
+    == ["]", "Shift+[ Shift+]"]
+  expect outcome(keyboard(:linux, us(), [letter("[")]), [pair]) == ["Shift+[ Shift+]"]
+}
+
+test "a pair that differs only by Shift goes on differing by it" {
+  all = [wanting([by_letter("Primary+Z Primary+Shift+Z")])]
+  expect outcome(keyboard(:linux, us(), [letter("Ctrl+Z")]), all) == ["Ctrl+Alt+Z Ctrl+Alt+Shift+Z"]
+}
+
+test "a preference for another system is passed over" {
+  redo = wanting([
+    Preference { ..by_letter("Primary+Y"), systems: ["windows"] },
+    by_letter("Primary+Shift+Z"),
+  ])
+  expect outcome(keyboard(:windows, us()), [redo]) == ["Ctrl+Y"]
+  expect outcome(keyboard(:mac, us()), [redo]) == ["⇧⌘Z"]
+}
+
+test "a command that asks for nothing gets nothing, and that's no setback" {
+  about = Group { commands: [Command { id: "about", title: "About" }] }
+  made = plan(keyboard(:linux, us()), Exclusions {}, [about])
+  expect made.is_complete() and made.setbacks.is_empty() and not made.keymap.is_placed(0)
+}
+
+test "every key is used with every modifier before a command goes without" {
+  // A US keyboard has 47 typing keys, and Ctrl, Alt and Shift can be held in 8 ways.
+  made =
+    plan(keyboard(:linux, us()), Exclusions {}, List.filled(47 * 8 + 1, wanting([by_letter("`")])))
+  expect made.keymap.placements.count(placement => placement.chords.is_empty()) == 1
+  expect not made.is_complete()
+}
+
+test "a setback says what was in the way of the first preference" {
+  all = [wanting([by_letter("B")]), wanting([by_letter("B")]), wanting([by_letter("ö")])]
+  made = plan(keyboard(:linux, us()), Exclusions {}, all)
+  expect made.setbacks.map(setback => (setback.at, setback.obstacle))
+    == [(1, :taken(chord("B"), 0)), (2, :unreachable)]
+  expect made.keymap.is_placed(1) and not made.keymap.is_placed(2)
+}
