@@ -1,0 +1,129 @@
+import ./samples { letter, position }
+
+const machines = """
+  system gnome linux GNOME Desktop
+    reserve letter Alt+Tab Primary+Q
+    reserve position Ctrl+`
+    reserve modifiers Meta
+  system macos mac macOS
+  layout de iso German
+    keys  (^) 1 2 3 4 5 6 7 8 9 0 ß (´)
+    keys  q w e r t z u i o p ü +
+    shift Q W E R T Z U I O P Ü *
+    altgr @ -- € -- -- -- -- -- -- -- -- ~
+    keys  a s d f g h j k l ö ä #
+    keys  < y x c v b n m , . -
+  layout us ansi US
+    on macos
+    keys ` 1 2 3 4 5 6 7 8 9 0 - =
+    keys q w e r t y u i o p [ ] \\
+    keys a s d f g h j k l ; '
+    keys z x c v b n m , . /
+  """
+
+const commands = """
+  command smaller Smaller Brush
+    letter [ ]
+    with larger Larger Brush
+    in brush eraser
+    position Alt+, Alt+. on macos
+  command about About
+  exclusive brush eraser
+  modes brush eraser
+  """
+
+fn read(text: Str) -> Description {
+  parse([Source { name: "a", text }, Source { name: "b", text: machines }])
+}
+
+fn complaint(text: Str) -> Text {
+  _ = read(text) catch e { return e.message }
+  "none"
+}
+
+test "commands are read, and may refer to names that come later" {
+  described = read(commands)
+  expect described.exclusions.sets == [["brush", "eraser"]]
+  expect described.groups == [
+    Group {
+      commands: [
+        Command { id: "smaller", title: "Smaller Brush" },
+        Command { id: "larger", title: "Larger Brush" },
+      ],
+      scope: :in_modes(["brush", "eraser"]),
+      preferences: [
+        Preference { shortcuts: [letter("["), letter("]")] },
+        Preference { shortcuts: [position("Alt+,"), position("Alt+.")], systems: ["macos"] },
+      ],
+    },
+    Group { commands: [Command { id: "about", title: "About" }] },
+  ]
+}
+
+test "systems and layouts are read, and combined" {
+  described = read("")
+  expect described.systems[0] == System {
+    id: "gnome",
+    title: "GNOME Desktop",
+    family: :linux,
+    reserved: [
+      :shortcut(letter("Alt+Tab")),
+      :shortcut(letter("Primary+Q")),
+      :shortcut(position("Ctrl+`")),
+      :modifiers(shortcuts.parse_held("Meta")),
+    ],
+  }
+
+  expect described.layouts[0].keycap(:key_e)
+    == layouts.Keycap { plain: :symbol('e'), shifted: :symbol('E'), alt_gr: :symbol('€') }
+  expect described.layouts[0].keycap(:backquote).plain == :dead('^')
+  expect described.keyboards().map(keyboard => "{keyboard.system.id}/{keyboard.layout.id}")
+    == ["gnome/de", "macos/de", "macos/us"]
+}
+
+test "mistakes in commands and modes are located" {
+  expect complaint("tool x")
+    == "a:1: expected modes, exclusive, system, layout or command, but found 'tool'"
+  expect complaint("command x") == "a:1: expected 'command NAME TITLE'"
+  expect complaint("command x X\n with x Y") == "a:2: the command 'x' is already described at a:1"
+  expect complaint("command x X\n in paint") == "a:2: there's no mode named 'paint'"
+  expect complaint("command x X\n in") == "a:2: expected the name of a mode"
+  expect complaint("command x X\n key A")
+    == "a:2: expected letter, position, in or with, but found 'key'"
+  expect complaint("command x X\n letter A on beos") == "a:2: there's no system named 'beos'"
+  expect complaint("command x X\n letter Cmd+A")
+    == "a:2: 'Cmd' isn't Primary, Ctrl, Alt, Shift or Meta"
+  expect complaint("command x X\n with y Y\n letter A")
+    == "a:3: expected 2 shortcuts, one for each command"
+  expect complaint("modes a\nexclusive a a") == "a:2: expected two or more modes"
+  expect complaint("modes a\nexclusive a b") == "a:2: there's no mode named 'b'"
+  expect complaint("modes a\n b") == "a:2: nothing goes below 'modes'"
+}
+
+test "mistakes in systems and layouts are located" {
+  expect complaint("system x beos X") == "a:1: 'beos' isn't windows, mac or linux"
+  expect complaint("system macos mac X") == "b:5: the system 'macos' is already described at a:1"
+  expect complaint("system x mac X\n reserve Meta+Q Meta+H")
+    == "a:2: 'Meta+Q' isn't letter, position or modifiers"
+  expect complaint("layout x big X") == "a:1: 'big' isn't ansi, iso, abnt or jis"
+  expect complaint("layout x iso X") == "a:1: expected 4 'keys' lines, but found 0"
+  rows = " keys a\n".repeat(4)
+  expect complaint("layout x iso X\n{rows}") == "a:2: row 1 of the iso board has 13 keys, not 1"
+  expect complaint("layout x iso X\n shift A\n{rows}")
+    == "a:2: each 'shift' line needs its own 'keys' line above it"
+  expect parse([]) fails Invalid { message: "no system is described" }
+  expect parse([Source { name: "a", text: "system x mac X" }]) fails Invalid {
+    message: "no layout is described for the system 'x'",
+  }
+}
+
+test "a name can't lead out of its folder, or differ from another only by case" {
+  expect complaint("system {each("..", "a/b", "Mac", "mac.")} mac X").contains("can't be a name")
+}
+
+test "a damaged description is read or refused, and doesn't panic" (at: u16, new_byte: u8?) {
+  var bytes = copy "{commands}\n{machines}".bytes
+  index = Int(at) % bytes.size
+  if new_byte is some(byte) { bytes[index] = byte } else { bytes.truncate(index) }
+  _ = parse([Source { name: "a", text: bytes.utf8_lossy() }]) catch _ { return }
+}
