@@ -77,7 +77,7 @@ test "systems and layouts are read, and combined" {
   expect described.layouts[0].keycap(:key_e)
     == layouts.Keycap { plain: :symbol('e'), shifted: :symbol('E'), alt_gr: :symbol('€') }
   expect described.layouts[0].keycap(:backquote).plain == :dead('^')
-  expect described.keyboards().map(keyboard => "{keyboard.system.id}/{keyboard.layout.id}")
+  expect described.keyboards().map(keyboard => keyboard.id())
     == ["gnome/de", "macos/de", "macos/us"]
 }
 

@@ -6,6 +6,8 @@ import ./systems { Reservation, System }
 
 pub data Keyboard { system: System, layout: Layout }
 
+pub fn Keyboard.id(self) -> Text { "{@system.id}/{@layout.id}" }
+
 // Returns the chord that a shortcut asks for, or none if the layout can't type its letter.
 pub fn Keyboard.resolve(self, shortcut: Shortcut) -> Chord? {
   :letter(letter) = shortcut.target else return @us_position(shortcut)

@@ -1,0 +1,75 @@
+# Each layout has four rows, from the digits down. (^) is a dead key, and -- types nothing.
+
+layout us ansi English (US)
+  keys  `   1   2   3   4   5   6   7   8   9   0   -   =
+  shift ~   !   @   #   $   %   ^   &   *   (   )   _   +
+  keys  q   w   e   r   t   y   u   i   o   p   [   ]   \
+  shift Q   W   E   R   T   Y   U   I   O   P   {   }   |
+  keys  a   s   d   f   g   h   j   k   l   ;   '
+  shift A   S   D   F   G   H   J   K   L   :   "
+  keys  z   x   c   v   b   n   m   ,   .   /
+  shift Z   X   C   V   B   N   M   <   >   ?
+
+layout dvorak ansi English (Dvorak)
+  keys  `   1   2   3   4   5   6   7   8   9   0   [   ]
+  shift ~   !   @   #   $   %   ^   &   *   (   )   {   }
+  keys  '   ,   .   p   y   f   g   c   r   l   /   =   \
+  shift "   <   >   P   Y   F   G   C   R   L   ?   +   |
+  keys  a   o   e   u   i   d   h   t   n   s   -
+  shift A   O   E   U   I   D   H   T   N   S   _
+  keys  ;   q   j   k   x   b   m   w   v   z
+  shift :   Q   J   K   X   B   M   W   V   Z
+
+layout de iso German
+  on windows gnome
+  keys  (^) 1   2   3   4   5   6   7   8   9   0   ß   (´)
+  shift °   !   "   §   $   %   &   /   (   )   =   ?   (`)
+  altgr --  --  ²   ³   --  --  --  {   [   ]   }   \   --
+  keys  q   w   e   r   t   z   u   i   o   p   ü   +
+  shift Q   W   E   R   T   Z   U   I   O   P   Ü   *
+  altgr @   --  €   --  --  --  --  --  --  --  --  ~
+  keys  a   s   d   f   g   h   j   k   l   ö   ä   #
+  shift A   S   D   F   G   H   J   K   L   Ö   Ä   '
+  keys  <   y   x   c   v   b   n   m   ,   .   -
+  shift >   Y   X   C   V   B   N   M   ;   :   _
+  altgr |   --  --  --  --  --  --  µ   --  --  --
+
+# Option types something on every key of a Mac. This lists only what people can't do without.
+layout de-mac iso German (Mac)
+  on macos
+  keys  (^) 1   2   3   4   5   6   7   8   9   0   ß   (´)
+  shift °   !   "   §   $   %   &   /   (   )   =   ?   (`)
+  altgr --  --  --  --  --  [   ]   |   {   }   --  --  --
+  keys  q   w   e   r   t   z   u   i   o   p   ü   +
+  shift Q   W   E   R   T   Z   U   I   O   P   Ü   *
+  altgr --  --  €   --  --  --  (¨) --  --  --  --  --
+  keys  a   s   d   f   g   h   j   k   l   ö   ä   #
+  shift A   S   D   F   G   H   J   K   L   Ö   Ä   '
+  altgr --  --  --  --  --  --  --  --  @   --  --  --
+  keys  <   y   x   c   v   b   n   m   ,   .   -
+  shift >   Y   X   C   V   B   N   M   ;   :   _
+  altgr --  --  --  --  --  --  (~) --  --  --  --
+
+layout fr iso French (AZERTY)
+  on windows gnome
+  keys  ²   &   é   "   '   (   -   è   _   ç   à   )   =
+  shift --  1   2   3   4   5   6   7   8   9   0   °   +
+  altgr --  --  (~) #   {   [   |   (`) \   ^   @   ]   }
+  keys  a   z   e   r   t   y   u   i   o   p   (^) $
+  shift A   Z   E   R   T   Y   U   I   O   P   (¨) £
+  altgr --  --  €   --  --  --  --  --  --  --  --  ¤
+  keys  q   s   d   f   g   h   j   k   l   m   ù   *
+  shift Q   S   D   F   G   H   J   K   L   M   %   µ
+  keys  <   w   x   c   v   b   n   ,   ;   :   !
+  shift >   W   X   C   V   B   N   ?   .   /   §
+
+layout ru ansi Russian
+  on windows gnome
+  keys  ё   1   2   3   4   5   6   7   8   9   0   -   =
+  shift Ё   !   "   №   ;   %   :   ?   *   (   )   _   +
+  keys  й   ц   у   к   е   н   г   ш   щ   з   х   ъ   \
+  shift Й   Ц   У   К   Е   Н   Г   Ш   Щ   З   Х   Ъ   /
+  keys  ф   ы   в   а   п   р   о   л   д   ж   э
+  shift Ф   Ы   В   А   П   Р   О   Л   Д   Ж   Э
+  keys  я   ч   с   м   и   т   ь   б   ю   .
+  shift Я   Ч   С   М   И   Т   Ь   Б   Ю   ,

@@ -1,0 +1,66 @@
+// Tells contributors which commands missed their first preference, and why.
+import unicode
+import ./keyboards { Keyboard }
+import ./keymaps { Keymap }
+import ./keys { Chord }
+import ./labels
+import ./planner { Plan, Setback }
+
+pub fn text(plan: Plan) -> Text {
+  keymap = plan.keymap
+  var as_preferred = 0, moved = 0, without = 0
+  for at, placement in keymap.placements {
+    if not plan.setbacks.any(setback => setback.at == at) {
+      as_preferred += placement.chords.size
+    } else if keymap.is_placed(at) {
+      moved += placement.chords.size
+    } else {
+      without += placement.group.commands.size
+    }
+  }
+
+  var heading = "{keymap.keyboard.id()}: {as_preferred} as preferred, {moved} moved"
+  if without > 0 { heading.add(", {without} left without a shortcut") }
+  table = unicode.format_table(plan.setbacks.map(setback => row(keymap, setback)), [])
+  "{heading}\n" + table.lines().map(line => "  {line}\n").join("")
+}
+
+fn row(keymap: Keymap, setback: Setback) -> List<Text> {
+  placement = keymap.placements[setback.at]
+  given = placement.chords.map(chord => describe(keymap.keyboard, chord))
+  [
+    placement.group.commands.map(command => command.id).join(" "),
+    if given.is_empty() { "(none)" } else { given.join(" ") },
+    reason(keymap, setback),
+  ]
+}
+
+fn reason(keymap: Keymap, setback: Setback) -> Text {
+  keyboard = keymap.keyboard
+  match setback.obstacle {
+    :unreachable => {
+      awkward = setback.preference.shortcuts.filter_map(shortcut => {
+        if shortcut.target is :letter(letter) and keyboard.resolve(shortcut) is none {
+          "{letter}"
+        } else {
+          none
+        }
+      })
+
+      "there's no easy key for {awkward.join(" ")}"
+    }
+    :repeated(chord) => "{describe(keyboard, chord)} is asked for twice"
+    :refused(chord, refusal) => "{describe(keyboard, chord)} {refusal.reason}"
+    :taken(chord, holder) => {
+      rival = keymap.placements[holder]
+      at = rival.chords.find(chord) else panic("a chord that was given out is never taken back")
+      "{describe(keyboard, chord)} is taken by {rival.group.commands[at].id}"
+    }
+  }
+}
+
+// A key that has no name on this layout goes by its code.
+fn describe(keyboard: Keyboard, chord: Chord) -> Text {
+  labels.label(keyboard, chord)
+    else (labels.prefix(keyboard.system.family, chord.modifiers) + chord.key.code())
+}
