@@ -52,7 +52,7 @@ fn Keyboard.covers(self, reservation: Reservation, chord: Chord) -> Bool {
 }
 
 // Systems differ in where they look for a letter, so this errs on the side of reserving too much:
-// every way to type it, and also its US position unless the layout has a plain key for it.
+// every way to type it, and also its US position if it's harder to type here than there.
 fn Keyboard.covers_letter(self, held: Modifiers, letter: Char, chord: Chord) -> Bool {
   :typing(key) = chord.key else return false
   keycap = @layout.keycap(key)
@@ -66,9 +66,11 @@ fn Keyboard.covers_letter(self, held: Modifiers, letter: Char, chord: Chord) -> 
     if keycap.alt_gr.character() == letter { return true }
   }
 
-  is_us_position = (chord.modifiers == held and key.us_plain == letter)
-    or (chord.modifiers == shifted and key.us_shifted == letter)
-  is_us_position and not @layout.has_plain_key_for(letter)
+  if chord.modifiers == held and key.us_plain == letter {
+    return not @layout.has_plain_key_for(letter)
+  }
+
+  chord.modifiers == shifted and key.us_shifted == letter and @layout.chord_for(letter) is none
 }
 
 // Why a chord can't be a shortcut for any command.

@@ -41,6 +41,11 @@ test "reserving a shifted character leaves the unshifted one free" {
   expect mac.is_reserved(chord("Meta+Shift+/")) and not mac.is_reserved(chord("Meta+/"))
 }
 
+test "a reserved character that only needs Shift, as in the US, leaves its US position free" {
+  mac = keyboard(:mac, french(), [letter("Meta+?")])
+  expect mac.is_reserved(chord("Meta+Shift+M")) and not mac.is_reserved(chord("Meta+Shift+/"))
+}
+
 test "a whole modifier can be reserved" {
   var windows = keyboard(:windows, us())
   windows.system.reserved.push(:modifiers(shortcuts.parse_held("Meta")))
