@@ -3,6 +3,7 @@
 import ./groups { Group }
 import ./keyboards { Keyboard, Refusal }
 import ./keys { Chord }
+import ./labels
 import ./modes { Exclusions, Scope }
 import ./moves { Move }
 
@@ -66,6 +67,17 @@ pub fn Keymap.new(take keyboard: Keyboard, take exclusions: Exclusions, all: [Gr
 }
 
 pub fn Keymap.is_placed(self, at: Size) -> Bool { not @placements[at].chords.is_empty() }
+
+// Returns the menu label of one of a group's commands, or none if it has no shortcut.
+pub fn Keymap.label(self, at: Size, command: Size) -> Text? {
+  require at < @placements.size and command < @placements[at].group.commands.size
+  claim (result is not none) == @is_placed(at)
+  claim if @is_placed(at) {
+    result == labels.label(@keyboard, @placements[at].chords[command])
+  }
+
+  labels.label(@keyboard, try @placements[at].chords.get(command))
+}
 
 // Gives the group at this position its wanted chords, after the move, or says what's in the way.
 pub fn Keymap.place(edit self, at: Size, wanted: [Chord], move: Move) -> Obstacle? {

@@ -1,19 +1,24 @@
-// shortcut-maps FILE...
+// shortcut-maps FILE... [--out FOLDER]
 import cli
 import io
 import system
 import ./description
+import ./exports
+import ./keymaps { Keymap }
 import ./outline { Invalid, Source }
 import ./planner
 import ./report
 
 // Assigns a paint program's shortcuts on every system and keyboard layout that the files describe,
 // and reports the commands that had to move.
-data Options { files: Files }
+data Options {
+  files: Files,
+  out: cli.File?,  // write each keyboard's files in FOLDER/SYSTEM/LAYOUT
+}
 
 type Files = List<cli.File> where it.size > 0
 
-Options is cli.Cli { files as "FILE" }
+Options is cli.Cli { files as "FILE", out as "-o --out FOLDER" }
 
 type Failure = bad_input(Text) | write_failed(Text)
 
@@ -28,12 +33,27 @@ fn read_description(files: [cli.File]) -> description.Description {
   description.parse(sources) catch Invalid(e) { fail Failure.bad_input(e.message) }
 }
 
+fn write_files(out: Path, keymap: Keymap) {
+  folder: Path = "{out}/{keymap.keyboard.system.id}/{keymap.keyboard.layout.id}"
+  files = [("keymap.json", exports.keymap_json(keymap)), ("menu.json", exports.menu_json(keymap))]
+
+  // The old files all go first, so that a run that's cut short can't leave old labels beside a new
+  // keymap.
+  io.make_folders(folder)
+  for (name, _) in files { io.remove("{folder}/{name}") }
+  for (name, contents) in files { io.save("{folder}/{name}", contents) }
+}
+
 // Returns false if a command was left without a shortcut.
 fn run(options: Options) -> Bool {
   described = read_description(options.files)
   var summary = "", is_complete = true
   for keyboard in described.keyboards() {
     plan = planner.plan(keyboard, described.exclusions, described.groups)
+    if options.out is some(out) {
+      write_files(out.path(), plan.keymap) catch e { fail Failure.write_failed(e.unquoted()) }
+    }
+
     summary.add(report.text(plan))
     if not plan.is_complete() { is_complete = false }
   }

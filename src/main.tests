@@ -1,5 +1,6 @@
 // These tests run the real main on a simulated machine.
-import server/scenarios { CommandResult, run_command, start_command, write_file }
+import json
+import server/scenarios { CommandResult, read_file, run_command, start_command, write_file }
 
 const french = """
   system windows windows Windows
@@ -101,5 +102,43 @@ test "a reader that goes away ends the tool with 141" with scenarios {
     process = start_command("paint fr")
     process.close_output()
     expect process.wait_for_exit(1m) == 141
+  })
+}
+
+test "the keymap names positions, and the menu names what's printed on them" with scenarios {
+  with_tool(() => {
+    expect run_command("paint fr --out maps").exit_code == 0
+    expect read_file("maps/windows/fr/keymap.json")
+      == json.pretty(
+        `{"system":"windows","layout":"fr","bindings":[`
+          + `{"command":"undo","key":"KeyW","modifiers":["Ctrl"],"modes":[]},`
+          + `{"command":"smaller","key":"Minus","modifiers":[],"modes":["brush"]},`
+          + `{"command":"larger","key":"Equal","modifiers":[],"modes":["brush"]}]}`
+      ) + "\n"
+    expect read_file("maps/windows/fr/menu.json")
+      == json.pretty(
+        `{"system":"windows","layout":"fr","items":[`
+          + `{"command":"undo","title":"Undo","shortcut":"Ctrl+Z"},`
+          + `{"command":"smaller","title":"Smaller Brush","shortcut":")"},`
+          + `{"command":"larger","title":"Larger Brush","shortcut":"="},`
+          + `{"command":"about","title":"About"}]}`
+      ) + "\n"
+  })
+}
+
+test "a mistake in the description leaves the old files alone" with scenarios {
+  with_tool(() => {
+    expect run_command("paint fr --out maps").exit_code == 0
+    before = read_file("maps/windows/fr/keymap.json")
+    write_file("paint", "command undo")
+    expect run_command("paint fr --out maps").exit_code == 2
+    expect read_file("maps/windows/fr/keymap.json") == before
+  })
+}
+
+test "output that can't be written ends the tool with 3" with scenarios {
+  with_tool(() => {
+    write_file("maps", "a file")
+    expect run_command("paint fr --out maps").exit_code == 3
   })
 }
