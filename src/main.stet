@@ -37,9 +37,10 @@ fn write_files(out: Path, keymap: Keymap) {
   folder: Path = "{out}/{keymap.keyboard.system.id}/{keymap.keyboard.layout.id}"
   files = [("keymap.json", exports.keymap_json(keymap)), ("menu.json", exports.menu_json(keymap))]
 
-  // The old files all go first, so that a run that's cut short can't leave old labels beside a new
-  // keymap.
+  // One run's labels must never be left beside another's keymap. So runs take turns, and the old
+  // files all go first, in case this one is cut short.
   io.make_folders(folder)
+  _lock = io.lock("{folder}/")
   for (name, _) in files { io.remove("{folder}/{name}") }
   for (name, contents) in files { io.save("{folder}/{name}", contents) }
 }

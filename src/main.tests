@@ -1,6 +1,8 @@
 // These tests run the real main on a simulated machine.
 import json
-import server/scenarios { CommandResult, read_file, run_command, start_command, write_file }
+import server/scenarios {
+  CommandResult, check_concurrent, read_file, run_command, start_command, write_file,
+}
 
 const french = """
   system windows windows Windows
@@ -140,5 +142,23 @@ test "output that can't be written ends the tool with 3" with scenarios {
   with_tool(() => {
     write_file("maps", "a file")
     expect run_command("paint fr --out maps").exit_code == 3
+  })
+}
+
+test "two runs at once leave the files of one of them" with scenarios {
+  with_tool(() => {
+    write_file("other", "command undo Undo\n  letter F9")
+    check_concurrent("paint fr --out maps", "other fr --out maps")
+  })
+}
+
+test "whatever fails, old labels are never left beside a new keymap" with scenarios {
+  with_tool(() => {
+    expect run_command("paint fr --out maps").exit_code == 0
+    write_file("other", "command undo Undo\n  letter F9")
+    simulate(() => _ = run_command("other fr --out maps"))
+
+    files = ["keymap.json", "menu.json"].filter_map(name => read_file("maps/windows/fr/{name}"))
+    expect files.all(file => file.contains(`"F9"`)) or files.all(file => file.contains(`"larger"`))
   })
 }
