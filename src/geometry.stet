@@ -1,0 +1,66 @@
+// Where keys are in the picture. It's a compact keyboard, with the navigation keys in its top and
+// bottom rows, so that each key has room for its commands on one sheet.
+import ./keys { Key, Modifiers, NamedKey }
+import ./layouts { Board }
+
+// Widths are in quarters of an ordinary key, and heights are in rows.
+pub const width = 60
+pub const height = 6
+
+pub type Face = key(Key) | modifier(Modifiers) | caps_lock
+pub data Spot { face: Face, x: Int, y: Int, wide: Int = 4, tall: Int = 1 }
+
+pub fn spots(board: Board) -> List<Spot> {
+  var all: List<Spot> = [named(:escape, 0, 0), named(:insert, 52, 0), named(:delete, 56, 0)]
+  for number in 1..=12 {
+    all.push(Spot { face: :key(:function(number)), x: 4 * number, y: 0 })
+  }
+
+  for row, stagger in [0, 2, 3, 5] {
+    for key in board.row(row) {
+      x = stagger + 4 * Int(board.place(key).column)
+      wide = if board is :ansi and key is :backslash { 6 } else { 4 }
+      all.push(Spot { face: :key(:typing(key)), x, y: row + 1, wide })
+    }
+  }
+
+  all + beside_typing_keys(board) + bottom_row()
+}
+
+fn beside_typing_keys(board: Board) -> List<Spot> {
+  backspace_x = if layouts.has_key(board, :intl_yen) { 56 } else { 52 }
+  left_shift_end = if layouts.has_key(board, :intl_backslash) { 5 } else { 9 }
+  right_shift_x = if layouts.has_key(board, :intl_ro) { 53 } else { 49 }
+  shift = Face.modifier(Modifiers { shift: true })
+  [
+    Spot { ..named(:backspace, backspace_x, 1), wide: width - backspace_x },
+    Spot { ..named(:tab, 0, 2), wide: 6 },
+    Spot { face: :caps_lock, x: 0, y: 3, wide: 7 },
+    if board is :ansi {
+      Spot { ..named(:enter, 51, 3), wide: 9 }
+    } else {
+      Spot { ..named(:enter, 55, 2), wide: 5, tall: 2 }
+    },
+    Spot { face: shift, x: 0, y: 4, wide: left_shift_end },
+    Spot { face: shift, x: right_shift_x, y: 4, wide: width - right_shift_x },
+  ]
+}
+
+fn bottom_row() -> List<Spot> {
+  var row: List<Spot> = [Spot { ..named(:space, 12, 5), wide: 16 }]
+  for at, modifier in [
+    Modifiers { ctrl: true },
+    Modifiers { meta: true },
+    Modifiers { alt: true },
+  ] {
+    row.push(Spot { face: :modifier(modifier), x: 4 * at, y: 5 })
+  }
+
+  for at, key in [NamedKey.home, :end, :page_up, :page_down, :left, :up, :down, :right] {
+    row.push(named(key, 28 + 4 * at, 5))
+  }
+
+  row
+}
+
+fn named(key: NamedKey, x: Int, y: Int) -> Spot { Spot { face: :key(:named(key)), x, y } }
