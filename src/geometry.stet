@@ -2,6 +2,7 @@
 // bottom rows, so that each key has room for its commands on one sheet.
 import ./keys { Key, Modifiers, NamedKey }
 import ./layouts { Board }
+import ./systems { Family }
 
 // Widths are in quarters of an ordinary key, and heights are in rows.
 pub const width = 60
@@ -10,7 +11,7 @@ pub const height = 6
 pub type Face = key(Key) | modifier(Modifiers) | caps_lock
 pub data Spot { face: Face, x: Int, y: Int, wide: Int = 4, tall: Int = 1 }
 
-pub fn spots(board: Board) -> List<Spot> {
+pub fn spots(board: Board, family: Family) -> List<Spot> {
   var all: List<Spot> = [named(:escape, 0, 0), named(:insert, 52, 0), named(:delete, 56, 0)]
   for number in 1..=12 {
     all.push(Spot { face: :key(:function(number)), x: 4 * number, y: 0 })
@@ -24,7 +25,7 @@ pub fn spots(board: Board) -> List<Spot> {
     }
   }
 
-  all + beside_typing_keys(board) + bottom_row()
+  all + beside_typing_keys(board) + bottom_row(family)
 }
 
 fn beside_typing_keys(board: Board) -> List<Spot> {
@@ -46,13 +47,13 @@ fn beside_typing_keys(board: Board) -> List<Spot> {
   ]
 }
 
-fn bottom_row() -> List<Spot> {
+fn bottom_row(family: Family) -> List<Spot> {
   var row: List<Spot> = [Spot { ..named(:space, 12, 5), wide: 16 }]
-  for at, modifier in [
-    Modifiers { ctrl: true },
-    Modifiers { meta: true },
-    Modifiers { alt: true },
-  ] {
+  ctrl = Modifiers { ctrl: true }
+  alt = Modifiers { alt: true }
+  meta = Modifiers { meta: true }
+  modifiers = if family is :mac { [ctrl, alt, meta] } else { [ctrl, meta, alt] }
+  for at, modifier in modifiers {
     row.push(Spot { face: :modifier(modifier), x: 4 * at, y: 5 })
   }
 

@@ -1,6 +1,6 @@
 test "each key of the board is drawn once" {
   board = each(Board.all)
-  drawn = spots(board)
+  drawn = spots(board, each(Family.all))
   for key in keys.all_keys() {
     is_missing = key is :typing(typing) and not layouts.has_key(board, typing)
     expect drawn.count(spot => spot.face == :key(key)) == if is_missing { 0 } else { 1 }
@@ -9,7 +9,7 @@ test "each key of the board is drawn once" {
 
 test "keys stay inside the keyboard, and don't overlap" {
   var covered = Set<(Int, Int)>()
-  for spot in spots(each(Board.all)) {
+  for spot in spots(each(Board.all), each(Family.all)) {
     for x in spot.x..spot.x + spot.wide {
       for y in spot.y..spot.y + spot.tall {
         expect 0 <= x < width and 0 <= y < height and not covered.has((x, y))

@@ -6,6 +6,7 @@ import ./description
 import ./exports
 import ./keymaps { Keymap }
 import ./outline { Invalid, Source }
+import ./picture
 import ./planner
 import ./report
 
@@ -35,7 +36,11 @@ fn read_description(files: [cli.File]) -> description.Description {
 
 fn write_files(out: Path, keymap: Keymap) {
   folder: Path = "{out}/{keymap.keyboard.system.id}/{keymap.keyboard.layout.id}"
-  files = [("keymap.json", exports.keymap_json(keymap)), ("menu.json", exports.menu_json(keymap))]
+  files = [
+    ("keymap.json", exports.keymap_json(keymap)),
+    ("menu.json", exports.menu_json(keymap)),
+    ("keyboard.svg", picture.svg(keymap)),
+  ]
 
   // One run's labels must never be left beside another's keymap. So runs take turns, and the old
   // files all go first, in case this one is cut short.

@@ -158,7 +158,10 @@ test "whatever fails, old labels are never left beside a new keymap" with scenar
     write_file("other", "command undo Undo\n  letter F9")
     simulate(() => _ = run_command("other fr --out maps"))
 
-    files = ["keymap.json", "menu.json"].filter_map(name => read_file("maps/windows/fr/{name}"))
-    expect files.all(file => file.contains(`"F9"`)) or files.all(file => file.contains(`"larger"`))
+    files = ["keymap.json", "menu.json", "keyboard.svg"].filter_map(
+      name => read_file("maps/windows/fr/{name}")
+    )
+    old_count = files.count(file => file.lower_ascii().contains("larger"))
+    expect old_count == 0 or old_count == files.size
   })
 }

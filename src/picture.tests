@@ -1,0 +1,43 @@
+import ./groups { Command, Group, Preference }
+import ./modes { Exclusions }
+import ./planner
+import ./samples { french, keyboard, letter }
+
+// Each pair is a command's title and its shortcut.
+fn drawn(family: Family, commands: [(Str, Str)]) -> Text {
+  all = commands.map(((title, shortcut)) => Group {
+    commands: [Command { id: title, title }],
+    preferences: [Preference { shortcuts: [letter(shortcut)] }],
+  })
+
+  svg(planner.plan(keyboard(family, french()), Exclusions {}, all).keymap)
+}
+
+fn key_named(picture: Str, name: Str) -> Text {
+  picture.split_text("<g>").first_where(key => key.contains(">{name}</text>"))?.cut_text("</g>").0
+    else ""
+}
+
+test "a command is on its key, and in the list with its menu label" {
+  picture = drawn(:windows, [("Undo", "Primary+Z")])
+  expect key_named(picture, "Z").contains(">⌃Undo<")
+  expect not key_named(picture, "W").contains("Undo")
+  expect picture.contains(">Ctrl+Z<")
+  expect key_named(drawn(:mac, [("Undo", "Primary+Z")]), "Z").contains(">⌘Undo<")
+}
+
+test "a crowded key says how many more it has, and the list has them all" {
+  picture = drawn(:linux, List.filled(6, ("Brush", "B")))
+  expect key_named(picture, "B").contains(">and 3 more<")
+  expect picture.count(`text-anchor="end" fill="#1c2430"`) == 6
+}
+
+test "titles and legends can't break the markup" {
+  picture = drawn(:linux, [("<b> & co", "B")])
+  expect picture.contains("&lt;b&gt; &amp; co") and picture.contains(">&lt;</text>")
+  expect not picture.contains("<b>")
+}
+
+test "a keyboard with no commands has no list" {
+  expect not drawn(each(Family.all), []).contains("Everywhere")
+}
