@@ -1,6 +1,7 @@
 // The text that names a chord in a menu, such as Ctrl+Shift+Z or ⇧⌘Z.
 import ./keyboards { Keyboard }
-import ./keys { Chord, Modifiers }
+import ./keys { Chord, Key, Modifiers, TypingKey }
+import ./layouts { Layout }
 import ./systems { Family }
 
 // Returns none if the key has no name on this layout.
@@ -10,10 +11,68 @@ pub fn label(keyboard: Keyboard, chord: Chord) -> Text? {
 }
 
 pub fn prefix(family: Family, modifiers: Modifiers) -> Text {
-  var text = ""
-  for at, is_held in [modifiers.ctrl, modifiers.alt, modifiers.shift, modifiers.meta] {
-    if is_held { text.add("{family.names[at]}{family.joiner}") }
-  }
+  word(family.words[0], modifiers.ctrl)
+    + word(family.words[1], modifiers.alt)
+    + word(family.words[2], modifiers.shift)
+    + word(family.words[3], modifiers.meta)
+}
 
-  text
+fn word(text: Str, is_held: Bool) -> Str {
+  if is_held { text } else { "" }
+}
+
+// A label leaves no doubt about which keys to press.
+pub proof fn a_label_names_one_chord(keyboard: Keyboard, a: Chord, b: Chord) {
+  require label(keyboard, a) is not none and label(keyboard, a) == label(keyboard, b)
+
+  claim a == b
+
+  family = keyboard.system.family
+  if keyboard.layout.key_name(a.key) is some(first)
+      and keyboard.layout.key_name(b.key) is some(second) {
+    names_are_bare(family, keyboard.layout, a.key)
+    names_are_bare(family, keyboard.layout, b.key)
+    splits_one_way(family, a.modifiers, first, b.modifiers, second)
+    a_name_has_one_key(keyboard.layout, a.key, b.key)
+  }
+}
+
+// Whether a key's name can't be mistaken for a modifier and then another name.
+spec fn is_bare(family: Family, name: Str) -> Bool {
+  name.size > 0 and every at in 0..4 {
+    not (name.starts_with(family.words[at]) and name.size > family.words[at].size)
+  }
+}
+
+proof fn names_are_bare(family: Family, layout: Layout, key: Key) {
+  claim if layout.key_name(key) is some(name) { is_bare(family, name) } by { cases family }
+}
+
+proof fn splits_one_way(family: Family, a: Modifiers, first: Str, b: Modifiers, second: Str) {
+  require is_bare(family, first) and is_bare(family, second)
+  require prefix(family, a) + first == prefix(family, b) + second
+
+  claim a == b and first == second by { cases family }
+}
+
+proof fn a_name_has_one_key(layout: Layout, a: Key, b: Key) {
+  require layout.key_name(a) is not none and layout.key_name(a) == layout.key_name(b)
+
+  claim a == b
+
+  match (a, b) {
+    (:typing(one), :typing(other)) => {
+      prove layout.keycap(one).name() == layout.keycap(other).name()
+      prove TypingKey.all.has(other)
+      prove one == other
+    }
+    (:typing(_), :function(_)) => prove false
+    (:function(_), :typing(_)) => prove false
+    (:typing(_), :named(named)) => prove false by { cases named }
+    (:named(named), :typing(_)) => prove false by { cases named }
+    (:function(one), :function(other)) => prove one == other
+    (:function(_), :named(named)) => prove false by { cases named }
+    (:named(named), :function(_)) => prove false by { cases named }
+    (:named(one), :named(other)) => prove one == other by { cases one }
+  }
 }

@@ -2,11 +2,12 @@
 import ./keys { Modifiers }
 import ./shortcuts { Held, Shortcut }
 
-// `alt_gr` is the modifiers that act as AltGr, and `joiner` follows each modifier in a label.
-pub table Family | primary: Modifiers       | alt_gr: Modifiers?                  | names: [Str; 4]                   | joiner: Str {
-  windows        | Modifiers { ctrl: true } | Modifiers { ctrl: true, alt: true } | ["Ctrl", "Alt", "Shift", "Win"]   | "+"
-  mac            | Modifiers { meta: true } | Modifiers { alt: true }             | ["⌃", "⌥", "⇧", "⌘"]              | ""
-  linux          | Modifiers { ctrl: true } | none                                | ["Ctrl", "Alt", "Shift", "Super"] | "+"
+// `alt_gr` is the modifiers that act as AltGr, and `words` is how a label writes Ctrl, Alt, Shift
+// and Meta.
+pub table Family | primary: Modifiers       | alt_gr: Modifiers?                  | words: [Str; 4] {
+  windows        | Modifiers { ctrl: true } | Modifiers { ctrl: true, alt: true } | ["Ctrl+", "Alt+", "Shift+", "Win+"]
+  mac            | Modifiers { meta: true } | Modifiers { alt: true }             | ["⌃", "⌥", "⇧", "⌘"]
+  linux          | Modifiers { ctrl: true } | none                                | ["Ctrl+", "Alt+", "Shift+", "Super+"]
 }
 
 pub fn Family.modifiers(self, held: Held) -> Modifiers {
