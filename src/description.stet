@@ -102,9 +102,10 @@ fn one_line(block: Block) -> Line {
   block.heading
 }
 
-fn parse_exclusive(line: Line, names: Names) -> List<Text> {
-  if Set.of(line.words).size < 2 { fail line.invalid("expected two or more modes") }
-  names.known(:mode, line.words, line)
+fn parse_exclusive(line: Line, names: Names) -> Set<Text> {
+  exclusive = Set.of(names.known(:mode, line.words, line))
+  if exclusive.size < 2 { fail line.invalid("expected two or more modes") }
+  exclusive
 }
 
 fn parse_system(block: Block, edit names: Names) -> System {

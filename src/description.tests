@@ -43,7 +43,7 @@ fn complaint(text: Str) -> Text {
 
 test "commands are read, and may refer to names that come later" {
   described = read(commands)
-  expect described.exclusions.sets == [["brush", "eraser"]]
+  expect described.exclusions.sets == [Set.of(["brush", "eraser"])]
   expect described.groups == [
     Group {
       commands: [

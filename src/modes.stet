@@ -4,7 +4,7 @@
 pub type Scope = everywhere | in_modes(List<Text>)
 
 // At most one mode of each set is on at a time. Any other modes may be on together.
-pub data Exclusions { sets: List<List<Text>> = [] }
+pub data Exclusions { sets: List<Set<Text>> = [] }
 
 fn Exclusions.separates(self, a: Text, b: Text) -> Bool {
   a != b and @sets.any(set => set.has(a) and set.has(b))

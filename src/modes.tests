@@ -1,5 +1,5 @@
 fn tools() -> Exclusions {
-  Exclusions { sets: [["brush", "eraser", "text"], ["text", "mask"]] }
+  Exclusions { sets: [Set.of(["brush", "eraser", "text"]), Set.of(["text", "mask"])] }
 }
 
 fn scope(modes: Str) -> Scope { :in_modes(modes.words().map(mode => "{mode}")) }

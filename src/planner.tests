@@ -24,9 +24,10 @@ fn wanting(preferences: [Preference], take scope: Scope = :everywhere) -> Group 
 
 // Returns each group's labels.
 fn outcome(board: Keyboard, all: [Group]) -> List<Text> {
-  plan(board, Exclusions { sets: [["brush", "text"]] }, all).keymap.placements.map(placement => {
-    placement.chords.map(given => labels.label(board, given) else "?").join(" ")
-  })
+  plan(board, Exclusions { sets: [Set.of(["brush", "text"])] }, all).keymap.placements
+    .map(placement => {
+      placement.chords.map(given => labels.label(board, given) else "?").join(" ")
+    })
 }
 
 test "the earlier command wins a clash, and the later gets its next preference" {
