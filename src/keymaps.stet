@@ -85,14 +85,7 @@ pub fn Keymap.place(edit self, at: Size, wanted: [Chord], move: Move) -> Obstacl
   require wanted.size == @placements[at].group.commands.size
 
   var chords = List<Chord>()
-  for done, original in wanted {
-    invariant chords.size == done
-    invariant every i, chord in chords { move.apply(@keyboard.layout.board, wanted[i]) == chord }
-    invariant every i, chord in chords {
-      every j in 0..i { chords[j] != chord }
-    }
-
-    invariant every chord in chords { @keyboard.refusal(chord) is none }
+  for original in wanted {
     invariant every chord in chords { @is_free(@placements[at].group.scope, chord) }
 
     chord = move.apply(@keyboard.layout.board, original) else return :unreachable

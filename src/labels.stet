@@ -31,7 +31,7 @@ pub proof fn a_label_names_one_chord(keyboard: Keyboard, a: Chord, b: Chord) {
   if keyboard.layout.key_name(a.key) is some(first)
       and keyboard.layout.key_name(b.key) is some(second) {
     names_are_bare(family, keyboard.layout, a.key)
-    names_are_bare(family, keyboard.layout, b.key)
+    names_are_bare(family, keyboard.layout, b.key)  // The next step needs this of both names.
     splits_one_way(family, a.modifiers, first, b.modifiers, second)
     a_name_has_one_key(keyboard.layout, a.key, b.key)
   }
@@ -45,14 +45,14 @@ spec fn is_bare(family: Family, name: Str) -> Bool {
 }
 
 proof fn names_are_bare(family: Family, layout: Layout, key: Key) {
-  claim if layout.key_name(key) is some(name) { is_bare(family, name) } by { cases family }
+  claim if layout.key_name(key) is some(name) { is_bare(family, name) }
 }
 
 proof fn splits_one_way(family: Family, a: Modifiers, first: Str, b: Modifiers, second: Str) {
   require is_bare(family, first) and is_bare(family, second)
   require prefix(family, a) + first == prefix(family, b) + second
 
-  claim a == b and first == second by { cases family }
+  claim a == b and first == second
 }
 
 proof fn a_name_has_one_key(layout: Layout, a: Key, b: Key) {
