@@ -15,6 +15,9 @@ pub fn Keyboard.resolve(self, shortcut: Shortcut) -> Chord? {
   // Where the alphabet isn't Latin, people expect Ctrl+Z on the key that has Z in the US.
   typed = @layout.chord_for(letter)
     else return if letter is 'a'..='z' { @us_position(shortcut) } else { none }
+
+  // Shift can't be held twice, so there's no Shift+1 where the 1 already needs it.
+  if typed.modifiers.shift and shortcut.held.modifiers.shift { return none }
   @holding(shortcut, typed)
 }
 
@@ -26,12 +29,9 @@ pub fn Keyboard.us_position(self, shortcut: Shortcut) -> Chord? {
   }
 }
 
-// Adds a shortcut's modifiers to the chord that types its letter. Shift can't be held twice, so
-// there's no Shift+1 where the 1 already needs it.
-fn Keyboard.holding(self, shortcut: Shortcut, typed: Chord) -> Chord? {
-  held = @system.family.modifiers(shortcut.held)
-  if held.has_any(typed.modifiers) { return none }
-  Chord { modifiers: held.plus(typed.modifiers), key: typed.key }
+// Adds a shortcut's modifiers to the chord that types its letter.
+fn Keyboard.holding(self, shortcut: Shortcut, typed: Chord) -> Chord {
+  Chord { ..typed, modifiers: @system.family.modifiers(shortcut.held).plus(typed.modifiers) }
 }
 
 pub fn Keyboard.is_reserved(self, chord: Chord) -> Bool {

@@ -85,6 +85,16 @@ test "the report gives each reason, and a command that goes without is an error"
   })
 }
 
+test "a character that's asked for with a Shift that it already needs gets a fallback"
+    with scenarios {
+  with_tool(() => {
+    write_file("help", "command help Help\n  letter Shift+£\n  letter Shift+?")
+    expect run_command("help fr") == CommandResult {
+      stdout: "windows/fr: 0 as preferred, 1 moved\n  help  Shift+!  £ already needs Shift\n",
+    }
+  })
+}
+
 test "input that's missing or wrong ends the tool with 2" with scenarios {
   with_tool(() => {
     expect run_command("x")

@@ -1,5 +1,6 @@
 // Tells contributors which commands missed their first preference, and why.
 import unicode
+import ./groups { Preference }
 import ./keyboards { Keyboard }
 import ./keymaps { Keymap }
 import ./keys { Chord }
@@ -38,17 +39,7 @@ fn row(keymap: Keymap, setback: Setback) -> List<Text> {
 fn reason(keymap: Keymap, setback: Setback) -> Text {
   keyboard = keymap.keyboard
   match setback.obstacle {
-    :unreachable => {
-      awkward = setback.preference.shortcuts.filter_map(shortcut => {
-        if shortcut.target is :letter(letter) and keyboard.resolve(shortcut) is none {
-          "{letter}"
-        } else {
-          none
-        }
-      })
-
-      "there's no easy key for {awkward.join(" ")}"
-    }
+    :unreachable => why_unreachable(keyboard, setback.preference)
     :repeated(chord) => "{describe(keyboard, chord)} is asked for twice"
     :refused(chord, refusal) => "{describe(keyboard, chord)} {refusal.reason}"
     :taken(chord, holder) => {
@@ -57,6 +48,18 @@ fn reason(keymap: Keymap, setback: Setback) -> Text {
       "{describe(keyboard, chord)} is taken by {rival.group.commands[at].id}"
     }
   }
+}
+
+fn why_unreachable(keyboard: Keyboard, preference: Preference) -> Text {
+  var awkward = List<Text>()
+  for shortcut in preference.shortcuts {
+    if shortcut.target is :letter(letter) and keyboard.resolve(shortcut) is none {
+      if keyboard.layout.chord_for(letter) is not none { return "{letter} already needs Shift" }
+      awkward.push("{letter}")
+    }
+  }
+
+  "there's no easy key for {awkward.join(" ")}"
 }
 
 // A key that has no name on this layout goes by its code.
