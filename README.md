@@ -94,6 +94,7 @@ Proved, for any commands, modes, systems and layouts:
   other chord on that keyboard has the same label. That it uses the character printed on the key is
   only tested.
 
-Only tested: reading descriptions, the order of preferences and fallbacks, which keys are awkward,
-the report, and writing the JSON and the picture. test/rules.py checks the rules again from the
-written files alone, on random descriptions of up to about 1,600 commands.
+Only tested: reading descriptions, that a free shortcut is found at all, the order of preferences
+and fallbacks, which keys are awkward, the report, and writing the JSON and the picture.
+test/rules.py checks the rules again from the written files alone, on random descriptions of up to
+about 1,600 commands.

@@ -84,6 +84,11 @@ pub fn Keymap.place(edit self, at: Size, wanted: [Chord], move: Move) -> Obstacl
   require at < @placements.size and not @is_placed(at)
   require wanted.size == @placements[at].group.commands.size
 
+  // The rules go on being about the keyboard, modes and commands that were described.
+  claim identical(@keyboard, old @keyboard) and identical(@exclusions, old @exclusions)
+  claim @placements.size == (old @placements).size
+  claim every other, placement in @placements { placement.group == (old @placements)[other].group }
+
   var chords = List<Chord>()
   for original in wanted {
     invariant every chord in chords { @is_free(@placements[at].group.scope, chord) }
