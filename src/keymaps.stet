@@ -91,6 +91,7 @@ pub fn Keymap.place(edit self, at: Size, wanted: [Chord], move: Move) -> Obstacl
 
   var chords = List<Chord>()
   for original in wanted {
+    // This is why the new chords clash with none that were given out before.
     invariant every chord in chords { @is_free(@placements[at].group.scope, chord) }
 
     chord = move.apply(@keyboard.layout.board, original) else return :unreachable
