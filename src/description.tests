@@ -1,4 +1,6 @@
+import ./keys { Modifiers }
 import ./samples { letter, position }
+import ./shortcuts { Held }
 
 const machines = """
   system gnome linux GNOME Desktop
@@ -79,6 +81,22 @@ test "systems and layouts are read, and combined" {
   expect described.layouts[0].keycap(:backquote).plain == :dead('^')
   expect described.keyboards().map(keyboard => keyboard.id())
     == ["gnome/de", "macos/de", "macos/us"]
+}
+
+test "every word of every reserve line counts" {
+  described = read("""
+    system other linux Other
+      reserve modifiers Meta Ctrl+Alt
+      reserve position Alt+1 Alt+2
+      reserve modifiers Primary+Shift
+    """)
+  expect described.systems[0].reserved == [
+    :modifiers(Held { modifiers: Modifiers { meta: true } }),
+    :modifiers(Held { modifiers: Modifiers { ctrl: true, alt: true } }),
+    :shortcut(position("Alt+1")),
+    :shortcut(position("Alt+2")),
+    :modifiers(Held { modifiers: Modifiers { shift: true }, primary: true }),
+  ]
 }
 
 test "mistakes in commands and modes are located" {

@@ -1,10 +1,11 @@
 // What users are promised, worded from their side. Each holds for every Keymap that can exist.
 import ./keyboards { Keyboard }
 import ./keymaps { Keymap }
-import ./keys { Chord, Modifiers }
+import ./keys { Chord, Modifiers, TypingKey }
 import ./layouts { Board }
 import ./moves { Move }
-import ./shortcuts { Shortcut }
+import ./shortcuts { Held, Shortcut }
+import ./systems { Reservation }
 
 // Whichever modes are on, two active commands that a keystroke triggers are the same command.
 pub proof fn a_keystroke_triggers_one_command(
@@ -41,6 +42,79 @@ pub proof fn a_reserved_shortcut_is_reserved_where_it_lands(
   require keyboard.resolve(shortcut) == chord
 
   claim keyboard.is_reserved(chord)
+}
+
+// A chord that holds reserved modifiers is reserved, whatever its key and whatever else it holds.
+pub proof fn reserved_modifiers_cover_every_chord(keyboard: Keyboard, held: Held, chord: Chord) {
+  require keyboard.system.reserved.has(:modifiers(held))
+  require difference(keyboard.system.family.modifiers(held), chord.modifiers) == Modifiers {}
+
+  claim keyboard.is_reserved(chord)
+}
+
+// A reserved letter is reserved on every key that types it: alone, with Shift or with AltGr.
+pub proof fn a_reserved_letter_is_reserved_however_it_is_typed(
+  keyboard: Keyboard,
+  held: Held,
+  letter: Char,
+  key: TypingKey,
+) {
+  require keyboard.system.reserved.has(:shortcut(Shortcut { held, target: :letter(letter) }))
+
+  spec down = keyboard.system.family.modifiers(held)
+  spec keycap = keyboard.layout.keycap(key)
+  claim if keycap.types(letter) {
+    keyboard.is_reserved(Chord { modifiers: down, key: :typing(key) })
+  }
+
+  claim if keycap.shifted == :symbol(letter) {
+    keyboard.is_reserved(Chord { modifiers: Modifiers { ..down, shift: true }, key: :typing(key) })
+  }
+
+  claim if keycap.alt_gr == :symbol(letter) and keyboard.system.family.alt_gr is some(alt_gr) {
+    keyboard.is_reserved(Chord { modifiers: down.plus(alt_gr), key: :typing(key) })
+  }
+}
+
+// Nothing counts as reserved unless a reservation names its modifiers, and its key if it has one.
+pub proof fn only_a_reservation_reserves(keyboard: Keyboard, chord: Chord) {
+  require keyboard.is_reserved(chord)
+
+  claim any reservation in keyboard.system.reserved { concerns(keyboard, reservation, chord) }
+}
+
+spec fn concerns(keyboard: Keyboard, reservation: Reservation, chord: Chord) -> Bool {
+  family = keyboard.system.family
+  match reservation {
+    :modifiers(held) => difference(family.modifiers(held), chord.modifiers) == Modifiers {}
+    :shortcut(shortcut) => {
+      down = family.modifiers(shortcut.held)
+      match shortcut.target {
+        :position(key) => chord.key == key and chord.modifiers == down
+        :letter(letter) =>
+          chord.key is :typing(key) and might_type(keyboard, key, letter, down, chord.modifiers)
+      }
+    }
+  }
+}
+
+// Whether the key has the letter, here or in the US, at the level that's chosen by holding
+// `pressed` in place of `down`.
+spec fn might_type(
+  keyboard: Keyboard,
+  key: TypingKey,
+  letter: Char,
+  down: Modifiers,
+  pressed: Modifiers,
+) -> Bool {
+  keycap = keyboard.layout.keycap(key)
+  (pressed == down
+      and (keycap.types(letter) or keycap.plain == :dead(letter) or key.us_plain == letter))
+    or (pressed == Modifiers { ..down, shift: true }
+      and (keycap.shifted.character() == letter or key.us_shifted == letter))
+    or (keyboard.system.family.alt_gr is some(alt_gr)
+      and pressed == down.plus(alt_gr)
+      and keycap.alt_gr.character() == letter)
 }
 
 // After a move, two chords are as far apart as they were, and differ by the same modifiers.

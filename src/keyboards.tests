@@ -1,4 +1,5 @@
 import ./samples { chord, french, keyboard, letter, position, russian, us }
+import ./systems { Family }
 
 test "a letter moves with the layout, and a position stays" {
   expect keyboard(:windows, french()).resolve(letter("Primary+Z")) == chord("Ctrl+W")
@@ -51,6 +52,27 @@ test "a whole modifier can be reserved" {
   windows.system.reserved.push(:modifiers(shortcuts.parse_held("Meta")))
   expect windows.is_reserved(chord(each("Meta+E", "Meta+Ctrl+F1")))
   expect not windows.is_reserved(chord("Ctrl+E"))
+}
+
+test "reserving Primary reserves Command on a Mac, and Ctrl elsewhere" {
+  family = each(Family.all)
+  var board = keyboard(family, us())
+  board.system.reserved.push(:modifiers(shortcuts.parse_held("Primary")))
+  expect board.is_reserved(chord("Meta+E")) == (family is :mac)
+  expect board.is_reserved(chord("Ctrl+Shift+Tab")) == (family is not :mac)
+  expect not board.is_reserved(chord(each("E", "Alt+E")))
+}
+
+test "reserving two modifiers together leaves each free by itself" {
+  var linux = keyboard(:linux, us())
+  linux.system.reserved.push(:modifiers(shortcuts.parse_held("Ctrl+Alt")))
+  expect linux.is_reserved(chord(each("Ctrl+Alt+E", "Ctrl+Alt+Shift+F1")))
+  expect not linux.is_reserved(chord(each("Ctrl+E", "Alt+Shift+E")))
+}
+
+test "a reserved letter doesn't cover a key that types nothing" {
+  expect not keyboard(:mac, us(), [letter("Meta+Q")])
+    .is_reserved(chord(each("Meta+Tab", "Meta+F1")))
 }
 
 test "keys that are missing, dead or twins are refused" {

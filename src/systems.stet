@@ -11,6 +11,11 @@ pub table Family | primary: Modifiers       | alt_gr: Modifiers?                
 }
 
 pub fn Family.modifiers(self, held: Held) -> Modifiers {
+  // Primary is Command on a Mac, and Ctrl elsewhere.
+  claim result.ctrl == (held.modifiers.ctrl or (held.primary and self is not :mac))
+  claim result.meta == (held.modifiers.meta or (held.primary and self is :mac))
+  claim result.alt == held.modifiers.alt and result.shift == held.modifiers.shift
+
   if held.primary { held.modifiers.plus(@primary) } else { held.modifiers }
 }
 
