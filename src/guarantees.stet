@@ -26,6 +26,12 @@ pub proof fn a_keystroke_triggers_one_command(
   claim a == b and i == j
 }
 
+pub proof fn every_shortcut_can_be_pressed(keymap: Keymap) {
+  claim every placement in keymap.placements {
+    every chord in placement.chords { keymap.keyboard.can_press(chord) }
+  }
+}
+
 pub proof fn no_reserved_chord_is_taken(keymap: Keymap) {
   claim every placement in keymap.placements {
     every chord in placement.chords { not keymap.keyboard.is_reserved(chord) }

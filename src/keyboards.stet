@@ -83,6 +83,9 @@ pub table Refusal | reason: Str {
 }
 
 pub fn Keyboard.refusal(self, chord: Chord) -> Refusal? {
+  claim (result is none)
+    == (@can_press(chord) and not @is_reserved(chord) and @layout.key_name(chord.key) is not none)
+
   if chord.key is :typing(key) {
     keycap = @layout.keycap(key)
     if keycap.plain is :blank { return :missing_key }
@@ -97,4 +100,20 @@ pub fn Keyboard.refusal(self, chord: Chord) -> Refusal? {
   if @is_reserved(chord) { return :reserved }
   if @layout.key_name(chord.key) is none { return :twin_key }
   none
+}
+
+// Whether the key is there, and pressing the chord neither starts an accent nor types by AltGr.
+pub spec fn Keyboard.can_press(self, chord: Chord) -> Bool {
+  :typing(key) = chord.key else return true
+  keycap = @layout.keycap(key)
+  held = chord.modifiers
+  is_alt_gr = match @system.family {
+    :windows => held.ctrl and held.alt and not held.meta
+    :mac => held.alt and not held.ctrl and not held.meta
+    :linux => false
+  }
+
+  keycap.plain is :symbol(_)
+    and (not held.shift or keycap.shifted is not :dead(_))
+    and (not is_alt_gr or keycap.alt_gr is :blank)
 }

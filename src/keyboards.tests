@@ -81,10 +81,23 @@ test "keys that are missing, dead or twins are refused" {
   expect keyboard(:linux, russian()).refusal(chord("Backslash")) == :twin_key
 }
 
+test "a key that's dead only with Shift is refused only with Shift" {
+  var international = us()
+  international.set_row(0, :shifted, "~ ! @ # $ % (^) & * ( ) _ +".words().list())
+  board = keyboard(each(Family.all), international)
+  expect board.refusal(chord(each("Shift+6", "Ctrl+Shift+6"))) == :dead_key
+  expect board.refusal(chord(each("6", "Ctrl+6", "Shift+7"))) is none
+}
+
 test "modifiers that act as AltGr are left to type the euro sign" {
   expect keyboard(:windows, french()).refusal(chord(each("Ctrl+Alt+E", "Ctrl+Alt+Shift+E")))
     == :types_character
   expect keyboard(:mac, french()).refusal(chord("Alt+E")) == :types_character
   expect keyboard(:windows, french()).refusal(chord(each("Ctrl+Alt+R", "Alt+E"))) is none
   expect keyboard(:linux, french()).refusal(chord("Ctrl+Alt+E")) is none
+}
+
+test "modifiers that act as AltGr are left to start an accent" {
+  expect keyboard(:windows, french()).refusal(chord("Ctrl+Alt+2")) == :types_character
+  expect keyboard(:mac, french()).refusal(chord("Meta+Alt+2")) is none
 }
