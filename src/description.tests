@@ -62,6 +62,24 @@ test "commands are read, and may refer to names that come later" {
   ]
 }
 
+test "a command is active in the modes of all its in lines" {
+  described = read("modes a b c\ncommand x X\n in a\n letter X\n in b c")
+  expect described.groups[0].scope == :in_modes(["a", "b", "c"])
+}
+
+test "every modes and exclusive line counts, and each exclusive line is a set of its own" {
+  described = read("modes a b\nexclusive a b\nmodes c\nexclusive b c")
+  expect described.exclusions.sets == [Set.of(["a", "b"]), Set.of(["b", "c"])]
+}
+
+test "a layout is on the systems of all its on lines, and a preference on all that it names" {
+  described = parse([
+    Source { name: "a", text: "{machines}\n  on gnome\ncommand x X\n  letter X on macos gnome" },
+  ])
+  expect described.layouts[1].systems == ["macos", "gnome"]
+  expect described.groups[0].preferences[0].systems == ["macos", "gnome"]
+}
+
 test "systems and layouts are read, and combined" {
   described = read("")
   expect described.systems[0] == System {

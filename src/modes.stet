@@ -21,6 +21,16 @@ pub fn Exclusions.can_overlap(self, a: Scope, b: Scope) -> Bool {
   first.any(one => second.any(other => not @separates(one, other)))
 }
 
+// No shortcut is lost to a clash that can't happen: if two commands count as overlapping, there's a
+// way to switch the modes that makes both active.
+pub proof fn an_overlap_can_happen(exclusions: Exclusions, a: List<Text>, b: List<Text>) {
+  require exclusions.can_overlap(:in_modes(a), :in_modes(b))
+
+  claim any one in a {
+    any other in b { exclusions.allows([one, other]) }
+  }
+}
+
 // Whether the paint program can have exactly these modes on.
 pub spec fn Exclusions.allows(self, on: [Text]) -> Bool {
   every set in @sets {
