@@ -26,6 +26,28 @@ test "a command is on its key, and in the list with its menu label" {
   expect key_named(drawn(:mac, [("Undo", "Primary+Z")]), "Z").contains(">⌘Undo<")
 }
 
+test "a key's line has a mark for each modifier that's held, and for no other" {
+  family = each(Family.all)
+  (ctrl, ctrl_mark) = each(("", ""), ("Ctrl+", "⌃"))
+  (alt, alt_mark) = each(("", ""), ("Alt+", "⌥"))
+  (shift, shift_mark) = each(("", ""), ("Shift+", "⇧"))
+  (meta, meta_mark) = each(("", ""), ("Meta+", if family is :mac { "⌘" } else { "❖" }))
+  picture = drawn(family, [("Undo", "{ctrl}{alt}{shift}{meta}Z")])
+  expect key_named(picture, "Z").contains(">{ctrl_mark}{alt_mark}{shift_mark}{meta_mark}Undo<")
+}
+
+test "the legend says what each mark stands for" {
+  expect drawn(:windows, []).contains(">⌃ Ctrl · ⌥ Alt · ⇧ Shift · ❖ Win<")
+  expect drawn(:linux, []).contains(">⌃ Ctrl · ⌥ Alt · ⇧ Shift · ❖ Super<")
+  expect drawn(:mac, []).contains(">⌃ Control · ⌥ Option · ⇧ Shift · ⌘ Command<")
+}
+
+test "a long title is shortened, but never its marks or its label" {
+  picture = drawn(:linux, [("W".repeat(60), "Ctrl+Alt+Shift+Meta+Backspace")])
+  expect key_named(picture, "Backspace").contains(">⌃⌥⇧❖WWW")
+  expect picture.contains(">Ctrl+Alt+Shift+Super+Backspace<") and picture.count("W…<") == 2
+}
+
 test "a crowded key says how many more it has, and the list has them all" {
   picture = drawn(:linux, List.filled(6, ("Brush", "B")))
   expect key_named(picture, "B").contains(">and 3 more<")
