@@ -26,6 +26,8 @@ SPEC.md is a short brief, so these were decided without the owner.
   getting the preference.
 - A character that needs Shift gets it, and a label names the key by what it types alone. So
   `letter Primary+1` is Ctrl+Shift+& in French. Use `position` for digits that shouldn't need Shift.
+- A character that's on several keys means one of them: a key that can be used, if there is one, then
+  one that needs no Shift, and then the first from the top left.
 - A reserved letter covers every way to type it, and also its US position if it's harder to type
   than on a US keyboard.
 - Ctrl+Alt on Windows, and Option on a Mac, act as AltGr. They aren't used on a key that has an

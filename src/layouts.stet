@@ -106,14 +106,53 @@ pub fn Layout.has_plain_key_for(self, letter: Char) -> Bool {
 }
 
 // Returns the chord that types a character without AltGr or a dead key. A capital that needs Shift
-// doesn't count as its letter, since Hebrew has all the Latin ones there.
+// doesn't count as its letter, since Hebrew has all the Latin ones there. A key that has no name
+// can't be used, so it's only returned if no other has the character.
 pub fn Layout.chord_for(self, letter: Char) -> Chord? {
-  if TypingKey.all.first_where(key => @keycap(key).types(letter)) is some(key) {
-    return Chord { modifiers: Modifiers {}, key: :typing(key) }
+  claim if result is some(chord) { @types_by(chord, letter) }
+  claim every chord: Chord {
+    if @types_by(chord, letter) {
+      result is some(found) and (@key_name(chord.key) is none or @key_name(found.key) is not none)
+    }
   }
 
-  key = try TypingKey.all.first_where(key => @keycap(key).shifted == :symbol(letter))
-  Chord { modifiers: Modifiers { shift: true }, key: :typing(key) }
+  ways = @ways_to_type(letter)
+  ways.first_where(chord => @key_name(chord.key) is not none) else ways.first()
+}
+
+// Those without Shift come first.
+fn Layout.ways_to_type(self, letter: Char) -> List<Chord> {
+  claim every chord in result { @types_by(chord, letter) }
+  claim every chord: Chord {
+    if @types_by(chord, letter) { result.has(chord) }
+  }
+
+  plain = chords_where(Modifiers {}, key => @keycap(key).types(letter))
+  shifted = chords_where(Modifiers { shift: true }, key => @keycap(key).shifted == :symbol(letter))
+  plain + shifted
+}
+
+fn chords_where(modifiers: Modifiers, is_wanted: fn(TypingKey) -> Bool) -> List<Chord> {
+  claim every chord in result {
+    chord.modifiers == modifiers and chord.key is :typing(key) and is_wanted(key)
+  }
+
+  claim every key: TypingKey {
+    if is_wanted(key) { result.has(Chord { modifiers, key: :typing(key) }) }
+  }
+
+  prove every key: TypingKey { TypingKey.all.has(key) }
+  TypingKey.all.filter(is_wanted).map(key => Chord { modifiers, key: :typing(key) })
+}
+
+// Whether the chord is a key that types the character, alone or with Shift.
+pub spec fn Layout.types_by(self, chord: Chord, letter: Char) -> Bool {
+  :typing(key) = chord.key else return false
+  keycap = @keycap(key)
+  (chord.modifiers == Modifiers {}
+      and keycap.plain is :symbol(character)
+      and unicode.lower_char(character) == letter)
+    or (chord.modifiers == Modifiers { shift: true } and keycap.shifted == :symbol(letter))
 }
 
 // Returns what a label calls a key. There's no name for a key that's missing or dead, or that

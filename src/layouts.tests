@@ -1,4 +1,4 @@
-import ./samples { french, russian, us }
+import ./samples { chord, french, russian, us }
 
 table row_sizes(board: Board) -> [Int; 4] {
   :ansi => [13, 13, 11, 10]
@@ -26,6 +26,23 @@ test "a character is found on its own key, or with Shift" {
   expect french().chord_for('1')
     == Chord { modifiers: Modifiers { shift: true }, key: :typing(:digit_1) }
   expect french().chord_for('*') == Chord { modifiers: Modifiers {}, key: :typing(:backslash) }
+}
+
+test "a character that's on two keys is found on the one that can be used" {
+  var odd = us()
+  odd.set_row(0, :plain, "(^) 1 2 3 4 5 6 7 8 9 0 ? ?".words().list())
+  odd.set_row(0, :shifted, "* ! @ # $ % ^ & * ( ) _ +".words().list())
+  expect odd.chord_for('*') == chord("Shift+8")
+  expect odd.chord_for('?') == chord("Shift+/")
+  expect odd.chord_for('_') == chord("Shift+-")
+}
+
+test "a character that's on two usable keys is found without Shift, and else on the first" {
+  var odd = us()
+  odd.set_row(3, :plain, "z x c v b n m , . !".words().list())
+  odd.set_row(3, :shifted, "Z X C V B N M < > @".words().list())
+  expect odd.chord_for('!') == chord("/")
+  expect odd.chord_for('@') == chord("Shift+2")
 }
 
 test "a character that's dead, behind AltGr or missing isn't found" {

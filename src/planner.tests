@@ -59,6 +59,13 @@ test "a letter and a position clash only where the layout brings them together" 
   expect outcome(keyboard(:linux, french()), all) == ["Z", "Shift+Z"]
 }
 
+test "a character keeps its shortcut if a dead key has it too" {
+  var odd = us()
+  odd.set_row(0, :plain, "(^) 1 2 3 4 5 6 7 8 9 0 - =".words().list())
+  odd.set_row(0, :shifted, "* ! @ # $ % ^ & * ( ) _ +".words().list())
+  expect outcome(keyboard(:linux, odd), [wanting([by_letter("Ctrl+*")])]) == ["Ctrl+Shift+8"]
+}
+
 test "the brackets keep their position if it's usable, and else move next door together" {
   all = [wanting([by_letter("[ ]")])]
   expect outcome(keyboard(:linux, us()), all) == ["[ ]"]
