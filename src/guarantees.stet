@@ -1,7 +1,7 @@
 // What users are promised, worded from their side. Each holds for every Keymap that can exist.
 import ./keyboards { Keyboard }
 import ./keymaps { Keymap }
-import ./keys { Chord, Modifiers, TypingKey }
+import ./keys { Chord, Key, Modifiers, TypingKey }
 import ./layouts { Board }
 import ./moves { Move }
 import ./shortcuts { Held, Shortcut }
@@ -35,6 +35,35 @@ pub proof fn every_shortcut_can_be_pressed(keymap: Keymap) {
 pub proof fn no_reserved_chord_is_taken(keymap: Keymap) {
   claim every placement in keymap.placements {
     every chord in placement.chords { not keymap.keyboard.is_reserved(chord) }
+  }
+}
+
+// A shortcut that follows a position is on that key, with just its own modifiers, on every layout.
+pub proof fn a_position_stays(keyboard: Keyboard, held: Held, key: Key) {
+  claim keyboard.resolve(Shortcut { held, target: :position(key) })
+    == Chord { modifiers: keyboard.system.family.modifiers(held), key }
+}
+
+// A shortcut that follows a letter is on a key that types it, with Shift added if that's needed.
+pub proof fn a_letter_is_followed(keyboard: Keyboard, held: Held, letter: Char) {
+  spec down = keyboard.system.family.modifiers(held)
+  spec found = keyboard.resolve(Shortcut { held, target: :letter(letter) })
+  claim if keyboard.layout.chord_for(letter) is some(typed) {
+    if typed.modifiers.shift and down.shift {
+      found is none
+    } else {
+      found == Chord {
+        modifiers: Modifiers { ..down, shift: down.shift or typed.modifiers.shift },
+        key: typed.key,
+      }
+    }
+  } else if letter is 'a'..='z' {
+    found is some(chord)
+      and chord.modifiers == down
+      and chord.key is :typing(key)
+      and key.us_plain == letter
+  } else {
+    found is none
   }
 }
 

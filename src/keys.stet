@@ -124,6 +124,16 @@ pub data Chord { modifiers: Modifiers, key: Key }
 
 // Returns the chord that types this character on a US keyboard.
 pub fn us_chord(character: Char) -> Chord? {
+  claim if result is some(chord) {
+    chord.key is :typing(key)
+      and ((chord.modifiers == Modifiers {} and key.us_plain == character)
+        or (chord.modifiers == Modifiers { shift: true } and key.us_shifted == character))
+  }
+
+  claim every key: TypingKey {
+    if key.us_plain == character or key.us_shifted == character { result is not none }
+  }
+
   for key in TypingKey.all {
     if key.us_plain == character or key.us_shifted == character {
       return Chord { modifiers: Modifiers { shift: key.us_plain != character }, key: :typing(key) }

@@ -158,6 +158,23 @@ pub spec fn Layout.types_by(self, chord: Chord, letter: Char) -> Bool {
 // Returns what a label calls a key. There's no name for a key that's missing or dead, or that
 // would share its name with another, since a label couldn't tell the user which to press.
 pub fn Layout.key_name(self, key: Key) -> Text? {
+  // It's the character that the key types alone, or else that character's capital.
+  claim if key is :typing(typing) and result is some(name) {
+    @keycap(typing).plain is :symbol(plain)
+      and (name == "{plain}"
+        or (@keycap(typing).shifted is :symbol(capital)
+          and unicode.lower_char(capital) == plain
+          and name == "{capital}"))
+  }
+
+  // A key that types a character only goes without a name if it has a twin.
+  claim if result is none {
+    key is :typing(typing)
+      and (@keycap(typing).plain is not :symbol(_) or any other: TypingKey {
+        other != typing and @keycap(other).name() == @keycap(typing).name()
+      })
+  }
+
   match key {
     :typing(typing) => {
       name = try @keycap(typing).name()
