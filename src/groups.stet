@@ -15,7 +15,7 @@ pub data Group {
   commands: List<Command>,
   scope: Scope = :everywhere,
   preferences: List<Preference> = [],
-}
+} where not commands.is_empty()
 
 pub fn Group.preferences_on(self, system: System) -> List<Preference> {
   @preferences.filter(

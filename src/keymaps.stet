@@ -55,6 +55,13 @@ pub type Keymap {
   claim every at, placement in @placements {
     every chord in placement.chords { is_holder(@holders, chord, at) }
   }
+  claim every chord: Chord {
+    every at: Size {
+      if is_holder(@holders, chord, at) {
+        at < @placements.size and @placements[at].chords.has(chord)
+      }
+    }
+  }
 
 pub type Obstacle =
   | unreachable      // The letter can't be typed, or the move leads nowhere.
@@ -89,18 +96,19 @@ pub fn Keymap.place(edit self, at: Size, wanted: [Chord], move: Move) -> Obstacl
   claim @placements.size == (old @placements).size
   claim every other, placement in @placements { placement.group == (old @placements)[other].group }
 
-  var chords = List<Chord>()
-  for original in wanted {
-    // This is why the new chords clash with none that were given out before.
-    invariant every chord in chords { @is_free(@placements[at].group.scope, chord) }
-
-    chord = move.apply(@keyboard.layout.board, original) else return :unreachable
-    if chords.has(chord) { return :repeated(chord) }
-    if @rival(@placements[at].group.scope, chord) is some(holder) { return :taken(chord, holder) }
-    if @keyboard.refusal(chord) is some(refusal) { return :refused(chord, refusal) }
-    chords.push(chord)
+  // Chords that are free are always given, and nothing else changes.
+  claim (result is none) == (old self).fits(at, wanted, move)
+  claim if result is none {
+    @is_placed(at) and @placements[at].wanted == wanted and @placements[at].move == move
+  } else {
+    identical(self, old self)
   }
 
+  claim every other, placement in @placements {
+    if other != at { placement == (old @placements)[other] }
+  }
+
+  chords = @free_chords(at, wanted, move) catch obstacle { return obstacle }
   record(edit @holders, chords, at)
   edit placement = @placements[at]
   placement.wanted = wanted
@@ -109,23 +117,69 @@ pub fn Keymap.place(edit self, at: Size, wanted: [Chord], move: Move) -> Obstacl
   none
 }
 
+// Returns the wanted chords after the move, or fails with what's in the way of one of them.
+inline fn Keymap.free_chords(self, at: Size, wanted: [Chord], move: Move) -> List<Chord> {
+  require at < @placements.size
+  claim succeeds == @fits(at, wanted, move)
+  claim if succeeds {
+    result.size == wanted.size
+      and every i, chord in result { move.apply(@keyboard.layout.board, wanted[i]) == chord }
+  }
+
+  var chords = List<Chord>()
+  for done, original in wanted {
+    invariant chords.size == done
+      and every i, chord in chords { move.apply(@keyboard.layout.board, wanted[i]) == chord }
+    invariant every i, chord in chords {
+      every j in 0..i { chords[j] != chord }
+    }
+
+    invariant every chord in chords { @keyboard.refusal(chord) is none }
+
+    // This is why the new chords clash with none that were given out before.
+    invariant every chord in chords { @is_free(@placements[at].group.scope, chord) }
+
+    chord = move.apply(@keyboard.layout.board, original) else fail Obstacle.unreachable
+    if chords.has(chord) { fail Obstacle.repeated(chord) }
+    if @rival(@placements[at].group.scope, chord) is some(holder) {
+      fail Obstacle.taken(chord, holder)
+    }
+
+    if @keyboard.refusal(chord) is some(refusal) { fail Obstacle.refused(chord, refusal) }
+    chords.push(chord)
+  }
+
+  chords
+}
+
+// Whether the move takes the wanted chords to different ones, which are all usable and free.
+pub spec fn Keymap.fits(self, at: Int, wanted: [Chord], move: Move) -> Bool {
+  board = @keyboard.layout.board
+  0 <= at < @placements.size and every i, original in wanted {
+    move.apply(board, original) is some(chord)
+      and @keyboard.refusal(chord) is none
+      and @is_free(@placements[at].group.scope, chord)
+      and every j in 0..i { move.apply(board, wanted[j]) != chord }
+  }
+}
+
 spec fn is_holder(holders: Map<Chord, List<Size>>, chord: Chord, at: Int) -> Bool {
   holders.get(chord) is some(positions) and any position in positions { position == at }
 }
 
 fn record(edit holders: Map<Chord, List<Size>>, chords: [Chord], at: Size) {
-  claim every chord in chords { is_holder(holders, chord, at) }
   claim every chord: Chord {
     every other: Size {
-      if is_holder(old holders, chord, other) { is_holder(holders, chord, other) }
+      is_holder(holders, chord, other)
+        == (is_holder(old holders, chord, other) or (other == at and chords.has(chord)))
     }
   }
 
   for done, added in chords {
-    invariant every chord in chords[..done] { is_holder(holders, chord, at) }
     invariant every chord: Chord {
       every other: Size {
-        if is_holder(old holders, chord, other) { is_holder(holders, chord, other) }
+        is_holder(holders, chord, other)
+          == (is_holder(old holders, chord, other) or (other == at and chords[..done].has(chord)))
       }
     }
 
@@ -135,13 +189,13 @@ fn record(edit holders: Map<Chord, List<Size>>, chords: [Chord], at: Size) {
 
 // Returns the position of a group that has the chord, and can be active in this scope.
 fn Keymap.rival(self, scope: Scope, chord: Chord) -> Size? {
-  claim if result is none { @is_free(scope, chord) }
+  claim (result is none) == @is_free(scope, chord)
 
   holders = try @holders.get(chord)
   holders.first_where(holder => @exclusions.can_overlap(scope, @placements[holder].group.scope))
 }
 
-spec fn Keymap.is_free(self, scope: Scope, chord: Chord) -> Bool {
+pub spec fn Keymap.is_free(self, scope: Scope, chord: Chord) -> Bool {
   every placement in @placements {
     if placement.chords.has(chord) { not @exclusions.can_overlap(scope, placement.group.scope) }
   }
