@@ -91,10 +91,7 @@ pub fn Keymap.place(edit self, at: Size, wanted: [Chord], move: Move) -> Obstacl
   require at < @placements.size and not @is_placed(at)
   require wanted.size == @placements[at].group.commands.size
 
-  // The rules go on being about the keyboard, modes and commands that were described.
-  claim identical(@keyboard, old @keyboard) and identical(@exclusions, old @exclusions)
-  claim @placements.size == (old @placements).size
-  claim every other, placement in @placements { placement.group == (old @placements)[other].group }
+  claim @extends(old self)
 
   // Chords that are free are always given, and nothing else changes.
   claim (result is none) == (old self).fits(at, wanted, move)
@@ -115,6 +112,17 @@ pub fn Keymap.place(edit self, at: Size, wanted: [Chord], move: Move) -> Obstacl
   placement.move = move
   placement.chords = chords
   none
+}
+
+// Whether it's about the same keyboard, modes and commands, and has taken no shortcut back.
+pub spec fn Keymap.extends(self, earlier: Keymap) -> Bool {
+  identical(@keyboard, earlier.keyboard)
+    and identical(@exclusions, earlier.exclusions)
+    and @placements.size == earlier.placements.size
+    and every at, before in earlier.placements {
+      @placements[at].group == before.group
+        and (before.chords.is_empty() or @placements[at] == before)
+    }
 }
 
 // Returns the wanted chords after the move, or fails with what's in the way of one of them.

@@ -2,6 +2,8 @@
 //
 // It works in rounds, and every group has its turn in one round before any group has it in the
 // next. So a fallback never takes what another command asked for.
+part planner_rules
+
 import ./groups { Group, Preference }
 import ./keyboards { Keyboard }
 import ./keymaps { Keymap, Obstacle }
@@ -15,12 +17,17 @@ pub data Setback { at: Size, preference: Preference, obstacle: Obstacle }
 pub data Plan { keymap: Keymap, setbacks: List<Setback> }
 
 pub fn plan(keyboard: Keyboard, exclusions: Exclusions, all: [Group]) -> Plan {
+  claim identical(result.keymap.keyboard, keyboard)
+    and identical(result.keymap.exclusions, exclusions)
+  claim result.keymap.placements.size == all.size
+    and every at, group in all { result.keymap.placements[at].group == group }
+  claim partners_set_out_together(result.keymap)
+
   var keymap = Keymap.new(keyboard, exclusions, all)
   preferences = all.map(group => group.preferences_on(keyboard.system))
   setbacks = place_preferences(edit keymap, preferences)
 
-  starts =
-    preferences.map(ranked => ranked.filter_map(preference => fallback_start(keyboard, preference)))
+  starts = fallback_starts(keymap, preferences)
   family = keyboard.system.family
   place_fallbacks(edit keymap, starts, [Move {}])
   place_fallbacks(edit keymap, starts, moves.with_more_modifiers(family))
@@ -30,9 +37,16 @@ pub fn plan(keyboard: Keyboard, exclusions: Exclusions, all: [Group]) -> Plan {
 
 // Tries everyone's first preference, then everyone's second, and so on.
 fn place_preferences(edit keymap: Keymap, preferences: [List<Preference>]) -> List<Setback> {
+  proved require are_preferences_of(keymap, preferences) and partners_set_out_together(keymap)
+  claim keymap.extends(old keymap) and partners_set_out_together(keymap)
+
   var setbacks = List<Setback>()
   for rank in 0..(preferences.map(ranked => ranked.size).max() else 0) {
+    invariant keymap.extends(old keymap) and partners_set_out_together(keymap)
+
     for at, ranked in preferences {
+      invariant keymap.extends(old keymap) and partners_set_out_together(keymap)
+
       preference = ranked.get(rank) else continue
       if keymap.is_placed(at) { continue }
       outcome = if preference.as_written(keymap.keyboard) is some(wanted) {
@@ -50,20 +64,58 @@ fn place_preferences(edit keymap: Keymap, preferences: [List<Preference>]) -> Li
   setbacks
 }
 
+// A group that's already placed needs no starts.
+fn fallback_starts(keymap: Keymap, preferences: [List<Preference>]) -> List<List<List<Chord>>> {
+  proved require are_preferences_of(keymap, preferences)
+  claim are_starts_of(keymap, result)
+
+  var starts = List<List<List<Chord>>>()
+  for at, ranked in preferences {
+    invariant starts.size == at and every done, each_start in starts {
+      every wanted in each_start { is_start(keymap, done, wanted) }
+    }
+
+    starts.push(
+      if keymap.is_placed(at) {
+        []
+      } else {
+        ranked.filter_map(preference => fallback_start(keymap.keyboard, preference))
+      }
+    )
+  }
+
+  starts
+}
+
 // Returns the chords from which a preference's fallbacks set out.
 fn fallback_start(keyboard: Keyboard, preference: Preference) -> List<Chord>? {
+  claim if result is some(chords) { preference.starts_from(keyboard, chords) }
+
   preference.as_written(keyboard) else preference.at_us_positions(keyboard)
 }
 
 fn place_fallbacks(edit keymap: Keymap, starts: [List<List<Chord>>], tries: [Move]) {
+  proved require are_starts_of(keymap, starts) and partners_set_out_together(keymap)
+  claim keymap.extends(old keymap) and partners_set_out_together(keymap)
+
   for at, ranked in starts {
+    invariant keymap.extends(old keymap) and partners_set_out_together(keymap)
+
     if not keymap.is_placed(at) { place_first_that_fits(edit keymap, at, ranked, tries) }
   }
 }
 
 fn place_first_that_fits(edit keymap: Keymap, at: Size, starts: [List<Chord>], tries: [Move]) {
+  proved require at < keymap.placements.size and partners_set_out_together(keymap)
+  proved require every wanted in starts { is_start(keymap, at, wanted) }
+  claim keymap.extends(old keymap) and partners_set_out_together(keymap)
+
   for move in tries {
+    invariant identical(keymap, old keymap)
+
     for wanted in starts {
+      invariant identical(keymap, old keymap)
+
       if keymap.place(at, wanted, move) is none { return }
     }
   }

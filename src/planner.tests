@@ -80,6 +80,17 @@ test "a pair moves together when only one of its keys is taken or reserved" {
   expect outcome(keyboard(:linux, us(), [letter("[")]), [pair]) == ["Shift+[ Shift+]"]
 }
 
+test "if one partner has no easy key, both set out from their US positions" {
+  // In French, Z is at the W position and has an easy key, but ] needs AltGr.
+  expect outcome(keyboard(:linux, french()), [wanting([by_letter("Z ]")])]) == ["W $"]
+  expect outcome(keyboard(:linux, french()), [wanting([by_letter("] Z")])]) == ["$ W"]
+}
+
+test "partners never get their shortcuts from different preferences" {
+  all = [wanting([by_letter("B")]), wanting([by_letter("A B"), by_letter("C D")])]
+  expect outcome(keyboard(:linux, us()), all) == ["B", "C D"]
+}
+
 test "a pair that differs only by Shift goes on differing by it" {
   all = [wanting([by_letter("Primary+Z Primary+Shift+Z")])]
   expect outcome(keyboard(:linux, us(), [letter("Ctrl+Z")]), all) == ["Ctrl+Alt+Z Ctrl+Alt+Shift+Z"]
