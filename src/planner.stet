@@ -22,46 +22,67 @@ pub fn plan(keyboard: Keyboard, exclusions: Exclusions, all: [Group]) -> Plan {
   claim result.keymap.placements.size == all.size
     and every at, group in all { result.keymap.placements[at].group == group }
   claim partners_set_out_together(result.keymap)
+  claim no_free_preference_is_lost(result.keymap)
 
   var keymap = Keymap.new(keyboard, exclusions, all)
   preferences = all.map(group => group.preferences_on(keyboard.system))
   setbacks = place_preferences(edit keymap, preferences)
+  spec preferred = keymap
 
   starts = fallback_starts(keymap, preferences)
   family = keyboard.system.family
   place_fallbacks(edit keymap, starts, [Move {}])
   place_fallbacks(edit keymap, starts, moves.with_more_modifiers(family))
   place_fallbacks(edit keymap, starts, moves.to_other_keys(family))
+  proof turns_stay_fair(preferred, keymap)
   Plan { keymap, setbacks }
 }
 
 // Tries everyone's first preference, then everyone's second, and so on.
 fn place_preferences(edit keymap: Keymap, preferences: [List<Preference>]) -> List<Setback> {
-  proved require are_preferences_of(keymap, preferences) and partners_set_out_together(keymap)
+  proved require are_preferences_of(keymap, preferences)
+  proved require every placement in keymap.placements { placement.chords.is_empty() }
   claim keymap.extends(old keymap) and partners_set_out_together(keymap)
+  claim no_free_preference_is_lost(keymap)
 
   var setbacks = List<Setback>()
-  for rank in 0..(preferences.map(ranked => ranked.size).max() else 0) {
+  ranks = preferences.map(ranked => ranked.size).max() else 0
+  for rank in 0..ranks {
     invariant keymap.extends(old keymap) and partners_set_out_together(keymap)
+    invariant is_fair_before(keymap, rank, 0)
 
     for at, ranked in preferences {
       invariant keymap.extends(old keymap) and partners_set_out_together(keymap)
+      invariant is_fair_before(keymap, rank, at)
 
-      preference = ranked.get(rank) else continue
-      if keymap.is_placed(at) { continue }
-      outcome = if preference.as_written(keymap.keyboard) is some(wanted) {
-        keymap.place(at, wanted, Move {})
-      } else {
-        Obstacle.unreachable
-      }
-
-      if rank == 0 and outcome is some(obstacle) {
-        setbacks.push(Setback { at, preference, obstacle })
+      if take_turn(edit keymap, rank, at, ranked) is some(obstacle) and rank == 0 {
+        setbacks.push(Setback { at, preference: ranked[0], obstacle })
       }
     }
   }
 
   setbacks
+}
+
+// Tries one preference of one group, if it still needs a shortcut, and returns what was in the way.
+fn take_turn(edit keymap: Keymap, rank: Size, at: Size, ranked: [Preference]) -> Obstacle? {
+  proved require at < keymap.placements.size and ranked == preferences_at(keymap, at)
+  proved require partners_set_out_together(keymap) and is_fair_before(keymap, rank, at)
+  claim keymap.extends(old keymap) and partners_set_out_together(keymap)
+  claim is_fair_before(keymap, rank, at + 1)
+
+  preference = ranked.get(rank) else return none
+  if keymap.is_placed(at) { return none }
+  wanted = preference.as_written(keymap.keyboard) else return :unreachable
+  spec before = keymap
+  obstacle = keymap.place(at, wanted, Move {})
+  proof turns_stay_fair(before, keymap)
+  prove if obstacle is not none { had_fair_turn(keymap, rank, at) } by {
+    a_lost_turn_is_fair(before, rank, at, wanted)
+  }
+
+  prove if obstacle is none { won_before(keymap, at, rank, at + 1) }
+  obstacle
 }
 
 // A group that's already placed needs no starts.

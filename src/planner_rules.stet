@@ -27,3 +27,121 @@ spec fn are_starts_of(keymap: Keymap, starts: [List<List<Chord>>]) -> Bool {
     every wanted in ranked { is_start(keymap, at, wanted) }
   }
 }
+
+// Every preference of every group had a fair turn.
+spec fn no_free_preference_is_lost(keymap: Keymap) -> Bool {
+  every at in 0..keymap.placements.size {
+    every rank in 0..preferences_at(keymap, at).size { had_fair_turn(keymap, rank, at) }
+  }
+}
+
+// The group has this preference or a better one. Or else the keyboard rules the preference out, or
+// a group that can be active with this one asked for one of its chords at an earlier turn.
+spec fn had_fair_turn(keymap: Keymap, rank: Int, at: Int) -> Bool {
+  preference = preferences_at(keymap, at).get(rank) else return true
+  won_before(keymap, at, rank, at + 1)
+    or not is_usable(keymap.keyboard, preference)
+    or any other in 0..keymap.placements.size {
+      other != at
+        and is_rival(keymap, other, at, preference)
+        and won_before(keymap, other, rank, at)
+    }
+}
+
+// Whether the winner has exactly the chords of a preference whose turn comes before the given one.
+// Turns go by rank, and then by the order of the groups.
+spec fn won_before(keymap: Keymap, winner: Int, rank: Int, at: Int) -> Bool {
+  placement = keymap.placements.get(winner) else return false
+  not placement.chords.is_empty() and any won, preference in preferences_at(keymap, winner) {
+    is_before(won, winner, rank, at) and preference.asks_for(keymap.keyboard, placement.chords)
+  }
+}
+
+spec fn is_before(rank: Int, at: Int, later_rank: Int, later_at: Int) -> Bool {
+  rank < later_rank or (rank == later_rank and at < later_at)
+}
+
+// Whether the preference's chords all differ, and could be had if there were no other commands.
+spec fn is_usable(keyboard: Keyboard, preference: Preference) -> Bool {
+  every i, shortcut in preference.shortcuts {
+    keyboard.resolve(shortcut) is some(chord)
+      and keyboard.refusal(chord) is none
+      and every j in 0..i { keyboard.resolve(preference.shortcuts[j]) != chord }
+  }
+}
+
+// Whether the other group holds one of the preference's chords, and can be active with this group.
+spec fn is_rival(keymap: Keymap, other: Int, at: Int, preference: Preference) -> Bool {
+  holder = keymap.placements.get(other) else return false
+  asker = keymap.placements.get(at) else return false
+  keymap.exclusions.can_overlap(asker.group.scope, holder.group.scope)
+    and any shortcut in preference.shortcuts {
+      keymap.keyboard.resolve(shortcut) is some(chord) and holder.chords.has(chord)
+    }
+}
+
+// The turns before this one were fair, and nothing has been given out in any other way.
+spec fn is_fair_before(keymap: Keymap, rank: Int, at: Int) -> Bool {
+  every other, placement in keymap.placements {
+    (placement.chords.is_empty() or won_before(keymap, other, rank, at))
+      and every past in 0..preferences_at(keymap, other).size {
+        if is_before(past, other, rank, at) { had_fair_turn(keymap, past, other) }
+      }
+  }
+}
+
+// From a contributor's side: if my first choice can be used, and no command that can be active with
+// mine asks for any of its chords, I get it.
+pub proof fn an_uncontested_first_choice_is_given(keymap: Keymap, at: Size) {
+  require no_free_preference_is_lost(keymap)
+  require at < keymap.placements.size and preferences_at(keymap, at).size > 0
+  require is_usable(keymap.keyboard, preferences_at(keymap, at)[0])
+  require every other, placement in keymap.placements {
+    if other != at
+        and keymap.exclusions.can_overlap(
+          keymap.placements[at].group.scope,
+          placement.group.scope,
+        ) {
+      every preference in preferences_at(keymap, other) {
+        every theirs in preference.shortcuts {
+          every mine in preferences_at(keymap, at)[0].shortcuts {
+            keymap.keyboard.resolve(theirs) != keymap.keyboard.resolve(mine)
+          }
+        }
+      }
+    }
+  }
+
+  claim preferences_at(keymap, at)[0].asks_for(keymap.keyboard, keymap.placements[at].chords)
+
+  prove had_fair_turn(keymap, 0, at)
+}
+
+proof fn turns_stay_fair(earlier: Keymap, later: Keymap) {
+  require later.extends(earlier)
+
+  claim every at in 0..earlier.placements.size {
+    every rank in 0..preferences_at(earlier, at).size {
+      if had_fair_turn(earlier, rank, at) { had_fair_turn(later, rank, at) }
+    }
+  }
+}
+
+proof fn a_lost_turn_is_fair(keymap: Keymap, rank: Size, at: Size, wanted: [Chord]) {
+  require at < keymap.placements.size and keymap.placements[at].chords.is_empty()
+  require rank < preferences_at(keymap, at).size
+  require preferences_at(keymap, at)[rank].asks_for(keymap.keyboard, wanted)
+  require is_fair_before(keymap, rank, at) and not keymap.fits(at, wanted, Move {})
+
+  claim had_fair_turn(keymap, rank, at)
+
+  preference = preferences_at(keymap, at)[rank]
+  scope = keymap.placements[at].group.scope
+  prove every chord in wanted { Move {}.apply(keymap.keyboard.layout.board, chord) == chord }
+  if is_usable(keymap.keyboard, preference) {
+    prove any chord in wanted { not keymap.is_free(scope, chord) }
+    prove any other, placement in keymap.placements {
+      not placement.chords.is_empty() and is_rival(keymap, other, at, preference)
+    }
+  }
+}
