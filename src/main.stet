@@ -52,6 +52,12 @@ fn write_files(out: Path, keymap: Keymap) {
 
 // Returns false if a command was left without a shortcut.
 fn run(options: Options) -> Bool {
+  claim if succeeds {
+    every planner.plan(_, _, _) returned plan {
+      if result { plan.is_complete() }
+    }
+  }
+
   described = read_description(options.files)
   var summary = "", is_complete = true
   for keyboard in described.keyboards() {
@@ -73,6 +79,10 @@ fn report_error(exit_code: u8, message: Str) -> u8 {
 }
 
 fn main() -> u8 {
+  claim if result == 0 {
+    every planner.plan(_, _, _) returned plan { plan.is_complete() }
+  }
+
   options = cli.read<Options>("shortcut-maps") catch e { return cli.report(e) }
   is_complete = run(options) catch failure {
     return match failure {

@@ -85,6 +85,32 @@ test "the report gives each reason, and a command that goes without is an error"
   })
 }
 
+test "a pair that goes without on one keyboard is an error, though a later one has room"
+    with scenarios {
+  with_tool(() => {
+    write_file("linux", "system linux linux Linux")
+    write_file(
+      "pair",
+      """
+        command one One
+          with two Two
+          letter ö ä on windows
+          letter F1 F2 on linux
+        """,
+    )
+    expect run_command("pair fr linux") == CommandResult {
+      exit_code: 1,
+      stdout: """
+        windows/fr: 0 as preferred, 0 moved, 2 left without a shortcut
+          one two  (none)  there's no easy key for ö ä
+        linux/fr: 2 as preferred, 0 moved
+
+        """,
+      stderr: "shortcut-maps: some commands were left without a shortcut\n",
+    }
+  })
+}
+
 test "a character that's asked for with a Shift that it already needs gets a fallback"
     with scenarios {
   with_tool(() => {

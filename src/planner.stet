@@ -14,7 +14,8 @@ import ./moves { Move }
 // Why the group at this position didn't get its first preference.
 pub data Setback { at: Size, preference: Preference, obstacle: Obstacle }
 
-pub data Plan { keymap: Keymap, setbacks: List<Setback> }
+pub type Plan { pub readonly keymap: Keymap, pub readonly setbacks: List<Setback> }
+  claim has_setbacks_before(@keymap, @setbacks, @keymap.placements.size)
 
 pub fn plan(keyboard: Keyboard, exclusions: Exclusions, all: [Group]) -> Plan {
   claim identical(result.keymap.keyboard, keyboard)
@@ -44,16 +45,19 @@ fn place_preferences(edit keymap: Keymap, preferences: [List<Preference>]) -> Li
   proved require every placement in keymap.placements { placement.chords.is_empty() }
   claim keymap.extends(old keymap) and partners_set_out_together(keymap)
   claim no_free_preference_is_lost(keymap)
+  claim has_setbacks_before(keymap, result, keymap.placements.size)
 
   var setbacks = List<Setback>()
   ranks = preferences.map(ranked => ranked.size).max() else 0
   for rank in 0..ranks {
     invariant keymap.extends(old keymap) and partners_set_out_together(keymap)
     invariant is_fair_before(keymap, rank, 0)
+    invariant has_setbacks_before(keymap, setbacks, if rank == 0 { 0 } else { preferences.size })
 
     for at, ranked in preferences {
       invariant keymap.extends(old keymap) and partners_set_out_together(keymap)
       invariant is_fair_before(keymap, rank, at)
+      invariant has_setbacks_before(keymap, setbacks, if rank == 0 { at } else { preferences.size })
 
       if take_turn(edit keymap, rank, at, ranked) is some(obstacle) and rank == 0 {
         setbacks.push(Setback { at, preference: ranked[0], obstacle })
@@ -70,6 +74,7 @@ fn take_turn(edit keymap: Keymap, rank: Size, at: Size, ranked: [Preference]) ->
   proved require partners_set_out_together(keymap) and is_fair_before(keymap, rank, at)
   claim keymap.extends(old keymap) and partners_set_out_together(keymap)
   claim is_fair_before(keymap, rank, at + 1)
+  claim if result is none and rank < ranked.size { won_before(keymap, at, rank, at + 1) }
 
   preference = ranked.get(rank) else return none
   if keymap.is_placed(at) { return none }
@@ -143,4 +148,15 @@ fn place_first_that_fits(edit keymap: Keymap, at: Size, starts: [List<Chord>], t
 }
 
 // Whether every command that asked for a shortcut has one.
-pub fn Plan.is_complete(self) -> Bool { @setbacks.all(setback => @keymap.is_placed(setback.at)) }
+pub fn Plan.is_complete(self) -> Bool {
+  claim result == every at in 0..@keymap.placements.size { not @goes_without(at) }
+
+  @setbacks.all(setback => @keymap.is_placed(setback.at))
+}
+
+// Whether the group asked for a shortcut on this system, and has none.
+pub spec fn Plan.goes_without(self, at: Int) -> Bool {
+  preferences_at(@keymap, at).size > 0
+    and @keymap.placements.get(at) is some(placement)
+    and placement.chords.is_empty()
+}

@@ -28,6 +28,17 @@ spec fn are_starts_of(keymap: Keymap, starts: [List<List<Chord>>]) -> Bool {
   }
 }
 
+// Of the groups before `end`, each that missed its first preference has a setback. One that asked
+// for nothing never has.
+spec fn has_setbacks_before(keymap: Keymap, setbacks: [Setback], end: Int) -> Bool {
+  (every setback in setbacks { preferences_at(keymap, setback.at).size > 0 })
+    and every at in 0..end {
+      preferences_at(keymap, at).size == 0
+        or won_before(keymap, at, 1, 0)
+        or any setback in setbacks { setback.at == at }
+    }
+}
+
 // Every preference of every group had a fair turn.
 spec fn no_free_preference_is_lost(keymap: Keymap) -> Bool {
   every at in 0..keymap.placements.size {

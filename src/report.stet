@@ -1,6 +1,6 @@
 // Tells contributors which commands missed their first preference, and why.
 import unicode
-import ./groups { Preference }
+import ./groups { Group, Preference }
 import ./keyboards { Keyboard }
 import ./keymaps { Keymap }
 import ./keys { Chord }
@@ -22,15 +22,30 @@ pub fn text(plan: Plan) -> Text {
 
   var heading = "{keymap.keyboard.id()}: {as_preferred} as preferred, {moved} moved"
   if without > 0 { heading.add(", {without} left without a shortcut") }
-  table = unicode.format_table(plan.setbacks.map(setback => row(keymap, setback)), [])
+  table = unicode.format_table(rows(plan), [])
   "{heading}\n" + table.lines().map(line => "  {line}\n").join("")
 }
+
+fn rows(plan: Plan) -> List<List<Text>> {
+  // Every command that's left without a shortcut is named.
+  claim every at, placement in plan.keymap.placements {
+    if plan.goes_without(at) {
+      any cells in result {
+        cells.size == 3 and cells[0] == names(placement.group) and cells[1] == "(none)"
+      }
+    }
+  }
+
+  plan.setbacks.map(setback => row(plan.keymap, setback))
+}
+
+fn names(group: Group) -> Text { group.commands.map(command => command.id).join(" ") }
 
 fn row(keymap: Keymap, setback: Setback) -> List<Text> {
   placement = keymap.placements[setback.at]
   given = placement.chords.map(chord => describe(keymap.keyboard, chord))
   [
-    placement.group.commands.map(command => command.id).join(" "),
+    names(placement.group),
     if given.is_empty() { "(none)" } else { given.join(" ") },
     reason(keymap, setback),
   ]
