@@ -173,6 +173,29 @@ pub proof fn a_pair_keeps_its_shape(
       and board.place(new_one).column - board.place(new_other).column
         == board.place(one).column - board.place(other).column
   }
+
+  claim if a.key is :function(one) and b.key is :function(other) {
+    new_a.key is :function(new_one)
+      and new_b.key is :function(new_other)
+      and new_one - new_other == one - other
+  }
+}
+
+// A fallback drops no modifier, and a shortcut that works while typing never becomes a character.
+pub proof fn a_fallback_keeps_its_modifiers_and_kind(
+  move: Move,
+  board: Board,
+  chord: Chord,
+  moved: Chord,
+) {
+  require move.apply(board, chord) == moved
+
+  claim difference(chord.modifiers, moved.modifiers) == Modifiers {}
+  claim match chord.key {
+    :typing(_) => moved.key is :typing(_)
+    :function(_) => moved.key is :function(_)
+    :named(_) => moved.key == chord.key
+  }
 }
 
 // The modifiers that only the first holds.
