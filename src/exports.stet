@@ -51,6 +51,9 @@ pub fn menu_json(keymap: Keymap) -> Text {
 }
 
 fn modifier_names(chord: Chord) -> List<Text> {
+  claim result.has("Ctrl") == chord.modifiers.ctrl and result.has("Alt") == chord.modifiers.alt
+  claim result.has("Shift") == chord.modifiers.shift and result.has("Meta") == chord.modifiers.meta
+
   var names = List<Text>()
   if chord.modifiers.ctrl { names.push("Ctrl") }
   if chord.modifiers.alt { names.push("Alt") }

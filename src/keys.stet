@@ -91,6 +91,13 @@ pub fn Key.code(self) -> Text {
   }
 }
 
+// So chords that differ are still different in a keymap file.
+pub proof fn a_code_names_one_key(a: Key, b: Key) {
+  require a.code() == b.code()
+
+  claim a == b
+}
+
 pub fn Key.from_code(code: Str) -> Key? { all_keys().first_where(key => key.code() == code) }
 
 // Meta is the Windows, Super or Command key.
