@@ -1,0 +1,93 @@
+"""Draws random descriptions, and returns both their text and what it should mean."""
+from collections import namedtuple
+from string import ascii_uppercase
+
+from model import FUNCTION_KEYS, NAMED_KEYS, US_PLAIN, US_SHIFTED, Shortcut, System, board_rows
+
+Group = namedtuple("Group", "ids scope preferences")
+Preference = namedtuple("Preference", "shortcuts systems")
+Description = namedtuple("Description", "text sets systems groups")
+
+FAMILIES = {"windows": "windows", "macos": "mac", "gnome": "linux"}
+PUNCTUATION = "`-=[]\\;',./~!@#$%^&*()_+{}|:\"<>?"
+ONLY_LETTERS = list("öÜéßЯ€")
+ONLY_POSITIONS = ["IntlBackslash", "IntlRo", "IntlYen", "Backslash", "BracketLeft", "KeyZ"]
+KINDS_OF_KEY = [list(ascii_uppercase), list(PUNCTUATION), list("[]{}\\+"), list("0123456789"), FUNCTION_KEYS,
+                list(NAMED_KEYS), ONLY_LETTERS, ONLY_POSITIONS]
+HELD = [(), (), ("Shift",), ("Alt",), ("Ctrl",), ("Meta",), ("Primary",), ("Primary", "Shift"), ("Primary", "Alt"),
+        ("Shift", "Alt", "Ctrl"), ("Meta", "Shift"), ("Ctrl", "Meta", "Alt")]
+RESERVED_HELD = [("Meta",), ("Primary",), ("Alt",), ("Ctrl", "Alt"), ("Primary", "Shift"), ("Meta", "Ctrl")]
+
+
+def title(name):
+    """It's short enough to fit on a key, and has to be escaped."""
+    return f"<{name[1:]}&"
+
+
+def draw_keys(rng):
+    """Returns a few keys of each kind, so that commands often want the same ones."""
+    return [rng.choice(kind) for kind in KINDS_OF_KEY + rng.sample(KINDS_OF_KEY, 2)]
+
+
+def draw_layout(rng, board, keys):
+    """Returns a US layout with some keys exchanged, and others that are dead, blank or twins."""
+    rows = board_rows(board)
+    caps = {code: [US_PLAIN.get(code, "¥"), US_SHIFTED.get(code, "--"), "--"] for row in rows for code in row}
+    characters = [key.lower() for key in keys if len(key) == 1] + list("öéяÜ€^⌘⇧")
+    for _ in range(8):
+        one, other = rng.sample(list(caps), 2)
+        caps[one], caps[other] = caps[other], caps[one]
+    for cap in caps.values():
+        if rng.random() < 0.1:
+            cap[0], cap[1] = cap[1], cap[0]
+        for level, chance in enumerate([0.2, 0.2, 0.4]):
+            if rng.random() < chance:
+                character = rng.choice(characters)
+                cap[level] = rng.choice([character, character, f"({character})", "--"])
+    lines = [f"  {keyword} " + " ".join(caps[code][level] for code in row)
+             for row in rows for level, keyword in enumerate(["keys", "shift", "altgr"])]
+    return "\n".join([f"layout odd-{board} {board} Odd"] + lines) + "\n"
+
+
+def draw_description(rng, group_count, mode_count, keys):
+    def shortcuts(count):
+        follow = rng.choice(["letter", "position"])
+        choices = [key for key in keys if key not in (ONLY_POSITIONS if follow == "letter" else ONLY_LETTERS)]
+        held, key = rng.choice(HELD), rng.choice(choices)
+        # Partners differ by their keys, by their modifiers or by both, and now and then not at all.
+        differ = rng.choice(["key", "key", "held", "both"])
+        return [Shortcut(follow, held if differ == "key" else rng.choice(HELD),
+                         key if differ == "held" else rng.choice(choices)) for _ in range(count)]
+
+    def written(some):
+        return " ".join([some[0].follow] + ["+".join([*each.held, each.key]) for each in some])
+
+    def in_lines(start, words):
+        """Shares the words between up to two lines."""
+        cut = rng.randint(0, len(words))
+        return [" ".join([start, *part]) for part in (words[:cut], words[cut:]) if part]
+
+    modes = [f"m{number}" for number in range(mode_count)]
+    sets = [rng.sample(modes, rng.randint(mode_count // 2, mode_count)) for _ in range(2)]
+    lines = in_lines("modes", modes) + ["exclusive " + " ".join(each) for each in sets]
+
+    systems = {}
+    for name, family in FAMILIES.items():
+        reserved = [shortcuts(rng.randint(1, 2)) for _ in range(6)]
+        modifiers = rng.sample(RESERVED_HELD, rng.choice([0, 0, 1, 2, 3]))
+        systems[name] = System(family, sum(reserved, []), modifiers)
+        lines += [f"system {name} {family} S"] + ["  reserve " + written(each) for each in reserved]
+        lines += in_lines("  reserve modifiers", ["+".join(held) for held in modifiers])
+
+    groups = []
+    for number in range(group_count):
+        ids = [f"c{number}-{at}" for at in range(rng.choice([1, 1, 1, 1, 2, 2, 2, 3]))]
+        scope = rng.sample(modes, rng.choice([0, 1, 1, 1, 2, 3]))
+        preferences = [Preference(shortcuts(len(ids)), rng.sample(list(systems), rng.choice([0, 0, 0, 0, 1, 2])))
+                       for _ in range(rng.choice([0, 1, 1, 1, 2, 2, 3, 3]))]
+        groups.append(Group(ids, scope, preferences))
+        lines += [f"command {ids[0]} {title(ids[0])}"] + [f"  with {other} {title(other)}" for other in ids[1:]]
+        lines += in_lines("  in", scope)
+        lines += ["  " + " ".join([written(some), *(["on", *on] if on else [])]) for some, on in preferences]
+
+    return Description("\n".join(lines), sets, systems, groups)

@@ -1,0 +1,157 @@
+"""What README.md and NOTES.md say about keyboards, written plainly and apart from the program.
+
+A chord is a frozenset of modifiers and a key's code.
+"""
+from collections import namedtuple
+from functools import cache
+
+Shortcut = namedtuple("Shortcut", "follow held key")
+System = namedtuple("System", "family shortcuts modifiers")  # The last two are what it reserves.
+Layout = namedtuple("Layout", "board systems keys shift altgr")  # Each level maps codes to words.
+
+FUNCTION_KEYS = [f"F{number}" for number in range(1, 13)]
+NAMED_KEYS = {"Escape": "Esc", "Delete": "Del", "PageUp": "PgUp", "PageDown": "PgDn",
+              **{name: name for name in ["Tab", "Space", "Enter", "Backspace", "Insert", "Home", "End"]},
+              **{"Arrow" + name: name for name in ["Up", "Down", "Left", "Right"]}}
+ALT_GR = {"windows": {"Ctrl", "Alt"}, "mac": {"Alt"}, "linux": None}
+WORDS = {"windows": ["Ctrl+", "Alt+", "Shift+", "Win+"], "mac": "⌃⌥⇧⌘", "linux": ["Ctrl+", "Alt+", "Shift+", "Super+"]}
+MODIFIERS = ["Ctrl", "Alt", "Shift", "Meta"]
+SHIFT = frozenset(["Shift"])
+
+
+def board_rows(board):
+    letters = lambda text: ["Key" + letter for letter in text]
+    rows = [["Backquote", *("Digit" + digit for digit in "1234567890"), "Minus", "Equal"],
+            letters("QWERTYUIOP") + ["BracketLeft", "BracketRight"],
+            letters("ASDFGHJKL") + ["Semicolon", "Quote"],
+            letters("ZXCVBNM") + ["Comma", "Period", "Slash"]]
+    rows[1 if board == "ansi" else 2].append("Backslash")
+    if board in ("iso", "abnt"):
+        rows[3].insert(0, "IntlBackslash")
+    if board in ("abnt", "jis"):
+        rows[3].append("IntlRo")
+    if board == "jis":
+        rows[0].append("IntlYen")
+    return rows
+
+
+@cache
+def places(board):
+    """Returns each key's row and column, with Q, A and Z in column 1. Missing keys have one too."""
+    found = {"IntlYen": (0, 13), "IntlBackslash": (3, 0), "IntlRo": (3, 11)}
+    for row, codes in enumerate(board_rows(board)):
+        first = 0 if codes[0] in ("Backquote", "IntlBackslash") else 1
+        found |= {code: (row, column) for column, code in enumerate(codes, first)}
+    return found
+
+
+US_CODES = sum(board_rows("ansi"), [])
+US_PLAIN = dict(zip(US_CODES, "`1234567890-=qwertyuiop[]\\asdfghjkl;'zxcvbnm,./"))
+US_SHIFTED = dict(zip(US_CODES, '~!@#$%^&*()_+QWERTYUIOP{}|ASDFGHJKL:"ZXCVBNM<>?'))
+US_CHORDS = {**{typed: (frozenset(), code) for code, typed in US_PLAIN.items()},
+             **{typed: (SHIFT, code) for code, typed in US_SHIFTED.items()}}
+
+
+def read_layouts(text):
+    layouts = {}
+    for words in map(str.split, text.splitlines()):
+        if words[:1] == ["layout"]:
+            layout = layouts[words[1]] = Layout(words[2], [], {}, {}, {})
+            rows = iter(board_rows(words[2]))
+        elif words[:1] == ["on"]:
+            layout.systems.extend(words[1:])
+        elif words and words[0] in ("keys", "shift", "altgr"):
+            if words[0] == "keys":
+                row = next(rows)
+            getattr(layout, words[0]).update((code, word) for code, word in zip(row, words[1:]) if word != "--")
+    return layouts
+
+
+def is_dead(word):
+    return len(word) == 3
+
+
+class Keyboard:
+    def __init__(self, system, layout):
+        self.family, self.layout = system.family, layout
+        self.primary = "Meta" if system.family == "mac" else "Ctrl"
+
+        # What a label calls each key. Dead keys and twins are left out.
+        printed = {code: layout.shift[code] if layout.shift.get(code, "").lower() == typed else typed
+                   for code, typed in layout.keys.items() if not is_dead(typed)}
+        self.names = {code: name for code, name in printed.items() if list(printed.values()).count(name) == 1}
+        self.names |= NAMED_KEYS | {code: code for code in FUNCTION_KEYS}
+
+        self.reserved_modifiers = [self.real(held) for held in system.modifiers]
+        self.reserved = {chord for shortcut in system.shortcuts for chord in self.covered_by(shortcut)}
+        self.resolve, self.is_usable = cache(self.resolve), cache(self.is_usable)
+
+    def real(self, held):
+        return frozenset(self.primary if name == "Primary" else name for name in held)
+
+    def ways_to_type(self, character):
+        return ([(frozenset(), code) for code, typed in self.layout.keys.items() if typed.lower() == character]
+                + [(SHIFT, code) for code, typed in self.layout.shift.items() if typed == character])
+
+    def us_position(self, shortcut):
+        chord = US_CHORDS.get(shortcut.key.lower()) if len(shortcut.key) == 1 else (frozenset(), shortcut.key)
+        return chord and (self.real(shortcut.held) | chord[0], chord[1])
+
+    def resolve(self, shortcut):
+        """Returns the chord that a shortcut asks for, or None if there's no easy key for it."""
+        if shortcut.follow == "position" or len(shortcut.key) > 1:
+            return self.us_position(shortcut)
+        ways = sorted(self.ways_to_type(shortcut.key.lower()), key=lambda way: way[1] not in self.names)
+        if not ways:
+            return self.us_position(shortcut) if "a" <= shortcut.key.lower() <= "z" else None
+        held, (needed, code) = self.real(shortcut.held), ways[0]
+        return None if held & needed else (held | needed, code)
+
+    def start(self, shortcuts):
+        """Returns the chords from which a preference's fallbacks set out, or None."""
+        for find in (self.resolve, self.us_position):
+            chords = tuple(map(find, shortcuts))
+            if None not in chords:
+                return chords
+
+    def step(self, before, after):
+        """Returns how far down and right one key is from another, or None if no fallback goes there."""
+        place = places(self.layout.board)
+        if before in place and after in place:
+            return place[after][0] - place[before][0], place[after][1] - place[before][1]
+        if before in FUNCTION_KEYS and after in FUNCTION_KEYS:
+            return 0, FUNCTION_KEYS.index(after) - FUNCTION_KEYS.index(before)
+        return (0, 0) if before == after else None
+
+    def covered_by(self, shortcut):
+        if shortcut.follow == "position" or len(shortcut.key) > 1:
+            return [self.us_position(shortcut)]
+        character = shortcut.key.lower()
+        ways = self.ways_to_type(character)
+        if character in US_CHORDS and all(needed > US_CHORDS[character][0] for needed, _ in ways):
+            ways.append(US_CHORDS[character])
+        for needed, level in [(set(), self.layout.keys), (SHIFT, self.layout.shift), (ALT_GR[self.family], self.layout.altgr)]:
+            if needed is not None:
+                ways += [(needed, code) for code, typed in level.items() if typed in (character, f"({character})")]
+        return [(self.real(shortcut.held) | needed, code) for needed, code in ways]
+
+    def is_reserved(self, chord):
+        return chord in self.reserved or any(held <= chord[0] for held in self.reserved_modifiers)
+
+    def is_awkward(self, chord):
+        held, code = chord
+        return (code not in self.names
+                or ("Shift" in held and is_dead(self.layout.shift.get(code, "")))
+                or (held - SHIFT == ALT_GR[self.family] and code in self.layout.altgr))
+
+    def is_usable(self, chord):
+        return not self.is_reserved(chord) and not self.is_awkward(chord)
+
+    def chords_named_by(self, label):
+        """Returns every chord that someone who reads the label might press."""
+        held = set()
+        for word, modifier in zip(WORDS[self.family], MODIFIERS):
+            if label.startswith(word) and label != word:
+                held.add(modifier)
+                label = label[len(word):]
+        return [(frozenset(held), code) for code, name in self.names.items() if name == label]
