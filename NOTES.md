@@ -34,6 +34,9 @@ SPEC.md is a short brief, so these were decided without the owner.
   `altgr` character, with or without Shift.
 - If two keys would have the same name in a label, neither is used.
 - A key types one character at each level. Write `--` for one that types more.
+- Modifiers are added in this order: Shift, Alt, Primary, Primary+Shift, Alt+Shift, Primary+Alt, and
+  all three. Of two keys that are as near, the one in the nearer row comes first, then the upper, and
+  then the left. Each change is tried on all of a command's preferences before the next.
 - A fallback never drops a modifier. A function key only moves to another, and Tab, Enter and the
   like only gain modifiers.
 - A character that's on neither the layout nor a US keyboard has no fallback of its own.

@@ -68,7 +68,7 @@ def draw_description(rng, group_count, mode_count, keys):
         return [" ".join([start, *part]) for part in (words[:cut], words[cut:]) if part]
 
     modes = [f"m{number}" for number in range(mode_count)]
-    sets = [rng.sample(modes, rng.randint(mode_count // 2, mode_count)) for _ in range(2)]
+    sets = tuple(tuple(rng.sample(modes, rng.randint(mode_count // 2, mode_count))) for _ in range(2))
     lines = in_lines("modes", modes) + ["exclusive " + " ".join(each) for each in sets]
 
     systems = {}
@@ -82,7 +82,7 @@ def draw_description(rng, group_count, mode_count, keys):
     groups = []
     for number in range(group_count):
         ids = [f"c{number}-{at}" for at in range(rng.choice([1, 1, 1, 1, 2, 2, 2, 3]))]
-        scope = rng.sample(modes, rng.choice([0, 1, 1, 1, 2, 3]))
+        scope = tuple(rng.sample(modes, rng.choice([0, 1, 1, 1, 2, 3])))
         preferences = [Preference(shortcuts(len(ids)), rng.sample(list(systems), rng.choice([0, 0, 0, 0, 1, 2])))
                        for _ in range(rng.choice([0, 1, 1, 1, 2, 2, 3, 3]))]
         groups.append(Group(ids, scope, preferences))

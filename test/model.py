@@ -1,4 +1,4 @@
-"""What README.md and NOTES.md say about keyboards, written plainly and apart from the program.
+"""What README.md and NOTES.md say about keyboards and clashes, written plainly and apart from the program.
 
 A chord is a frozenset of modifiers and a key's code.
 """
@@ -155,3 +155,67 @@ class Keyboard:
                 held.add(modifier)
                 label = label[len(word):]
         return [(frozenset(held), code) for code, name in self.names.items() if name == label]
+
+
+@cache
+def together(sets, a, b):
+    """Whether commands with these two lists of modes can both be active."""
+    return not a or not b or any(x == y or not any(x in s and y in s for s in sets) for x in a for y in b)
+
+
+def plan(keyboard, sets, groups):
+    """Returns each command's chord, by the steps under "How a clash is settled" in README.md."""
+    place = places(keyboard.layout.board)
+    on_board = sum(board_rows(keyboard.layout.board), [])
+    key_at = {place[code]: code for code in on_board}
+    additions = [keyboard.real(held.split()) for held in
+                 ["Shift", "Alt", "Primary", "Primary Shift", "Alt Shift", "Primary Alt", "Primary Alt Shift"]]
+    nothing = frozenset()
+
+    def slid(code, down, right):
+        if code in place:
+            return key_at.get((place[code][0] + down, place[code][1] + right))
+        return f"F{int(code[1:]) + right}" if code in FUNCTION_KEYS and down == 0 else None
+
+    @cache
+    def slides(start):
+        """Returns the keys at the end of each step that all the chords can take."""
+        steps = {keyboard.step(start[0][1], code) for code in on_board + FUNCTION_KEYS} - {None, (0, 0)}
+        ends = {(down, right): [slid(code, down, right) for _, code in start] for down, right in steps}
+        return [((down ** 2 + right ** 2, abs(down), down, right), codes)
+                for (down, right), codes in ends.items() if None not in codes]
+
+    def moved(start, added, codes):
+        return None if any(held & added for held, _ in start) else [(held | added, code) for (held, _), code in zip(start, codes)]
+
+    def on_same_keys(starts, tries):
+        return (moved(start, added, [code for _, code in start]) for added in tries for start in starts)
+
+    def on_other_keys(starts):
+        nearest = sorted((distance, rank, codes) for rank, start in enumerate(starts) for distance, codes in slides(start))
+        return (moved(starts[rank], added, codes) for added in [nothing] + additions for _, rank, codes in nearest)
+
+    given, scopes_using = {}, {}
+
+    def is_free(chord, scope):
+        return (chord is not None and keyboard.is_usable(chord)
+                and not any(together(sets, scope, other) for other in scopes_using.get(chord, [])))
+
+    def everyone_tries(choices):
+        for group in groups:
+            for chords in choices(group.preferences) if group.ids[0] not in given else []:
+                if chords and all(is_free(chord, group.scope) for chord in chords) and len(set(chords)) == len(chords):
+                    given.update(zip(group.ids, chords))
+                    for chord in chords:
+                        scopes_using.setdefault(chord, []).append(group.scope)
+                    break
+
+    def starts(preferences):
+        return list(filter(None, map(keyboard.start, preferences)))
+
+    for rank in range(max(len(group.preferences) for group in groups)):
+        everyone_tries(lambda preferences: [list(map(keyboard.resolve, each)) for each in preferences[rank:rank + 1]])
+    everyone_tries(lambda preferences: on_same_keys(starts(preferences), [nothing]))
+    everyone_tries(lambda preferences: on_same_keys(starts(preferences), additions))
+    everyone_tries(lambda preferences: on_other_keys(starts(preferences)))
+    return given

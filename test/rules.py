@@ -3,18 +3,18 @@
 
 It shares nothing with the program but the example's layouts, which it reads for itself.
 """
-import json, os, random, subprocess
+import json, os, random, re, subprocess
 from pathlib import Path
 from string import ascii_uppercase
 from xml.etree import ElementTree
 
 from descriptions import KINDS_OF_KEY, draw_description, draw_keys, draw_layout, title
-from model import Keyboard, read_layouts
+from model import Keyboard, plan, read_layouts, together
 
 EXAMPLE_LAYOUTS = (Path(__file__).parent.parent / "example/layouts.keys").read_text("utf-8")
 
 
-def check(folder, keyboard, sets, groups):
+def check(folder, report, keyboard, sets, groups):
     """Returns whether every command that asked for a shortcut has one."""
     bindings = json.loads((folder / "keymap.json").read_bytes())["bindings"]
     items = json.loads((folder / "menu.json").read_bytes())["items"]
@@ -22,18 +22,15 @@ def check(folder, keyboard, sets, groups):
     printed = set(ElementTree.parse(folder / "keyboard.svg").getroot().itertext())
     chords = {each["command"]: (frozenset(each["modifiers"]), each["key"]) for each in bindings}
     scopes = {name: group.scope for group in groups for name in group.ids}
-    assert len(chords) == len(bindings) and all(each["modes"] == scopes[each["command"]] for each in bindings)
+    assert len(chords) == len(bindings) and all(tuple(each["modes"]) == scopes[each["command"]] for each in bindings)
     assert [(item["command"], item["title"]) for item in items] == [(name, title(name)) for name in scopes]
     holders = {}
     for name, chord in chords.items():
         holders.setdefault(chord, []).append(name)
 
-    def together(a, b):
-        return not a or not b or any(x == y or not any(x in s and y in s for s in sets) for x in a for y in b)
-
     def is_free(chord, scope, ignored):
         return keyboard.is_usable(chord) and not any(
-            other not in ignored and together(scope, scopes[other]) for other in holders.get(chord, []))
+            other not in ignored and together(sets, scope, scopes[other]) for other in holders.get(chord, []))
 
     for ids, scope, preferences in groups:
         given = [chords[name] for name in ids if name in chords]
@@ -53,7 +50,36 @@ def check(folder, keyboard, sets, groups):
             if None not in wanted and len(set(wanted)) == len(wanted):
                 assert not all(is_free(chord, scope, ids) for chord in wanted), f"{ids} lost a free preference"
 
+    differences = chords.items() ^ plan(keyboard, sets, groups).items()
+    assert not differences, f"the plain planner disagrees about {differences}"
+    check_report(report, keyboard, sets, groups, chords, labels)
     return all(group.ids[0] in chords for group in groups if group.preferences)
+
+
+def check_report(report, keyboard, sets, groups, chords, labels):
+    """It has a row for each group that missed its first preference, and counts the commands."""
+    heading, *lines = report
+    asking = [group for group in groups if group.preferences]
+    missed = [group for group in asking
+              if group.ids[0] not in chords or list(map(chords.get, group.ids)) != list(map(keyboard.resolve, group.preferences[0]))]
+    scopes = {name: group.scope for group in groups for name in group.ids}
+    for (ids, scope, preferences), line in zip(missed, lines, strict=True):
+        names, given, reason = re.split("  +", line.strip())
+        assert names == " ".join(ids) and given == (" ".join(map(labels.get, ids)) if ids[0] in chords else "(none)"), line
+        if " is taken by " in reason:
+            label, rival = reason.split(" is taken by ")
+            assert labels[rival] == label and together(sets, scope, scopes[rival]), line
+            assert chords[rival] in map(keyboard.resolve, preferences[0]), line
+
+    moved = sum(name in chords for group in missed for name in group.ids)
+    without = sum(name not in chords for group in asking for name in group.ids)
+    assert heading == f"{len(chords) - moved} as preferred, {moved} moved" + f", {without} left without a shortcut" * bool(without)
+
+
+def split_report(text):
+    """Returns each keyboard's heading and rows, by its name."""
+    parts = (part.split(": ", 1) for part in re.split("\n(?! )", text.rstrip("\n")))
+    return {name: rest.split("\n") for name, rest in parts}
 
 
 def is_moved_whole(keyboard, shortcuts, given):
@@ -77,15 +103,17 @@ def run(seed, group_count, mode_count, keys, odd_boards):
     ran = subprocess.run([os.environ["PROGRAM"], "random.keys", "layouts.keys", "--out", out], capture_output=True)
     assert ran.returncode in (0, 1) and len(list(out.glob("*/*"))) == 13 + 3 * len(odd_boards), ran.stderr
 
+    reports = split_report(ran.stdout.decode())
     complete = []
     for system_name, system in described.systems.items():
         groups = [group._replace(preferences=[shortcuts for shortcuts, on in group.preferences if not on or system_name in on])
                   for group in described.groups]
         for layout_name, layout in read_layouts(layouts_text).items():
             if not layout.systems or system_name in layout.systems:
-                print(" ", system_name, layout_name)
-                complete.append(check(out / system_name / layout_name, Keyboard(system, layout), described.sets, groups))
-    assert ran.returncode == (0 if all(complete) else 1)
+                name = f"{system_name}/{layout_name}"
+                print(" ", name)
+                complete.append(check(out / name, reports.pop(name), Keyboard(system, layout), described.sets, groups))
+    assert not reports and ran.returncode == (0 if all(complete) else 1)
     return ran.returncode
 
 
