@@ -9,7 +9,7 @@ from string import ascii_uppercase
 from xml.etree import ElementTree
 
 from descriptions import KINDS_OF_KEY, draw_description, draw_keys, draw_layout, title
-from model import Keyboard, plan, read_layouts, together
+from model import FUNCTION_KEYS, MODIFIERS, NAMED_KEYS, Keyboard, board_rows, plan, read_layouts, together
 
 EXAMPLE_LAYOUTS = (Path(__file__).parent.parent / "example/layouts.keys").read_text("utf-8")
 
@@ -19,7 +19,6 @@ def check(folder, report, keyboard, sets, groups):
     bindings = json.loads((folder / "keymap.json").read_bytes())["bindings"]
     items = json.loads((folder / "menu.json").read_bytes())["items"]
     labels = {item["command"]: item.get("shortcut") for item in items}
-    printed = set(ElementTree.parse(folder / "keyboard.svg").getroot().itertext())
     chords = {each["command"]: (frozenset(each["modifiers"]), each["key"]) for each in bindings}
     scopes = {name: group.scope for group in groups for name in group.ids}
     assert len(chords) == len(bindings) and all(tuple(each["modes"]) == scopes[each["command"]] for each in bindings)
@@ -40,7 +39,6 @@ def check(folder, report, keyboard, sets, groups):
             if name in chords:
                 assert is_free(chords[name], scope, [name]), f"{name} clashes, or is reserved or awkward"
                 assert keyboard.chords_named_by(labels[name]) == [chords[name]], f"{name} has the wrong label"
-                assert labels[name] in printed
             else:
                 assert labels[name] is None
         for shortcuts in preferences:
@@ -53,6 +51,7 @@ def check(folder, report, keyboard, sets, groups):
     differences = chords.items() ^ plan(keyboard, sets, groups).items()
     assert not differences, f"the plain planner disagrees about {differences}"
     check_report(report, keyboard, sets, groups, chords, labels)
+    check_picture(ElementTree.parse(folder / "keyboard.svg").getroot(), keyboard, scopes, chords, labels)
     return all(group.ids[0] in chords for group in groups if group.preferences)
 
 
@@ -74,6 +73,39 @@ def check_report(report, keyboard, sets, groups, chords, labels):
     moved = sum(name in chords for group in missed for name in group.ids)
     without = sum(name not in chords for group in asking for name in group.ids)
     assert heading == f"{len(chords) - moved} as preferred, {moved} moved" + f", {without} left without a shortcut" * bool(without)
+
+
+def check_picture(picture, keyboard, scopes, chords, labels):
+    """Each command is on its own key with its modifiers' marks, and in the list under its modes."""
+    marks = "⌃⌥⇧⌘" if keyboard.family == "mac" else "⌃⌥⇧❖"
+    expected = {}
+    for name, (held, code) in chords.items():
+        marked = "".join(mark for mark, modifier in zip(marks, MODIFIERS) if modifier in held)
+        expected.setdefault(code, []).append(marked + title(name))
+
+    # The keys that type are known by their order on the page, and the others by their names.
+    keys = sorted(picture.findall("{*}g"), key=lambda key: (int(key[0].get("y")), int(key[0].get("x"))))
+    typing = [key for key in keys if key[1].get("font-size") == "17"]
+    drawn = dict(zip(sum(board_rows(keyboard.layout.board), []), typing, strict=True))
+    for code in [*FUNCTION_KEYS, *NAMED_KEYS]:
+        [drawn[code]] = [key for key in keys if key[1].text == keyboard.names[code]]
+    for code, (_, name, _, *lines) in drawn.items():
+        lines, here = [line.text for line in lines], expected.get(code, [])
+        assert name.text == keyboard.names.get(code, name.text), f"{code} is drawn as {name.text}"
+        if len(here) > 4:
+            assert len(set(lines[:3]) & set(here)) == 3 and lines[3:] == [f"and {len(here) - 3} more"], (code, lines)
+        else:
+            assert sorted(lines) == sorted(here), (code, lines)
+
+    listed = []
+    texts = iter(picture.findall("{*}text")[2:])  # The title and the legend come first.
+    for text in texts:
+        if text.get("font-weight") == "bold":
+            heading = text.text
+        else:
+            listed.append((heading, text.text, next(texts).text))
+    assert sorted(listed) == sorted(
+        ("In " + " or ".join(scopes[name]) if scopes[name] else "Everywhere", title(name), labels[name]) for name in chords)
 
 
 def split_report(text):
