@@ -153,6 +153,20 @@ test "mistakes in systems and layouts are located" {
   }
 }
 
+test "a line that's misspelled or given twice is refused, and not passed over" {
+  expect complaint("system x mac X\n reserved letter Meta+Q")
+    == "a:2: expected reserve, but found 'reserved'"
+  expect complaint("system x mac X\n reserve modifiers Meta Cmd")
+    == "a:2: 'Cmd' isn't Primary, Ctrl, Alt, Shift or Meta"
+  row = "a ".repeat(13)
+  layout = "layout x iso X\n keys {row}\n altgr {row}\n"
+  rest = " keys a\n".repeat(3)
+  expect complaint("{layout} option {row}\n{rest}")
+    == "a:4: expected keys, shift, altgr or on, but found 'option'"
+  expect complaint("{layout} altgr {row}\n{rest}")
+    == "a:4: each 'altgr' line needs its own 'keys' line above it"
+}
+
 test "a name can't lead out of its folder, or differ from another only by case" {
   expect complaint("system {each("..", "a/b", "Mac", "mac.")} mac X").contains("can't be a name")
 }

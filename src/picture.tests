@@ -36,6 +36,12 @@ test "a key's line has a mark for each modifier that's held, and for no other" {
   expect key_named(picture, "Z").contains(">{ctrl_mark}{alt_mark}{shift_mark}{meta_mark}Undo<")
 }
 
+test "the picture says which keyboard it is, and what each key types with Shift and AltGr" {
+  picture = drawn(:mac, [])
+  expect picture.count(">fr on mac<") == 2
+  expect key_named(picture, "à").contains(">0 @<") and key_named(picture, "E").contains(">€<")
+}
+
 test "the legend says what each mark stands for" {
   expect drawn(:windows, []).contains(">⌃ Ctrl · ⌥ Alt · ⇧ Shift · ❖ Win<")
   expect drawn(:linux, []).contains(">⌃ Ctrl · ⌥ Alt · ⇧ Shift · ❖ Super<")
