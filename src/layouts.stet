@@ -178,9 +178,8 @@ pub fn Layout.key_name(self, key: Key) -> Text? {
   match key {
     :typing(typing) => {
       name = try @keycap(typing).name()
-      if TypingKey.all.any(other => other != typing and @keycap(other).name() == name) {
-        return none
-      }
+      prove every other, keycap in @keycaps { @keycap(other).name() == keycap.name() }
+      if @keycaps.any((other, keycap) => other != typing and keycap.name() == name) { return none }
 
       "{name}"
     }

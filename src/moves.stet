@@ -31,6 +31,7 @@ fn Move.slide(self, board: Board, key: Key) -> Key? {
 }
 
 fn key_at(board: Board, row: Int, column: Int) -> TypingKey? {
+  if row >= layouts.row_count { return none }
   place = Place { row: try u8.of(row), column: try u8.of(column) }
   TypingKey.all.first_where(key => board.place(key) == place and layouts.has_key(board, key))
 }

@@ -10,8 +10,9 @@ import ./planner { Plan, Setback }
 pub fn text(plan: Plan) -> Text {
   keymap = plan.keymap
   var as_preferred = 0, moved = 0, without = 0
+  set_back = Set.of(plan.setbacks.map(setback => setback.at))
   for at, placement in keymap.placements {
-    if not plan.setbacks.any(setback => setback.at == at) {
+    if not set_back.has(at) {
       as_preferred += placement.chords.size
     } else if keymap.is_placed(at) {
       moved += placement.chords.size
