@@ -138,11 +138,6 @@ inline fn Keymap.free_chords(self, at: Size, wanted: [Chord], move: Move) -> Lis
   for done, original in wanted {
     invariant chords.size == done
       and every i, chord in chords { move.apply(@keyboard.layout.board, wanted[i]) == chord }
-    invariant every i, chord in chords {
-      every j in 0..i { chords[j] != chord }
-    }
-
-    invariant every chord in chords { @keyboard.refusal(chord) is none }
 
     // This is why the new chords clash with none that were given out before.
     invariant every chord in chords { @is_free(@placements[at].group.scope, chord) }
@@ -183,16 +178,7 @@ fn record(edit holders: Map<Chord, List<Size>>, chords: [Chord], at: Size) {
     }
   }
 
-  for done, added in chords {
-    invariant every chord: Chord {
-      every other: Size {
-        is_holder(holders, chord, other)
-          == (is_holder(old holders, chord, other) or (other == at and chords[..done].has(chord)))
-      }
-    }
-
-    holders.get_or_insert(added, []).push(at)
-  }
+  for added in chords { holders.get_or_insert(added, []).push(at) }
 }
 
 // Returns the position of a group that has the chord, and can be active in this scope.

@@ -63,8 +63,6 @@ proof fn a_name_has_one_key(layout: Layout, a: Key, b: Key) {
   match (a, b) {
     (:typing(one), :typing(other)) => {
       prove layout.keycap(one).name() == layout.keycap(other).name()
-      prove TypingKey.all.has(other)
-      prove one == other
     }
     (:typing(_), :function(_)) => prove false
     (:function(_), :typing(_)) => prove false

@@ -125,8 +125,6 @@ fn place_fallbacks(edit keymap: Keymap, starts: [List<List<Chord>>], tries: [Mov
   claim keymap.extends(old keymap) and partners_set_out_together(keymap)
 
   for at, ranked in starts {
-    invariant keymap.extends(old keymap) and partners_set_out_together(keymap)
-
     if not keymap.is_placed(at) { place_first_that_fits(edit keymap, at, ranked, tries) }
   }
 }

@@ -145,14 +145,4 @@ proof fn a_lost_turn_is_fair(keymap: Keymap, rank: Size, at: Size, wanted: [Chor
   require is_fair_before(keymap, rank, at) and not keymap.fits(at, wanted, Move {})
 
   claim had_fair_turn(keymap, rank, at)
-
-  preference = preferences_at(keymap, at)[rank]
-  scope = keymap.placements[at].group.scope
-  prove every chord in wanted { Move {}.apply(keymap.keyboard.layout.board, chord) == chord }
-  if is_usable(keymap.keyboard, preference) {
-    prove any chord in wanted { not keymap.is_free(scope, chord) }
-    prove any other, placement in keymap.placements {
-      not placement.chords.is_empty() and is_rival(keymap, other, at, preference)
-    }
-  }
 }
