@@ -109,6 +109,9 @@ pub data Modifiers {
 }
 
 pub fn Modifiers.plus(self, other: Modifiers) -> Modifiers {
+  claim result.ctrl == (@ctrl or other.ctrl) and result.alt == (@alt or other.alt)
+  claim result.shift == (@shift or other.shift) and result.meta == (@meta or other.meta)
+
   Modifiers {
     ctrl: @ctrl or other.ctrl,
     alt: @alt or other.alt,

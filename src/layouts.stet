@@ -51,6 +51,8 @@ pub fn Keycap.is_cased(self) -> Bool {
 
 // Returns the character that a label calls this key by, or none for a blank or dead key.
 pub fn Keycap.name(self) -> Char? {
+  claim (result is not none) == (@plain is :symbol(_))
+
   :symbol(character) = @plain else return none
   if @is_cased() { @shifted.character() } else { character }
 }
