@@ -82,19 +82,25 @@ that's described first goes first.
 4. The nearest free key, and then those keys with modifiers added.
 
 ## What's proved, and what's tested
-Proved, for any commands, modes, systems and layouts:
-- Whichever modes are on, a keystroke triggers at most one command.
-- No command gets a chord that counts as reserved, and the chord that a reserved shortcut lands on
-  in a layout does count. Finding where it lands, and the further places that are reserved to be
-  safe, is only tested.
-- Paired commands all get a shortcut or none does. A fallback changes them in the same way, so they
-  keep their difference in modifiers, and character keys stay as far apart as they were. That they
-  set out from the same preference is only tested.
-- A command has a label just when it has a shortcut, the label is made from that shortcut, and no
-  other chord on that keyboard has the same label. That it uses the character printed on the key is
-  only tested.
+The proofs hold for any commands, modes, systems and layouts. They begin once the descriptions have
+been read, and end before the files and the report are written out.
 
-Only tested: reading descriptions, that a free shortcut is found at all, the order of preferences
-and fallbacks, which keys are awkward, the report, and writing the JSON and the picture.
-test/rules.py checks the rules again from the written files alone, on random descriptions of up to
-about 1,600 commands.
+| Rule | Proved | Only tested |
+|-|-|-|
+| No clashes | Whichever modes are on, a keystroke triggers at most one command. Two commands only count as clashing if their modes can be on together. | |
+| Reserved keys | No command gets a chord that holds reserved modifiers, a reserved position, or a key that types a reserved letter alone, with Shift or with AltGr. A chord only counts as reserved if a reservation concerns it. | Just when a reserved character's US position, or a dead key for it, is reserved too. |
+| Letter or position | A position stays on its key. A letter is looked for on a key that types it, and on one that isn't dead or a twin if there is one. | Which of several such keys is chosen. |
+| Pairs | Partners all get a shortcut or none does. They set out from one preference, all as written or all at their US positions. A fallback changes them in the same way: it drops no modifier, and they keep their difference in modifiers and their distance. | The tables of where keys are, and what they type in the US. |
+| Labels | A command has a label just when it has a shortcut, and no other chord on that keyboard has that label. It names a key by the character that it types, or by its capital. | The words for modifiers, and for keys such as PageUp. |
+| Shortcuts can be pressed | A shortcut's key is never blank or dead, nor dead with Shift if Shift is held. It never types a character by AltGr. | That a layout has just the keys of its board. |
+| Free preferences are kept | A command only misses a preference if it gets a better one, if the keyboard rules it out or partners would share a chord, or if a command that can be active with it won one of its chords by a higher preference, or by an equal one that's described earlier. | The order of the fallbacks, and that one is found whenever there is one. |
+| You're told | A command that asked for a shortcut and has none gets a row in the report, and the exit code isn't 0. | Printing the rows, their reasons and the counts, and that the code is 1. |
+
+Reading descriptions, writing the JSON and drawing the picture are only tested, apart from a proof
+that no two keys or sets of modifiers have the same names in keymap.json. No rule rests on a check
+of the finished keymap at run time.
+
+test/rules.py runs the built program on random descriptions of up to about 1,900 commands, with every
+kind of key and reservation, on the example's layouts and on odd ones for all four boards. It checks
+the rules again from the files and the report alone, and compares every keymap with the one from a
+plain planner in test/model.py.
