@@ -19,3 +19,9 @@ test "a stray indented line and a control character are refused" {
     message: "f:1: there's a control character in this line",
   }
 }
+
+test "a line that ends with CR alone is refused, and doesn't swallow the next" {
+  expect outline("system macos mac macOS\r  reserve letter Meta+Q\r") fails Invalid {
+    message: "f:1: lines have to end with LF or CR LF",
+  }
+}
