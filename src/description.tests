@@ -177,3 +177,16 @@ test "a damaged description is read or refused, and doesn't panic" (at: u16, new
   if new_byte is some(byte) { bytes[index] = byte } else { bytes.truncate(index) }
   _ = parse([Source { name: "a", text: bytes.utf8_lossy() }]) catch _ { return }
 }
+
+test "however a line is broken, the next is read or refused, and never swallowed" {
+  line_break = each("\r\n", "\r", "\u{b}", "\u{c}", "\u{85}", "\u{2028}", "\u{2029}")
+  lines = "# A comment\nsystem other mac Other\n  reserve letter Meta+Q\n{commands}".lines()
+  at = each(1..lines.size)
+  broken = lines[..at].join("\n") + line_break + lines[at..].join("\n")
+  described = read(broken) catch _ {
+    expect line_break != "\r\n"
+    return
+  }
+
+  expect described == read(lines.join("\n"))
+}
