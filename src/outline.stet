@@ -25,9 +25,14 @@ pub fn blocks(source: Source) -> List<Block> {
   for index, text in source.text.trim_prefix("\u{feff}").lines() {
     words = text.words().map(word => "{word}")
     keyword = words.first() else continue
-    if keyword.starts_with("#") { continue }
-
     line = Line { file: source.name, number: index + 1, keyword, words: words[1..] }
+
+    // What an editor shows as the next line mustn't become part of a title or a comment.
+    if text.trim().char_list().any(is_line_break) {
+      fail line.invalid("lines have to end with LF or CR LF")
+    }
+
+    if keyword.starts_with("#") { continue }
     if words.any(word => word.char_list().any(character => character.is_unsafe_to_print())) {
       fail line.invalid("there's a control character in this line")
     }
@@ -42,4 +47,8 @@ pub fn blocks(source: Source) -> List<Block> {
   }
 
   found
+}
+
+fn is_line_break(character: Char) -> Bool {
+  character is '\r' | '\u{b}' | '\u{c}' | '\u{85}' | '\u{2028}' | '\u{2029}'
 }
