@@ -47,6 +47,24 @@ test "a reserved character that only needs Shift, as in the US, leaves its US po
   expect mac.is_reserved(chord("Meta+Shift+M")) and not mac.is_reserved(chord("Meta+Shift+/"))
 }
 
+test "a reserved letter is reserved on a key that has only its capital" {
+  // In Turkish, I is the capital of the dotless ı, and i is on another key.
+  var turkish = us()
+  turkish.set_row(1, :plain, "q w e r t y u ı o p ğ ü ,".words().list())
+  turkish.set_row(2, :plain, "a s d f g h j k l ş i".words().list())
+  turkish.set_row(2, :shifted, "A S D F G H J K L Ş İ".words().list())
+  linux = keyboard(:linux, turkish, [letter("Ctrl+Shift+I")])
+  expect linux.is_reserved(chord(each("Ctrl+Shift+I", "Ctrl+Shift+'")))
+  expect not linux.is_reserved(chord("Ctrl+I"))
+}
+
+test "a reserved letter is reserved where AltGr types its capital" {
+  var croatian = us()
+  croatian.set_row(2, :alt_gr, "-- -- -- [ ] -- -- ł Ł -- --".words().list())
+  mac = keyboard(:mac, croatian, [letter("Meta+Ł")])
+  expect mac.is_reserved(chord(each("Meta+Alt+K", "Meta+Alt+L")))
+}
+
 test "a whole modifier can be reserved" {
   var windows = keyboard(:windows, us())
   windows.system.reserved.push(:modifiers(shortcuts.parse_held("Meta")))
