@@ -1,8 +1,9 @@
 // What users are promised, worded from their side. Each holds for every Keymap that can exist.
+import unicode
 import ./keyboards { Keyboard }
 import ./keymaps { Keymap }
 import ./keys { Chord, Key, Modifiers, TypingKey }
-import ./layouts { Board }
+import ./layouts { Board, Legend }
 import ./moves { Move }
 import ./shortcuts { Held, Shortcut }
 import ./systems { Reservation }
@@ -87,7 +88,9 @@ pub proof fn reserved_modifiers_cover_every_chord(keyboard: Keyboard, held: Held
   claim keyboard.is_reserved(chord)
 }
 
-// A reserved letter is reserved on every key that types it: alone, with Shift or with AltGr.
+// A reserved letter is reserved on every key that has it, dead or not, and small or capital: alone,
+// with Shift or with AltGr. But Shift and a capital are a shortcut of their own, so reserving
+// Meta+Q doesn't reserve Meta+Shift+Q.
 pub proof fn a_reserved_letter_is_reserved_however_it_is_typed(
   keyboard: Keyboard,
   held: Held,
@@ -98,16 +101,28 @@ pub proof fn a_reserved_letter_is_reserved_however_it_is_typed(
 
   spec down = keyboard.system.family.modifiers(held)
   spec keycap = keyboard.layout.keycap(key)
-  claim if keycap.types(letter) {
+  claim if is_either_case(keycap.plain, letter) {
     keyboard.is_reserved(Chord { modifiers: down, key: :typing(key) })
   }
 
-  claim if keycap.shifted == :symbol(letter) {
+  claim if is_exactly(keycap.shifted, letter)
+      or (down.shift and is_either_case(keycap.shifted, letter)) {
     keyboard.is_reserved(Chord { modifiers: Modifiers { ..down, shift: true }, key: :typing(key) })
   }
 
-  claim if keycap.alt_gr == :symbol(letter) and keyboard.system.family.alt_gr is some(alt_gr) {
+  claim if is_either_case(keycap.alt_gr, letter) and keyboard.system.family.alt_gr is some(alt_gr) {
     keyboard.is_reserved(Chord { modifiers: down.plus(alt_gr), key: :typing(key) })
+  }
+}
+
+spec fn is_exactly(legend: Legend, letter: Char) -> Bool {
+  legend == :symbol(letter) or legend == :dead(letter)
+}
+
+spec fn is_either_case(legend: Legend, letter: Char) -> Bool {
+  match legend {
+    :blank => false
+    :symbol(character) | :dead(character) => unicode.lower_char(character) == letter
   }
 }
 
