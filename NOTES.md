@@ -29,7 +29,7 @@ SPEC.md is a short brief, so these were decided without the owner.
 - A character that's on several keys means one of them: a key that can be used, if there is one, then
   one that needs no Shift, and then the first from the top left.
 - A reserved letter covers every way to type it, and also its US position if it's harder to type
-  than on a US keyboard.
+  than on a US keyboard. Its capital with Shift is only covered if the reservation has Shift too.
 - Ctrl+Alt on Windows, and Option on a Mac, act as AltGr. They aren't used on a key that has an
   `altgr` character, with or without Shift.
 - If two keys would have the same name in a label, neither is used.

@@ -158,13 +158,13 @@ spec fn might_type(
   pressed: Modifiers,
 ) -> Bool {
   keycap = keyboard.layout.keycap(key)
-  (pressed == down
-      and (keycap.types(letter) or keycap.plain == :dead(letter) or key.us_plain == letter))
+  (pressed == down and (is_either_case(keycap.plain, letter) or key.us_plain == letter))
+    or (pressed == down and down.shift and is_either_case(keycap.shifted, letter))
     or (pressed == Modifiers { ..down, shift: true }
-      and (keycap.shifted.character() == letter or key.us_shifted == letter))
+      and (is_exactly(keycap.shifted, letter) or key.us_shifted == letter))
     or (keyboard.system.family.alt_gr is some(alt_gr)
       and pressed == down.plus(alt_gr)
-      and keycap.alt_gr.character() == letter)
+      and is_either_case(keycap.alt_gr, letter))
 }
 
 // After a move, two chords are as far apart as they were, and differ by the same modifiers.

@@ -56,14 +56,14 @@ fn Keyboard.covers(self, reservation: Reservation, chord: Chord) -> Bool {
 fn Keyboard.covers_letter(self, held: Modifiers, letter: Char, chord: Chord) -> Bool {
   :typing(key) = chord.key else return false
   keycap = @layout.keycap(key)
-  if chord.modifiers == held and (keycap.types(letter) or keycap.plain == :dead(letter)) {
-    return true
-  }
+  if chord.modifiers == held and keycap.plain.has(letter) { return true }
 
+  // A capital only counts if Shift was reserved with it, since Meta+Shift+Q isn't Meta+Q.
   shifted = held.plus(Modifiers { shift: true })
   if chord.modifiers == shifted and keycap.shifted.character() == letter { return true }
+  if chord.modifiers == held and held.shift and keycap.shifted.has(letter) { return true }
   if @system.family.alt_gr is some(alt_gr) and chord.modifiers == held.plus(alt_gr) {
-    if keycap.alt_gr.character() == letter { return true }
+    if keycap.alt_gr.has(letter) { return true }
   }
 
   if chord.modifiers == held and key.us_plain == letter {

@@ -42,6 +42,11 @@ pub fn Legend.character(self) -> Char? {
   }
 }
 
+// Whether it has this lower-case letter or its capital, dead or not.
+pub fn Legend.has(self, letter: Char) -> Bool {
+  @character() is some(character) and unicode.lower_char(character) == letter
+}
+
 pub data Keycap { plain: Legend = :blank, shifted: Legend = :blank, alt_gr: Legend = :blank }
 
 // Whether Shift only makes a capital of the key's letter.

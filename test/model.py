@@ -132,7 +132,8 @@ class Keyboard:
             ways.append(US_CHORDS[character])
         for needed, level in [(set(), self.layout.keys), (SHIFT, self.layout.shift), (ALT_GR[self.family], self.layout.altgr)]:
             if needed is not None:
-                ways += [(needed, code) for code, typed in level.items() if typed in (character, f"({character})")]
+                case = str if needed == SHIFT and "Shift" not in shortcut.held else str.lower
+                ways += [(needed, code) for code, typed in level.items() if case(typed) in (character, f"({character})")]
         return [(self.real(shortcut.held) | needed, code) for needed, code in ways]
 
     def is_reserved(self, chord):
