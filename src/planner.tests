@@ -1,7 +1,7 @@
 import ./groups { Command }
 import ./labels
 import ./modes { Scope }
-import ./samples { chord, french, keyboard, letter, position, russian, us }
+import ./samples { chord, french, keyboard, latvian, letter, position, russian, us }
 
 fn by_letter(text: Str) -> Preference {
   Preference { shortcuts: text.words().map(word => letter(word)) }
@@ -57,6 +57,19 @@ test "a letter and a position clash only where the layout brings them together" 
   all = [wanting([by_letter("Z")]), wanting([by_position("W")])]
   expect outcome(keyboard(:linux, us()), all) == ["Z", "W"]
   expect outcome(keyboard(:linux, french()), all) == ["Z", "Shift+Z"]
+}
+
+test "a letter that the layout lacks doesn't take the key of a letter that it has" {
+  // In Latvian, V is where Y is in the US.
+  redo = wanting([by_letter("Ctrl+Y")])
+  paste = wanting([by_letter("Ctrl+V")])
+  board = keyboard(:windows, latvian())
+  expect outcome(board, [redo, paste]) == ["Ctrl+Shift+V", "Ctrl+V"]
+
+  // The key is still its first fallback, and the report says so.
+  expect outcome(board, [redo]) == ["Ctrl+V"]
+  expect plan(board, Exclusions {}, [redo]).setbacks.map(setback => setback.obstacle)
+    == [:unreachable]
 }
 
 test "a character keeps its shortcut if a dead key has it too" {

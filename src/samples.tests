@@ -101,3 +101,23 @@ pub fn russian() -> Layout {
       """,
   )
 }
+
+// The ergonomic layout is Latin, but has no easy Q, W, X or Y.
+pub fn latvian() -> Layout {
+  from_rows(
+    "lv",
+    :ansi,
+    """
+      ` 1 2 3 4 5 6 7 8 9 0 - f
+      ū g j r m v n z ē č ž h ķ
+      š u s i l d a t e c (´)
+      ņ b ī k p o ā , . ļ
+      """,
+    """
+      ? ! « » $ % / & × ( ) _ F
+      Ū G J R M V N Z Ē Č Ž H Ķ
+      Š U S I L D A T E C °
+      Ņ B Ī K P O Ā ; : Ļ
+      """,
+  )
+}
