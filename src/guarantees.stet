@@ -68,6 +68,15 @@ pub proof fn a_letter_is_followed(keyboard: Keyboard, held: Held, letter: Char) 
   }
 }
 
+// Whatever a layout lacks, asking for Ctrl+Y never wins Ctrl+V from the command that asked for it.
+pub proof fn latin_letters_never_compete(keyboard: Keyboard, held: Held, a: Char, b: Char) {
+  require a is 'a'..='z' and b is 'a'..='z' and a != b
+
+  spec first = keyboard.resolve(Shortcut { held, target: :letter(a) })
+  spec second = keyboard.resolve(Shortcut { held, target: :letter(b) })
+  claim first is none or first != second
+}
+
 // The chord that a command would get by asking for a reserved shortcut counts as reserved.
 pub proof fn a_reserved_shortcut_is_reserved_where_it_lands(
   keyboard: Keyboard,
