@@ -23,7 +23,7 @@ SPEC.md is a short brief, so these were decided without the owner.
 
 ## Other rules that a user would notice
 - A letter from A to Z that the layout lacks, as Russian does, is at its US position. That counts as
-  getting the preference.
+  getting the preference, unless the key has another letter from A to Z. Then it's only a fallback.
 - A character that needs Shift gets it, and a label names the key by what it types alone. So
   `letter Primary+1` is Ctrl+Shift+& in French. Use `position` for digits that shouldn't need Shift.
 - A character that's on several keys means one of them: a key that can be used, if there is one, then

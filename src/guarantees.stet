@@ -58,13 +58,21 @@ pub proof fn a_letter_is_followed(keyboard: Keyboard, held: Held, letter: Char) 
         key: typed.key,
       }
     }
-  } else if letter is 'a'..='z' {
+  } else if letter is 'a'..='z' and not has_latin_letter_in_its_place(keyboard, letter) {
     found is some(chord)
       and chord.modifiers == down
       and chord.key is :typing(key)
       and key.us_plain == letter
   } else {
     found is none
+  }
+}
+
+spec fn has_latin_letter_in_its_place(keyboard: Keyboard, letter: Char) -> Bool {
+  any key: TypingKey {
+    key.us_plain == letter
+      and keyboard.layout.keycap(key).plain is :symbol(character)
+      and unicode.lower_char(character) is 'a'..='z'
   }
 }
 

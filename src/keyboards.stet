@@ -12,9 +12,7 @@ pub fn Keyboard.id(self) -> Text { "{@system.id}/{@layout.id}" }
 pub fn Keyboard.resolve(self, shortcut: Shortcut) -> Chord? {
   :letter(letter) = shortcut.target else return @us_position(shortcut)
 
-  // Where the alphabet isn't Latin, people expect Ctrl+Z on the key that has Z in the US.
-  typed = @layout.chord_for(letter)
-    else return if letter is 'a'..='z' { @us_position(shortcut) } else { none }
+  typed = try (@layout.chord_for(letter) else @layout.stand_in_for(letter))
 
   // Shift can't be held twice, so there's no Shift+1 where the 1 already needs it.
   if typed.modifiers.shift and shortcut.held.modifiers.shift { return none }

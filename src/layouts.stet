@@ -127,6 +127,15 @@ pub fn Layout.chord_for(self, letter: Char) -> Chord? {
   ways.first_where(chord => @key_name(chord.key) is not none) else ways.first()
 }
 
+// Where the alphabet isn't Latin, people expect Ctrl+Z on the key that has Z in the US. But if that
+// key has another letter from A to Z, they expect that letter's shortcuts there.
+pub fn Layout.stand_in_for(self, letter: Char) -> Chord? {
+  if letter is not 'a'..='z' { return none }
+  key = try TypingKey.all.first_where(key => key.us_plain == letter)
+  if @keycap(key).plain is :symbol(other) and unicode.lower_char(other) is 'a'..='z' { return none }
+  Chord { modifiers: Modifiers {}, key: :typing(key) }
+}
+
 // Those without Shift come first.
 fn Layout.ways_to_type(self, letter: Char) -> List<Chord> {
   claim every chord in result { @types_by(chord, letter) }

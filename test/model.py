@@ -4,6 +4,7 @@ A chord is a frozenset of modifiers and a key's code.
 """
 from collections import namedtuple
 from functools import cache
+from string import ascii_letters
 
 Shortcut = namedtuple("Shortcut", "follow held key")
 System = namedtuple("System", "family shortcuts modifiers")  # The last two are what it reserves.
@@ -17,6 +18,7 @@ ALT_GR = {"windows": {"Ctrl", "Alt"}, "mac": {"Alt"}, "linux": None}
 WORDS = {"windows": ["Ctrl+", "Alt+", "Shift+", "Win+"], "mac": "⌃⌥⇧⌘", "linux": ["Ctrl+", "Alt+", "Shift+", "Super+"]}
 MODIFIERS = ["Ctrl", "Alt", "Shift", "Meta"]
 SHIFT = frozenset(["Shift"])
+LATIN = set(ascii_letters)
 
 
 def board_rows(board):
@@ -103,7 +105,8 @@ class Keyboard:
             return self.us_position(shortcut)
         ways = sorted(self.ways_to_type(shortcut.key.lower()), key=lambda way: way[1] not in self.names)
         if not ways:
-            return self.us_position(shortcut) if "a" <= shortcut.key.lower() <= "z" else None
+            chord = self.us_position(shortcut)
+            return chord if shortcut.key in LATIN and self.layout.keys.get(chord[1]) not in LATIN else None
         held, (needed, code) = self.real(shortcut.held), ways[0]
         return None if held & needed else (held | needed, code)
 
