@@ -121,6 +121,22 @@ test "a character that's asked for with a Shift that it already needs gets a fal
   })
 }
 
+test "a key that types something invisible isn't used, since no label could name it"
+    with scenarios {
+  with_tool(() => {
+    // A Persian keyboard has a zero-width joiner in this corner.
+    write_file("joiner", french.replace("²", "\u{200d}"))
+    write_file("grid", "command grid Grid\n  position Ctrl+`")
+    expect run_command("grid joiner") == CommandResult {
+      stdout: """
+        windows/fr: 0 as preferred, 1 moved
+          grid  Ctrl+&  Ctrl+Backquote types nothing that can be seen
+
+        """,
+    }
+  })
+}
+
 test "input that's missing or wrong ends the tool with 2" with scenarios {
   with_tool(() => {
     expect run_command("x")
