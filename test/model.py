@@ -2,6 +2,7 @@
 
 A chord is a frozenset of modifiers and a key's code.
 """
+import re
 from collections import namedtuple
 from functools import cache
 from string import ascii_letters
@@ -19,6 +20,8 @@ WORDS = {"windows": ["Ctrl+", "Alt+", "Shift+", "Win+"], "mac": "⌃⌥⇧⌘", 
 MODIFIERS = ["Ctrl", "Alt", "Shift", "Meta"]
 SHIFT = frozenset(["Shift"])
 LATIN = set(ascii_letters)
+# Spaces, a soft hyphen, joiners, fillers, a variation selector and a tag.
+INVISIBLE = list("\u00a0\u1680\u202f\u3000\u00ad\u034f\u200b\u200c\u200d\u2060\ufeff\u115f\u3164\ufe0f\U000e0041")
 
 
 def board_rows(board):
@@ -56,7 +59,8 @@ US_CHORDS = {**{typed: (frozenset(), code) for code, typed in US_PLAIN.items()},
 
 def read_layouts(text):
     layouts = {}
-    for words in map(str.split, text.splitlines()):
+    for line in text.splitlines():
+        words = re.findall("[^ ]+", line)
         if words[:1] == ["layout"]:
             layout = layouts[words[1]] = Layout(words[2], [], {}, {}, {})
             rows = iter(board_rows(words[2]))
@@ -78,9 +82,9 @@ class Keyboard:
         self.family, self.layout = system.family, layout
         self.primary = "Meta" if system.family == "mac" else "Ctrl"
 
-        # What a label calls each key. Dead keys and twins are left out.
+        # What a label calls each key. Dead keys, invisible ones and twins are left out.
         printed = {code: layout.shift[code] if layout.shift.get(code, "").lower() == typed else typed
-                   for code, typed in layout.keys.items() if not is_dead(typed)}
+                   for code, typed in layout.keys.items() if not is_dead(typed) and typed not in INVISIBLE}
         self.names = {code: name for code, name in printed.items() if list(printed.values()).count(name) == 1}
         self.names |= NAMED_KEYS | {code: code for code in FUNCTION_KEYS}
 
