@@ -32,6 +32,7 @@ SPEC.md is a short brief, so these were decided without the owner.
   than on a US keyboard. Its capital with Shift is only covered if the reservation has Shift too.
 - Ctrl+Alt on Windows, and Option on a Mac, act as AltGr. They aren't used on a key that has an
   `altgr` character, with or without Shift.
+- A key that types a space or an invisible character, such as a joiner, isn't used.
 - If two keys would have the same name in a label, neither is used.
 - A key types one character at each level. Write `--` for one that types more.
 - Modifiers are added in this order: Shift, Alt, Primary, Primary+Shift, Alt+Shift, Primary+Alt, and

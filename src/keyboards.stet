@@ -75,6 +75,7 @@ fn Keyboard.covers_letter(self, held: Modifiers, letter: Char, chord: Chord) -> 
 pub table Refusal | reason: Str {
   missing_key     | "is missing"
   dead_key        | "is a dead key"
+  invisible_key   | "types nothing that can be seen"
   twin_key        | "looks like another key"
   types_character | "types a character"
   reserved        | "is reserved"
@@ -91,6 +92,7 @@ pub fn Keyboard.refusal(self, chord: Chord) -> Refusal? {
       return :dead_key
     }
 
+    if keycap.name() is none { return :invisible_key }
     acts_as_alt_gr = @system.family.alt_gr == Modifiers { ..chord.modifiers, shift: false }
     if acts_as_alt_gr and keycap.alt_gr is not :blank { return :types_character }
   }

@@ -54,12 +54,18 @@ pub fn Keycap.is_cased(self) -> Bool {
   @plain is :symbol(small) and @shifted is :symbol(capital) and unicode.lower_char(capital) == small
 }
 
-// Returns the character that a label calls this key by, or none for a blank or dead key.
+// Returns the character that a label calls this key by, or none if it's blank, dead or invisible.
 pub fn Keycap.name(self) -> Char? {
-  claim (result is not none) == (@plain is :symbol(_))
+  claim (result is not none) == (@plain is :symbol(character) and can_be_seen(character))
 
   :symbol(character) = @plain else return none
+  if not can_be_seen(character) { return none }
   if @is_cased() { @shifted.character() } else { character }
+}
+
+// Some layouts have a key for a joiner or a no-break space.
+fn can_be_seen(character: Char) -> Bool {
+  not character.is_space() and not unicode.is_default_ignorable(character)
 }
 
 pub data Layout {
@@ -171,8 +177,8 @@ pub spec fn Layout.types_by(self, chord: Chord, letter: Char) -> Bool {
     or (chord.modifiers == Modifiers { shift: true } and keycap.shifted == :symbol(letter))
 }
 
-// Returns what a label calls a key. There's no name for a key that's missing or dead, or that
-// would share its name with another, since a label couldn't tell the user which to press.
+// Returns what a label calls a key. There's no name for a key that's missing, dead or invisible,
+// or that would share its name with another, since a label couldn't tell the user which to press.
 pub fn Layout.key_name(self, key: Key) -> Text? {
   // It's the character that the key types alone, or else that character's capital.
   claim if key is :typing(typing) and result is some(name) {
@@ -183,10 +189,10 @@ pub fn Layout.key_name(self, key: Key) -> Text? {
           and name == "{capital}"))
   }
 
-  // A key that types a character only goes without a name if it has a twin.
+  // A key that types a visible character only goes without a name if it has a twin.
   claim if result is none {
     key is :typing(typing)
-      and (@keycap(typing).plain is not :symbol(_) or any other: TypingKey {
+      and (@keycap(typing).name() is none or any other: TypingKey {
         other != typing and @keycap(other).name() == @keycap(typing).name()
       })
   }
