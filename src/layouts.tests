@@ -45,6 +45,12 @@ test "a character that's on two usable keys is found without Shift, and else on 
   expect odd.chord_for('@') == chord("Shift+2")
 }
 
+test "the key beside a tall Enter comes after the rest of the home row" {
+  var odd = french()
+  odd.set_row(2, :shifted, "Q S D F G H J K L M § §".words().list())
+  expect odd.chord_for('§') == chord("Shift+'")
+}
+
 test "a character that's dead, behind AltGr or missing isn't found" {
   expect french().chord_for(each('¨', '^', '[', 'ß')) is none
 }
