@@ -51,6 +51,19 @@ test "the key beside a tall Enter comes after the rest of the home row" {
   expect odd.chord_for('§') == chord("Shift+'")
 }
 
+test "of any two keys with a character, on any board, the first that's described is found" {
+  board = each(Board.all)
+  in_order = [0, 1, 2, 3].flat_map(row => board.row(row))
+  for at, first in in_order {
+    for second in in_order[at + 1..] {
+      var layout = Layout { id: "odd", title: "Odd", board }
+      layout.keycaps[second] = Keycap { plain: :symbol('b'), shifted: :symbol('§') }
+      layout.keycaps[first] = Keycap { plain: :symbol('a'), shifted: :symbol('§') }
+      expect layout.chord_for('§')?.key == :typing(first)
+    }
+  }
+}
+
 test "a character that's dead, behind AltGr or missing isn't found" {
   expect french().chord_for(each('¨', '^', '[', 'ß')) is none
 }
