@@ -25,11 +25,17 @@ pub fn Board.place(self, key: TypingKey) -> Place {
   Place { row: key.row, column: key.column }
 }
 
+// Returns every key from the top left, even those that the board lacks.
+fn Board.in_order(self) -> List<TypingKey> {
+  claim every key: TypingKey { result.has(key) }
+
+  prove every key: TypingKey { TypingKey.all.has(key) }
+  TypingKey.all.sorted_by(key => (@place(key).row, @place(key).column))
+}
+
 // Returns a row's keys from left to right.
 pub fn Board.row(self, row: Int) -> List<TypingKey> {
-  TypingKey.all
-    .filter(key => has_key(self, key) and @place(key).row == row)
-    .sorted_by(key => @place(key).column)
+  @in_order().filter(key => has_key(self, key) and @place(key).row == row)
 }
 
 // A dead key types nothing until the next key, which gets its accent.
@@ -149,12 +155,13 @@ fn Layout.ways_to_type(self, letter: Char) -> List<Chord> {
     if @types_by(chord, letter) { result.has(chord) }
   }
 
-  plain = chords_where(Modifiers {}, key => @keycap(key).types(letter))
-  shifted = chords_where(Modifiers { shift: true }, key => @keycap(key).shifted == :symbol(letter))
+  plain = @board.chords_where(Modifiers {}, key => @keycap(key).types(letter))
+  shifted =
+    @board.chords_where(Modifiers { shift: true }, key => @keycap(key).shifted == :symbol(letter))
   plain + shifted
 }
 
-fn chords_where(modifiers: Modifiers, is_wanted: fn(TypingKey) -> Bool) -> List<Chord> {
+fn Board.chords_where(self, modifiers: Modifiers, is_wanted: fn(TypingKey) -> Bool) -> List<Chord> {
   claim every chord in result {
     chord.modifiers == modifiers and chord.key is :typing(key) and is_wanted(key)
   }
@@ -163,8 +170,7 @@ fn chords_where(modifiers: Modifiers, is_wanted: fn(TypingKey) -> Bool) -> List<
     if is_wanted(key) { result.has(Chord { modifiers, key: :typing(key) }) }
   }
 
-  prove every key: TypingKey { TypingKey.all.has(key) }
-  TypingKey.all.filter(is_wanted).map(key => Chord { modifiers, key: :typing(key) })
+  @in_order().filter(is_wanted).map(key => Chord { modifiers, key: :typing(key) })
 }
 
 // Whether the chord is a key that types the character, alone or with Shift.
