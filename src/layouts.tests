@@ -81,6 +81,12 @@ test "a key that's dead, missing or has a twin has no name" {
   expect russian().key_name(:typing(each(TypingKey.backslash, TypingKey.intl_backslash))) is none
 }
 
+test "two keys that type the same letter are twins, even if only one has its capital" {
+  var odd = french()
+  odd.set_row(3, :plain, "z w x c v b n , ; : !".words().list())
+  expect odd.key_name(:typing(each(TypingKey.intl_backslash, TypingKey.key_w))) is none
+}
+
 test "the two Greek sigmas have different names" {
   expect Keycap { plain: :symbol('σ'), shifted: :symbol('Σ') }.name() == 'Σ'
   expect Keycap { plain: :symbol('ς'), shifted: :symbol('Σ') }.name() == 'ς'
