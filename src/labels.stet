@@ -1,4 +1,5 @@
 // The text that names a chord in a menu, such as Ctrl+Shift+Z or ⇧⌘Z.
+import unicode
 import ./keyboards { Keyboard }
 import ./keys { Chord, Key, Modifiers, TypingKey }
 import ./layouts { Layout }
@@ -34,6 +35,15 @@ pub proof fn a_label_names_one_chord(keyboard: Keyboard, a: Chord, b: Chord) {
     names_are_bare(family, keyboard.layout, b.key)  // The next step needs this of both names.
     splits_one_way(family, a.modifiers, first, b.modifiers, second)
     a_name_has_one_key(keyboard.layout, a.key, b.key)
+  }
+}
+
+// People read Ctrl+z as Ctrl+Z, so two keys' names have to differ by more than their case.
+pub proof fn names_differ_by_more_than_case(layout: Layout, a: TypingKey, b: TypingKey) {
+  require layout.key_name(:typing(a)) is not none and a != b
+
+  claim if layout.keycap(a).name() is some(one) and layout.keycap(b).name() is some(other) {
+    unicode.lower_char(one) != unicode.lower_char(other)
   }
 }
 

@@ -85,7 +85,8 @@ class Keyboard:
         # What a label calls each key. Dead keys, invisible ones and twins are left out.
         printed = {code: layout.shift[code] if layout.shift.get(code, "").lower() == typed else typed
                    for code, typed in layout.keys.items() if not is_dead(typed) and typed not in INVISIBLE}
-        self.names = {code: name for code, name in printed.items() if list(printed.values()).count(name) == 1}
+        letters = [typed.lower() for typed in layout.keys.values()]
+        self.names = {code: name for code, name in printed.items() if letters.count(layout.keys[code].lower()) == 1}
         self.names |= NAMED_KEYS | {code: code for code in FUNCTION_KEYS}
 
         self.reserved_modifiers = [self.real(held) for held in system.modifiers]
