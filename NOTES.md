@@ -33,7 +33,7 @@ SPEC.md is a short brief, so these were decided without the owner.
 - Ctrl+Alt on Windows, and Option on a Mac, act as AltGr. They aren't used on a key that has an
   `altgr` character, with or without Shift.
 - A key that types a space or an invisible character, such as a joiner, isn't used.
-- If two keys would have the same name in a label, neither is used.
+- If two keys would have the same name in a label, or differ only by case, neither is used.
 - A key types one character at each level. Write `--` for one that types more.
 - Modifiers are added in this order: Shift, Alt, Primary, Primary+Shift, Alt+Shift, Primary+Alt, and
   all three. Of two keys that are as near, the one in the nearer row comes first, then the upper, and

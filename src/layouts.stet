@@ -69,6 +69,13 @@ pub fn Keycap.name(self) -> Char? {
   if @is_cased() { @shifted.character() } else { character }
 }
 
+// Whether a reader would take one key's name for the other's, as with z and Z.
+fn Keycap.is_twin_of(self, other: Keycap) -> Bool {
+  @name() is some(mine)
+    and other.name() is some(theirs)
+    and unicode.lower_char(mine) == unicode.lower_char(theirs)
+}
+
 // Some layouts have a key for a joiner or a no-break space.
 fn can_be_seen(character: Char) -> Bool {
   not character.is_space() and not unicode.is_default_ignorable(character)
@@ -199,15 +206,21 @@ pub fn Layout.key_name(self, key: Key) -> Text? {
   claim if result is none {
     key is :typing(typing)
       and (@keycap(typing).name() is none or any other: TypingKey {
-        other != typing and @keycap(other).name() == @keycap(typing).name()
+        other != typing
+          and @keycap(other).name() is some(theirs)
+          and @keycap(typing).name() is some(mine)
+          and unicode.lower_char(theirs) == unicode.lower_char(mine)
       })
   }
 
   match key {
     :typing(typing) => {
       name = try @keycap(typing).name()
-      prove every other, keycap in @keycaps { @keycap(other).name() == keycap.name() }
-      if @keycaps.any((other, keycap) => other != typing and keycap.name() == name) { return none }
+      mine = @keycap(typing)
+      prove every other, keycap in @keycaps { @keycap(other) == keycap }
+      if @keycaps.any((other, keycap) => other != typing and keycap.is_twin_of(mine)) {
+        return none
+      }
 
       "{name}"
     }
