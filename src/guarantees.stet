@@ -76,6 +76,20 @@ spec fn has_latin_letter_in_its_place(keyboard: Keyboard, letter: Char) -> Bool 
   }
 }
 
+// At its US position, a character keeps the modifiers that were asked for, and gains only the Shift
+// that it needs there.
+pub proof fn a_us_position_keeps_its_modifiers(keyboard: Keyboard, held: Held, letter: Char) {
+  spec down = keyboard.system.family.modifiers(held)
+  spec found = keyboard.us_position(Shortcut { held, target: :letter(letter) })
+  claim if found is some(chord) {
+    chord.key is :typing(key)
+      and ((key.us_plain == letter and chord.modifiers == down)
+        or (key.us_shifted == letter and chord.modifiers == Modifiers { ..down, shift: true }))
+  } else {
+    every key: TypingKey { key.us_plain != letter and key.us_shifted != letter }
+  }
+}
+
 // Whatever a layout lacks, asking for Ctrl+Y never wins Ctrl+V from the command that asked for it.
 pub proof fn latin_letters_never_compete(keyboard: Keyboard, held: Held, a: Char, b: Char) {
   require a is 'a'..='z' and b is 'a'..='z' and a != b

@@ -7,6 +7,12 @@ import ./systems { Family }
 
 // Returns none if the key has no name on this layout.
 pub fn label(keyboard: Keyboard, chord: Chord) -> Text? {
+  claim if keyboard.layout.key_name(chord.key) is some(name) {
+    result is some(text) and text.ends_with(name)
+  } else {
+    result is none
+  }
+
   name = try keyboard.layout.key_name(chord.key)
   prefix(keyboard.system.family, chord.modifiers) + name
 }
