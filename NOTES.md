@@ -9,7 +9,20 @@ SPEC.md is a short brief, so these were decided without the owner.
 - **What's an awkward key?** A dead key, or a character that needs AltGr. Neither is used.
 - **What format does the paint program read?** None was named, so keymaps and menus are JSON, and
   keys have their W3C `KeyboardEvent.code` names.
-- **Are the example's reserved keys complete?** No. They're a sample, written from memory.
+- **Are the example's reserved keys complete?** No. They're a sample, written from memory. Nor do
+  its US layouts list what Option types on a Mac, so Option+E counts as free there.
+- **Should a Mac's keys have their own names?** Labels say Del, Backspace and Enter on every system,
+  though a Mac's Backspace key is marked "delete", and its menus show ⌦, ⌫ and ↩. Insert is given out
+  there too, though Apple's keyboards lack it.
+- **How should a label show an accent or a vowel sign,** as on many Thai and Hindi keys? It's written
+  bare, so it may be drawn on the + before it. It could go on a dotted circle (◌) instead.
+- **Is a dead key a twin of a key that types the same character?** No. Ctrl+^ means the one that
+  types ^ at once, though the picture shows ^ on both.
+- **Should a fallback try harder before a command goes without?** It never drops a modifier, so
+  Ctrl+Alt+E has nowhere to go on Windows if every key has an AltGr character. And it has no start for
+  some characters that a US keyboard lacks (below). Both are reported, and a second preference helps.
+- **Should old folders be removed?** Those of systems and layouts that are no longer described are
+  left in the output, with their old keymaps, since the folder may hold other things.
 
 ## Rules that must always hold
 1. One keystroke never triggers two commands: commands that can be active together never share a
@@ -26,23 +39,28 @@ SPEC.md is a short brief, so these were decided without the owner.
   getting the preference, unless the key has another letter from A to Z. Then it's only a fallback.
 - A character that needs Shift gets it, and a label names the key by what it types alone. So
   `letter Primary+1` is Ctrl+Shift+& in French. Use `position` for digits that shouldn't need Shift.
-- A character that's on several keys means one of them: a key that can be used, if there is one, then
-  one that needs no Shift, and then the first from the top left.
+- A capital that needs Shift doesn't count as its letter, since Hebrew has all the Latin ones there.
+- A character that's on several keys means one of them: one that isn't dead, invisible or a twin, if
+  there is one, then one that needs no Shift, and then the first from the top left. The others aren't
+  tried if that one is taken or reserved, or types by AltGr.
 - A reserved letter covers every way to type it, and also its US position if it's harder to type
   than on a US keyboard. Its capital with Shift is only covered if the reservation has Shift too.
 - Ctrl+Alt on Windows, and Option on a Mac, act as AltGr. They aren't used on a key that has an
   `altgr` character, with or without Shift.
 - A key that types a space or an invisible character, such as a joiner, isn't used.
-- If two keys would have the same name in a label, or differ only by case, neither is used.
-- A key types one character at each level. Write `--` for one that types more.
+- Two keys are twins if their names in a label would be the same, apart from case. Neither is used.
+- A key types one character at each level. Write `--` for one that types more, except in an `altgr`
+  line. There `--` frees the key for shortcuts, so write some character for a key that types anything
+  at all with AltGr, even if it needs Shift too.
 - Modifiers are added in this order: Shift, Alt, Primary, Primary+Shift, Alt+Shift, Primary+Alt, and
   all three. Of two keys that are as near, the one in the nearer row comes first, then the upper, and
   then the left. Each change is tried on all of a command's preferences before the next.
 - A fallback never drops a modifier. A function key only moves to another, and Tab, Enter and the
   like only gain modifiers.
-- A character that's on neither the layout nor a US keyboard has no fallback of its own.
+- A preference that the layout has no easy keys for has no fallback of its own, unless a US keyboard
+  has all its characters. In German that goes for `€`, `Shift+§` and the pair `ö ]`.
 - A shortcut that's been given out isn't taken back to make room for another command.
 - A command with no preference for a system has no shortcut there, which isn't an error.
-- Folders for systems and layouts that are no longer described are left in the output. A run that's
-  cut short may leave a folder with files missing, but never with files from two runs.
-- The picture shortens long titles, and a key shows at most four lines. Its list has every shortcut.
+- A run that's cut short may leave a folder with files missing, but never with files from two runs.
+- The picture shortens long titles and lists of modes, and a key shows at most four lines. Its list
+  has every shortcut.

@@ -25,7 +25,8 @@ mistake in the input (nothing is written), and with 3 if it couldn't write.
 
 ## Describing things
 Split a description among as many files as you like. Indented lines belong to the heading above, and
-a line that begins with `#` is a comment. Names use a-z, 0-9, `-`, `_` and dots.
+a line that begins with `#` is a comment. Lines end with LF or CR LF. Names use a-z, 0-9, `-`, `_`
+and dots.
 
     modes brush eraser select
     exclusive brush eraser select
@@ -88,11 +89,11 @@ been read, and end before the files and the report are written out.
 | Rule | Proved | Only tested |
 |-|-|-|
 | No clashes | Whichever modes are on, a keystroke triggers at most one command. Two commands only count as clashing if their modes can be on together. | |
-| Reserved keys | No command gets a chord that holds reserved modifiers, a reserved position, or a key that types a reserved letter alone, with Shift or with AltGr. A chord only counts as reserved if a reservation concerns it. | Just when a reserved character's US position, or a dead key for it, is reserved too. |
-| Letter or position | A position stays on its key. A letter is looked for on a key that types it, and on one that isn't dead or a twin if there is one. | Which of several such keys is chosen. |
+| Reserved keys | No command gets a chord that holds reserved modifiers, a reserved position, or a key that has a reserved letter alone, with Shift or with AltGr. Its capital counts too, but with Shift only if Shift was reserved. A chord only counts as reserved if a reservation concerns it. | Just when a reserved character's US position is reserved too. |
+| Letter or position | A position stays on its key. A letter is looked for on a key that types it, and on one that isn't dead, invisible or a twin if there is one. A missing letter from A to Z is at its US position, unless that key has another, so no two of them ask for the same chord. | Which of several such keys is chosen. |
 | Pairs | Partners all get a shortcut or none does. They set out from one preference, all as written or all at their US positions. A fallback changes them in the same way: it drops no modifier, and they keep their difference in modifiers and their distance. | The tables of where keys are, and what they type in the US. |
-| Labels | A command has a label just when it has a shortcut, and no other chord on that keyboard has that label. It names a key by the character that it types, or by its capital. | The words for modifiers, and for keys such as PageUp. |
-| Shortcuts can be pressed | A shortcut's key is never blank or dead, nor dead with Shift if Shift is held. It never types a character by AltGr. | That a layout has just the keys of its board. |
+| Labels | A command has a label just when it has a shortcut, and no other chord on that keyboard has that label. It names a key by the character that it types, or by its capital, and no other key's name differs just by case. | The words for modifiers, and for keys such as PageUp. Which characters count as invisible. |
+| Shortcuts can be pressed | A shortcut's key is never blank or dead, nor dead with Shift if Shift is held. It never holds what acts as AltGr on a key that has an `altgr` character. | That a layout has just the keys of its board. |
 | Free preferences are kept | A command only misses a preference if it gets a better one, if the keyboard rules it out or partners would share a chord, or if a command that can be active with it won one of its chords by a higher preference, or by an equal one that's described earlier. | The order of the fallbacks, and that one is found whenever there is one. |
 | You're told | A command that asked for a shortcut and has none gets a row in the report, and the exit code isn't 0. | Printing the rows, their reasons and the counts, and that the code is 1. |
 
