@@ -29,7 +29,6 @@ pub fn Board.place(self, key: TypingKey) -> Place {
 fn Board.in_order(self) -> List<TypingKey> {
   claim every key: TypingKey { result.has(key) }
 
-  prove every key: TypingKey { TypingKey.all.has(key) }
   TypingKey.all.sorted_by(key => (@place(key).row, @place(key).column))
 }
 
