@@ -16,6 +16,17 @@ const french = """
     keys  < w x c v b n , ; : !
   """
 
+const english = """
+  layout us ansi English
+    keys ` 1 2 3 4 5 6 7 8 9 0 - =
+    keys q w e r t y u i o p [ ] \\
+    shift Q W E R T Y U I O P \{ } |
+    keys a s d f g h j k l ; '
+    shift A S D F G H J K L : "
+    keys z x c v b n m , . /
+    shift Z X C V B N M < > ?
+  """
+
 const commands = """
   modes brush
   command undo Undo
@@ -28,7 +39,19 @@ const commands = """
   """
 
 fn with_tool(scene: fn()) {
-  scenarios.run(main, autostart: false, files: [("fr", french), ("paint", commands)], scene)
+  scenarios.run(
+    main,
+    autostart: false,
+    files: [
+      ("fr", french),
+      ("us", english),
+      ("paint", commands),
+      ("windows", "system windows windows Windows"),
+      ("macos", "system macos mac macOS"),
+      ("gnome", "system gnome linux GNOME"),
+    ],
+    scene,
+  )
 }
 
 test "the report lists the commands that moved" with scenarios {
@@ -131,6 +154,66 @@ test "a key that types something invisible isn't used, since no label could name
       stdout: """
         windows/fr: 0 as preferred, 1 moved
           grid  Ctrl+&  Ctrl+Backquote types nothing that can be seen
+
+        """,
+    }
+  })
+}
+
+test "a Mac calls Backspace, Delete and Enter by their signs" with scenarios {
+  with_tool(() => {
+    write_file(
+      "edit",
+      """
+        command clear Clear
+          letter Delete
+        command delete-layer Delete Layer
+          letter Delete
+        command fill Fill
+          letter Alt+Backspace
+        command fill-pattern Fill Pattern
+          letter Alt+Backspace
+        command apply Apply
+          letter Enter
+        command close-path Close Path
+          letter Enter
+        command cancel Cancel
+          letter Escape
+        command deselect Deselect
+          letter Escape
+        """,
+    )
+    expect run_command("edit windows macos us --out maps") == CommandResult {
+      stdout: """
+        windows/us: 4 as preferred, 4 moved
+          delete-layer  Shift+Del            Del is taken by clear
+          fill-pattern  Alt+Shift+Backspace  Alt+Backspace is taken by fill
+          close-path    Shift+Enter          Enter is taken by apply
+          deselect      Shift+Esc            Esc is taken by cancel
+        macos/us: 4 as preferred, 4 moved
+          delete-layer  ⇧⌦    ⌦ is taken by clear
+          fill-pattern  ⌥⇧⌫   ⌥⌫ is taken by fill
+          close-path    ⇧↩    ↩ is taken by apply
+          deselect      ⇧Esc  Esc is taken by cancel
+
+        """,
+    }
+
+    expect read_file("maps/macos/us/menu.json")?.contains(`"⌥⌫"`) == true
+    expect read_file("maps/macos/us/keyboard.svg")?.contains(">⌥⌫<") == true
+    expect read_file("maps/macos/us/keymap.json")?.contains(`"Backspace"`) == true
+  })
+}
+
+test "a key that types the sign for Backspace gives way to the real one, on a Mac" with scenarios {
+  with_tool(() => {
+    write_file("us", english.replace("`", "⌫"))
+    write_file("edit", "command back Back\n  letter Backspace\ncommand grid Grid\n  position `")
+    expect run_command("edit macos gnome us") == CommandResult {
+      stdout: """
+        macos/us: 1 as preferred, 1 moved
+          grid  1  Backquote looks like another key
+        gnome/us: 2 as preferred, 0 moved
 
         """,
     }

@@ -79,6 +79,15 @@ test "a character keeps its shortcut if a dead key has it too" {
   expect outcome(keyboard(:linux, odd), [wanting([by_letter("Ctrl+*")])]) == ["Ctrl+Shift+8"]
 }
 
+test "a character keeps its shortcut on a Mac if a key that looks like Enter has it too" {
+  var odd = us()
+  odd.set_row(0, :plain, "↩ 1 2 3 4 5 6 7 8 9 0 - =".words().list())
+  odd.set_row(0, :shifted, "* ! @ # $ % ^ & * ( ) _ ↩".words().list())
+  all = [wanting([by_letter("Primary+*")]), wanting([by_letter("↩")])]
+  expect outcome(keyboard(:mac, odd), all) == ["⇧⌘8", "⇧="]
+  expect outcome(keyboard(:linux, odd), all) == ["Ctrl+Shift+↩", "↩"]
+}
+
 test "the brackets keep their position if it's usable, and else move next door together" {
   all = [wanting([by_letter("[ ]")])]
   expect outcome(keyboard(:linux, us()), all) == ["[ ]"]
