@@ -1,7 +1,7 @@
 // The text that names a chord in a menu, such as Ctrl+Shift+Z or ⇧⌘Z.
 import unicode
 import ./keyboards { Keyboard }
-import ./keys { Chord, Key, Modifiers, TypingKey }
+import ./keys { Chord, Key, Modifiers, NamedKey, TypingKey }
 import ./layouts { Layout }
 import ./systems { Family }
 
@@ -42,6 +42,20 @@ pub proof fn a_label_names_one_chord(keyboard: Keyboard, a: Chord, b: Chord) {
     splits_one_way(family, a.modifiers, first, b.modifiers, second)
     a_name_has_one_key(keyboard.layout, a.key, b.key)
   }
+}
+
+// Whatever a layout types, these keys can be used, and have the names that their system gives them.
+pub proof fn editing_keys_have_their_systems_names(keyboard: Keyboard, modifiers: Modifiers) {
+  spec is_mac = keyboard.system.family is :mac
+  claim is_called(keyboard, modifiers, :backspace, if is_mac { "⌫" } else { "Backspace" })
+  claim is_called(keyboard, modifiers, :delete, if is_mac { "⌦" } else { "Del" })
+  claim is_called(keyboard, modifiers, :enter, if is_mac { "↩" } else { "Enter" })
+}
+
+spec fn is_called(keyboard: Keyboard, modifiers: Modifiers, key: NamedKey, name: Str) -> Bool {
+  chord = Chord { modifiers, key: :named(key) }
+  label(keyboard, chord) == prefix(keyboard.system.family, modifiers) + name
+    and (keyboard.refusal(chord) is none or keyboard.is_reserved(chord))
 }
 
 // People read Ctrl+z as Ctrl+Z, so two keys' names have to differ by more than their case.

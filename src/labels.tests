@@ -14,9 +14,9 @@ test "a label names the key that's under the finger" {
   expect label(keyboard(:linux, french()), chord("[")) is none
 }
 
-test "no two chords have the same label, even if keys type the modifiers' symbols" {
+test "no two chords have the same label, even if keys type a Mac's signs" {
   var odd = us()
-  odd.set_row(3, :plain, "⌃ ⌥ ⇧ ⌘ + F C , . /".words().list())
+  odd.set_row(3, :plain, "⌃ ⌥ ⇧ ⌘ + F C ⌫ ⌦ ↩".words().list())
   layouts = [us(), french(), russian(), odd]
   tried = keyboard(each(Family.all), layouts[each(0..4)])
   var seen = Set<Text>()

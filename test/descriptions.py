@@ -2,7 +2,7 @@
 from collections import namedtuple
 from string import ascii_uppercase
 
-from model import FUNCTION_KEYS, INVISIBLE, NAMED_KEYS, US_PLAIN, US_SHIFTED, Shortcut, System, board_rows
+from model import FUNCTION_KEYS, INVISIBLE, MAC_SIGNS, NAMED_KEYS, US_PLAIN, US_SHIFTED, Shortcut, System, board_rows
 
 Group = namedtuple("Group", "ids scope preferences")
 Preference = namedtuple("Preference", "shortcuts systems")
@@ -10,7 +10,7 @@ Description = namedtuple("Description", "text sets systems groups")
 
 FAMILIES = {"windows": "windows", "macos": "mac", "gnome": "linux"}
 PUNCTUATION = "`-=[]\\;',./~!@#$%^&*()_+{}|:\"<>?"
-ONLY_LETTERS = list("öÜéßЯ€")
+ONLY_LETTERS = [*"öÜéßЯ€", *MAC_SIGNS.values()]
 ONLY_POSITIONS = ["IntlBackslash", "IntlRo", "IntlYen", "Backslash", "BracketLeft", "KeyZ"]
 KINDS_OF_KEY = [list(ascii_uppercase), list(PUNCTUATION), list("[]{}\\+"), list("0123456789"), FUNCTION_KEYS,
                 list(NAMED_KEYS), ONLY_LETTERS, ONLY_POSITIONS]
@@ -33,7 +33,7 @@ def draw_layout(rng, board, keys):
     """Returns a US layout with some keys exchanged, and others that are dead, blank, invisible or twins."""
     rows = board_rows(board)
     caps = {code: [US_PLAIN.get(code, "¥"), US_SHIFTED.get(code, "--"), "--"] for row in rows for code in row}
-    characters = [key.lower() for key in keys if len(key) == 1] + list("öéяÜ€^⌘⇧") + rng.sample(INVISIBLE, 2)
+    characters = [key.lower() for key in keys if len(key) == 1] + list("öéяÜ€^⌘⇧⌫⌦↩") + rng.sample(INVISIBLE, 2)
     for _ in range(8):
         one, other = rng.sample(list(caps), 2)
         caps[one], caps[other] = caps[other], caps[one]

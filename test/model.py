@@ -15,6 +15,7 @@ FUNCTION_KEYS = [f"F{number}" for number in range(1, 13)]
 NAMED_KEYS = {"Escape": "Esc", "Delete": "Del", "PageUp": "PgUp", "PageDown": "PgDn",
               **{name: name for name in ["Tab", "Space", "Enter", "Backspace", "Insert", "Home", "End"]},
               **{"Arrow" + name: name for name in ["Up", "Down", "Left", "Right"]}}
+MAC_SIGNS = {"Backspace": "\u232b", "Delete": "\u2326", "Enter": "\u21a9"}
 ALT_GR = {"windows": {"Ctrl", "Alt"}, "mac": {"Alt"}, "linux": None}
 WORDS = {"windows": ["Ctrl+", "Alt+", "Shift+", "Win+"], "mac": "⌃⌥⇧⌘", "linux": ["Ctrl+", "Alt+", "Shift+", "Super+"]}
 MODIFIERS = ["Ctrl", "Alt", "Shift", "Meta"]
@@ -82,12 +83,17 @@ class Keyboard:
         self.family, self.layout = system.family, layout
         self.primary = "Meta" if system.family == "mac" else "Ctrl"
 
+        # The keys that are the same on every layout, and what this system calls them.
+        self.fixed_names = NAMED_KEYS | {code: code for code in FUNCTION_KEYS}
+        if system.family == "mac":
+            self.fixed_names |= MAC_SIGNS
+
         # What a label calls each key. Dead keys, invisible ones and twins are left out.
         printed = {code: layout.shift[code] if layout.shift.get(code, "").lower() == typed else typed
                    for code, typed in layout.keys.items() if not is_dead(typed) and typed not in INVISIBLE}
-        letters = [typed.lower() for typed in layout.keys.values()]
+        letters = [typed.lower() for typed in layout.keys.values()] + list(self.fixed_names.values())
         self.names = {code: name for code, name in printed.items() if letters.count(layout.keys[code].lower()) == 1}
-        self.names |= NAMED_KEYS | {code: code for code in FUNCTION_KEYS}
+        self.names |= self.fixed_names
 
         self.reserved_modifiers = [self.real(held) for held in system.modifiers]
         self.reserved = {chord for shortcut in system.shortcuts for chord in self.covered_by(shortcut)}

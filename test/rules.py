@@ -9,7 +9,7 @@ from string import ascii_uppercase
 from xml.etree import ElementTree
 
 from descriptions import KINDS_OF_KEY, draw_description, draw_keys, draw_layout, title
-from model import FUNCTION_KEYS, MODIFIERS, NAMED_KEYS, Keyboard, board_rows, plan, read_layouts, together
+from model import MODIFIERS, Keyboard, board_rows, plan, read_layouts, together
 
 EXAMPLE_LAYOUTS = (Path(__file__).parent.parent / "example/layouts.keys").read_text("utf-8")
 
@@ -87,8 +87,10 @@ def check_picture(picture, keyboard, scopes, chords, labels):
     keys = sorted(picture.findall("{*}g"), key=lambda key: (int(key[0].get("y")), int(key[0].get("x"))))
     typing = [key for key in keys if key[1].get("font-size") == "17"]
     drawn = dict(zip(sum(board_rows(keyboard.layout.board), []), typing, strict=True))
-    for code in [*FUNCTION_KEYS, *NAMED_KEYS]:
-        [drawn[code]] = [key for key in keys if key[1].text == keyboard.names[code]]
+    for code, name in keyboard.fixed_names.items():
+        named = [key for key in keys if key not in typing and key[1].text == name]
+        assert len(named) == 1, f"{len(named)} keys are drawn as {name}"
+        drawn[code] = named[0]
     for code, (_, name, _, *lines) in drawn.items():
         lines, here = [line.text for line in lines], expected.get(code, [])
         assert name.text == keyboard.names.get(code, name.text), f"{code} is drawn as {name.text}"
