@@ -11,9 +11,7 @@ SPEC.md is a short brief, so these were decided without the owner.
   keys have their W3C `KeyboardEvent.code` names.
 - **Are the example's reserved keys complete?** No. They're a sample, written from memory. Nor do
   its US layouts list what Option types on a Mac, so Option+E counts as free there.
-- **Should a Mac's keys have their own names?** Labels say Del, Backspace and Enter on every system,
-  though a Mac's Backspace key is marked "delete", and its menus show ⌦, ⌫ and ↩. Insert is given out
-  there too, though Apple's keyboards lack it.
+- **Should a Mac be given Insert?** It is, though Apple's keyboards lack it.
 - **How should a label show an accent or a vowel sign,** as on many Thai and Hindi keys? It's written
   bare, so it may be drawn on the + before it. It could go on a dotted circle (◌) instead.
 - **Is a dead key a twin of a key that types the same character?** No. Ctrl+^ means the one that
@@ -30,7 +28,8 @@ SPEC.md is a short brief, so these were decided without the owner.
 2. A key combination that my system has reserved is never taken.
 3. Paired commands move together: both get the same preference, changed in the same way, or neither
    gets a shortcut.
-4. A menu label names exactly the keys that trigger its command on my layout, and no others.
+4. A menu label names exactly the keys that trigger its command on my system and layout, and no two
+   key combinations there have the same label.
 5. Every shortcut can be pressed on my keyboard, without a dead key or AltGr.
 6. No command loses a preferred shortcut that was free, and I'm told of any that's left without one.
 
@@ -49,6 +48,8 @@ SPEC.md is a short brief, so these were decided without the owner.
   `altgr` character, with or without Shift.
 - A key that types a space or an invisible character, such as a joiner, isn't used.
 - Two keys are twins if their names in a label would be the same, apart from case. Neither is used.
+- A Mac calls Backspace ⌫, Delete ⌦ and Enter ↩, in its menu, report and picture. There a key that
+  types one of those signs alone counts as a twin and isn't used, but the real key still is.
 - A key types one character at each level. Write `--` for one that types more, except in an `altgr`
   line. There `--` frees the key for shortcuts, so write some character for a key that types anything
   at all with AltGr, even if it needs Shift too.

@@ -49,7 +49,7 @@ pub proof fn a_position_stays(keyboard: Keyboard, held: Held, key: Key) {
 pub proof fn a_letter_is_followed(keyboard: Keyboard, held: Held, letter: Char) {
   spec down = keyboard.system.family.modifiers(held)
   spec found = keyboard.resolve(Shortcut { held, target: :letter(letter) })
-  claim if keyboard.layout.chord_for(letter) is some(typed) {
+  claim if keyboard.chord_for(letter) is some(typed) {
     if typed.modifiers.shift and down.shift {
       found is none
     } else {

@@ -1,5 +1,5 @@
 // One layout on one system: what a written shortcut means there, and which chords may be used.
-import ./keys { Chord, Modifiers }
+import ./keys { Chord, Key, Modifiers }
 import ./layouts { Layout }
 import ./shortcuts { Shortcut }
 import ./systems { Reservation, System }
@@ -8,11 +8,17 @@ pub data Keyboard { system: System, layout: Layout }
 
 pub fn Keyboard.id(self) -> Text { "{@system.id}/{@layout.id}" }
 
+pub fn Keyboard.key_name(self, key: Key) -> Text? { @layout.key_name(@system.family, key) }
+
+pub fn Keyboard.chord_for(self, letter: Char) -> Chord? {
+  @layout.chord_for(@system.family, letter)
+}
+
 // Returns the chord that a shortcut asks for, or none if the layout can't type its letter.
 pub fn Keyboard.resolve(self, shortcut: Shortcut) -> Chord? {
   :letter(letter) = shortcut.target else return @us_position(shortcut)
 
-  typed = try (@layout.chord_for(letter) else @layout.stand_in_for(letter))
+  typed = try (@chord_for(letter) else @layout.stand_in_for(letter))
 
   // Shift can't be held twice, so there's no Shift+1 where the 1 already needs it.
   if typed.modifiers.shift and shortcut.held.modifiers.shift { return none }
@@ -68,7 +74,7 @@ fn Keyboard.covers_letter(self, held: Modifiers, letter: Char, chord: Chord) -> 
     return not @layout.has_plain_key_for(letter)
   }
 
-  chord.modifiers == shifted and key.us_shifted == letter and @layout.chord_for(letter) is none
+  chord.modifiers == shifted and key.us_shifted == letter and @chord_for(letter) is none
 }
 
 // Why a chord can't be a shortcut for any command.
@@ -83,7 +89,7 @@ pub table Refusal | reason: Str {
 
 pub fn Keyboard.refusal(self, chord: Chord) -> Refusal? {
   claim (result is none)
-    == (@can_press(chord) and not @is_reserved(chord) and @layout.key_name(chord.key) is not none)
+    == (@can_press(chord) and not @is_reserved(chord) and @key_name(chord.key) is not none)
 
   if chord.key is :typing(key) {
     keycap = @layout.keycap(key)
@@ -98,7 +104,7 @@ pub fn Keyboard.refusal(self, chord: Chord) -> Refusal? {
   }
 
   if @is_reserved(chord) { return :reserved }
-  if @layout.key_name(chord.key) is none { return :twin_key }
+  if @key_name(chord.key) is none { return :twin_key }
   none
 }
 

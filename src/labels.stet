@@ -2,18 +2,17 @@
 import unicode
 import ./keyboards { Keyboard }
 import ./keys { Chord, Key, Modifiers, NamedKey, TypingKey }
-import ./layouts { Layout }
 import ./systems { Family }
 
 // Returns none if the key has no name on this layout.
 pub fn label(keyboard: Keyboard, chord: Chord) -> Text? {
-  claim if keyboard.layout.key_name(chord.key) is some(name) {
+  claim if keyboard.key_name(chord.key) is some(name) {
     result is some(text) and text.ends_with(name)
   } else {
     result is none
   }
 
-  name = try keyboard.layout.key_name(chord.key)
+  name = try keyboard.key_name(chord.key)
   prefix(keyboard.system.family, chord.modifiers) + name
 }
 
@@ -35,12 +34,11 @@ pub proof fn a_label_names_one_chord(keyboard: Keyboard, a: Chord, b: Chord) {
   claim a == b
 
   family = keyboard.system.family
-  if keyboard.layout.key_name(a.key) is some(first)
-      and keyboard.layout.key_name(b.key) is some(second) {
-    names_are_bare(family, keyboard.layout, a.key)
-    names_are_bare(family, keyboard.layout, b.key)  // The next step needs this of both names.
+  if keyboard.key_name(a.key) is some(first) and keyboard.key_name(b.key) is some(second) {
+    names_are_bare(keyboard, a.key)
+    names_are_bare(keyboard, b.key)  // The next step needs this of both names.
     splits_one_way(family, a.modifiers, first, b.modifiers, second)
-    a_name_has_one_key(keyboard.layout, a.key, b.key)
+    a_name_has_one_key(keyboard, a.key, b.key)
   }
 }
 
@@ -59,10 +57,11 @@ spec fn is_called(keyboard: Keyboard, modifiers: Modifiers, key: NamedKey, name:
 }
 
 // People read Ctrl+z as Ctrl+Z, so two keys' names have to differ by more than their case.
-pub proof fn names_differ_by_more_than_case(layout: Layout, a: TypingKey, b: TypingKey) {
-  require layout.key_name(:typing(a)) is not none and a != b
+pub proof fn names_differ_by_more_than_case(keyboard: Keyboard, a: TypingKey, b: TypingKey) {
+  require keyboard.key_name(:typing(a)) is not none and a != b
 
-  claim if layout.keycap(a).name() is some(one) and layout.keycap(b).name() is some(other) {
+  claim if keyboard.layout.keycap(a).name() is some(one)
+      and keyboard.layout.keycap(b).name() is some(other) {
     unicode.lower_char(one) != unicode.lower_char(other)
   }
 }
@@ -74,8 +73,8 @@ spec fn is_bare(family: Family, name: Str) -> Bool {
   }
 }
 
-proof fn names_are_bare(family: Family, layout: Layout, key: Key) {
-  claim if layout.key_name(key) is some(name) { is_bare(family, name) }
+proof fn names_are_bare(keyboard: Keyboard, key: Key) {
+  claim if keyboard.key_name(key) is some(name) { is_bare(keyboard.system.family, name) }
 }
 
 proof fn splits_one_way(family: Family, a: Modifiers, first: Str, b: Modifiers, second: Str) {
@@ -85,14 +84,14 @@ proof fn splits_one_way(family: Family, a: Modifiers, first: Str, b: Modifiers, 
   claim a == b and first == second
 }
 
-proof fn a_name_has_one_key(layout: Layout, a: Key, b: Key) {
-  require layout.key_name(a) is not none and layout.key_name(a) == layout.key_name(b)
+proof fn a_name_has_one_key(keyboard: Keyboard, a: Key, b: Key) {
+  require keyboard.key_name(a) is not none and keyboard.key_name(a) == keyboard.key_name(b)
 
   claim a == b
 
   match (a, b) {
     (:typing(one), :typing(other)) => {
-      prove layout.keycap(one).name() == layout.keycap(other).name()
+      prove keyboard.layout.keycap(one).name() == keyboard.layout.keycap(other).name()
     }
     (:typing(_), :function(_)) => prove false
     (:function(_), :typing(_)) => prove false

@@ -17,8 +17,17 @@ test "a label names the key that's under the finger" {
 test "no two chords have the same label, even if keys type a Mac's signs" {
   var odd = us()
   odd.set_row(3, :plain, "⌃ ⌥ ⇧ ⌘ + F C ⌫ ⌦ ↩".words().list())
-  layouts = [us(), french(), russian(), odd]
-  tried = keyboard(each(Family.all), layouts[each(0..4)])
+  family = each(Family.all)
+
+  // Each comes with how many of its typing keys aren't dead or twins.
+  layouts = [
+    (us(), 47),
+    (french(), 47),
+    (russian(), 46),
+    (odd, if family is :mac { 42 } else { 45 }),
+  ]
+  (layout, typing_keys) = layouts[each(0..4)]
+  tried = keyboard(family, layout)
   var seen = Set<Text>()
   for key in keys.all_keys() {
     for bits in 0..16 {
@@ -35,5 +44,5 @@ test "no two chords have the same label, even if keys type a Mac's signs" {
     }
   }
 
-  expect seen.size > 70 * 16
+  expect seen.size == (typing_keys + 27) * 16
 }

@@ -1,7 +1,8 @@
 // Keyboard layouts: which keys a keyboard has, and what each of them types.
 import unicode
-import ./keys { Chord, Key, Modifiers, TypingKey }
+import ./keys { Chord, Key, Modifiers, NamedKey, TypingKey }
 import ./shortcuts { Mistake }
+import ./systems { Family }
 
 // The physical shapes of keyboard: American, European, Brazilian and Japanese.
 pub type Board = ansi | iso | abnt | jis
@@ -133,16 +134,17 @@ pub fn Layout.has_plain_key_for(self, letter: Char) -> Bool {
 // Returns the chord that types a character without AltGr or a dead key. A capital that needs Shift
 // doesn't count as its letter, since Hebrew has all the Latin ones there. A key that has no name
 // can't be used, so it's only returned if no other has the character.
-pub fn Layout.chord_for(self, letter: Char) -> Chord? {
+pub fn Layout.chord_for(self, family: Family, letter: Char) -> Chord? {
   claim if result is some(chord) { @types_by(chord, letter) }
   claim every chord: Chord {
     if @types_by(chord, letter) {
-      result is some(found) and (@key_name(chord.key) is none or @key_name(found.key) is not none)
+      result is some(found)
+        and (@key_name(family, chord.key) is none or @key_name(family, found.key) is not none)
     }
   }
 
   ways = @ways_to_type(letter)
-  ways.first_where(chord => @key_name(chord.key) is not none) else ways.first()
+  ways.first_where(chord => @key_name(family, chord.key) is not none) else ways.first()
 }
 
 // Where the alphabet isn't Latin, people expect Ctrl+Z on the key that has Z in the US. But if that
@@ -191,7 +193,7 @@ pub spec fn Layout.types_by(self, chord: Chord, letter: Char) -> Bool {
 
 // Returns what a label calls a key. There's no name for a key that's missing, dead or invisible,
 // or that would share its name with another, since a label couldn't tell the user which to press.
-pub fn Layout.key_name(self, key: Key) -> Text? {
+pub fn Layout.key_name(self, family: Family, key: Key) -> Text? {
   // It's the character that the key types alone, or else that character's capital.
   claim if key is :typing(typing) and result is some(name) {
     @keycap(typing).plain is :symbol(plain)
@@ -201,20 +203,24 @@ pub fn Layout.key_name(self, key: Key) -> Text? {
           and name == "{capital}"))
   }
 
-  // A key that types a visible character only goes without a name if it has a twin.
+  // A key that types a visible character only goes without a name if it has a twin, or if that
+  // character is a Mac's sign for another key.
   claim if result is none {
     key is :typing(typing)
-      and (@keycap(typing).name() is none or any other: TypingKey {
-        other != typing
-          and @keycap(other).name() is some(theirs)
-          and @keycap(typing).name() is some(mine)
-          and unicode.lower_char(theirs) == unicode.lower_char(mine)
-      })
+      and (@keycap(typing).name() is none
+        or (family is :mac and @keycap(typing).name() is some('⌫' | '⌦' | '↩'))
+        or any other: TypingKey {
+          other != typing
+            and @keycap(other).name() is some(theirs)
+            and @keycap(typing).name() is some(mine)
+            and unicode.lower_char(theirs) == unicode.lower_char(mine)
+        })
   }
 
   match key {
     :typing(typing) => {
       name = try @keycap(typing).name()
+      if NamedKey.all.any(named => systems.sign_for(family, named) == name) { return none }
       mine = @keycap(typing)
       prove every other, keycap in @keycaps { @keycap(other) == keycap }
       if @keycaps.any((other, keycap) => other != typing and keycap.is_twin_of(mine)) {
@@ -224,6 +230,9 @@ pub fn Layout.key_name(self, key: Key) -> Text? {
       "{name}"
     }
     :function(number) => "F{number}"
-    :named(named) => named.label
+    :named(named) => {
+      sign = systems.sign_for(family, named) else return named.label
+      "{sign}"
+    }
   }
 }

@@ -70,7 +70,7 @@ fn why_unreachable(keyboard: Keyboard, preference: Preference) -> Text {
   var awkward = List<Text>()
   for shortcut in preference.shortcuts {
     if shortcut.target is :letter(letter) and keyboard.resolve(shortcut) is none {
-      if keyboard.layout.chord_for(letter) is not none { return "{letter} already needs Shift" }
+      if keyboard.chord_for(letter) is not none { return "{letter} already needs Shift" }
       awkward.push("{letter}")
     }
   }

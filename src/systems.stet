@@ -1,5 +1,5 @@
 // Operating systems: their modifier keys, and the combinations that they keep for themselves.
-import ./keys { Modifiers }
+import ./keys { Modifiers, NamedKey }
 import ./shortcuts { Held, Shortcut }
 
 // `alt_gr` is the modifiers that act as AltGr, and `words` is how a label writes Ctrl, Alt, Shift
@@ -17,6 +17,14 @@ pub fn Family.modifiers(self, held: Held) -> Modifiers {
   claim result.alt == held.modifiers.alt and result.shift == held.modifiers.shift
 
   if held.primary { held.modifiers.plus(@primary) } else { held.modifiers }
+}
+
+// The sign that a label has in place of a key's usual name. A Mac's Backspace is marked "delete".
+pub table sign_for(family: Family, key: NamedKey) -> Char? {
+  :mac | :backspace => '⌫'
+  :mac | :delete    => '⌦'
+  :mac | :enter     => '↩'
+  _    | _          => none
 }
 
 // `modifiers` reserves every chord that holds all of them.
