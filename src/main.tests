@@ -220,6 +220,59 @@ test "a key that types the sign for Backspace gives way to the real one, on a Ma
   })
 }
 
+test "a Mac has no Insert, so a command goes on to its next preference" with scenarios {
+  with_tool(() => {
+    write_file(
+      "edit",
+      """
+        command paste-in-place Paste In Place
+          letter Shift+Insert
+          letter Primary+Shift+V
+        """,
+    )
+    expect run_command("edit windows macos gnome us") == CommandResult {
+      stdout: """
+        windows/us: 1 as preferred, 0 moved
+        macos/us: 0 as preferred, 1 moved
+          paste-in-place  ⇧⌘V  ⇧Insert is missing
+        gnome/us: 1 as preferred, 0 moved
+
+        """,
+    }
+  })
+}
+
+test "partners that only ask for Insert and another key both go without on a Mac" with scenarios {
+  with_tool(() => {
+    write_file(
+      "edit",
+      """
+        command add-layer Add Layer
+          with remove-layer Remove Layer
+          position Insert Delete
+        command clear Clear
+          letter Delete
+        """,
+    )
+    expect run_command("edit windows macos us --out maps") == CommandResult {
+      exit_code: 1,
+      stdout: """
+        windows/us: 2 as preferred, 1 moved
+          clear  Shift+Del  Del is taken by remove-layer
+        macos/us: 1 as preferred, 0 moved, 2 left without a shortcut
+          add-layer remove-layer  (none)  Insert is missing
+
+        """,
+      stderr: "shortcut-maps: some commands were left without a shortcut\n",
+    }
+
+    for file in ["keymap.json", "menu.json", "keyboard.svg"] {
+      expect read_file("maps/windows/us/{file}")?.contains("Insert") == true
+      expect read_file("maps/macos/us/{file}")?.contains("Insert") == false
+    }
+  })
+}
+
 test "input that's missing or wrong ends the tool with 2" with scenarios {
   with_tool(() => {
     expect run_command("x")
