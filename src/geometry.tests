@@ -1,8 +1,10 @@
-test "each key of the board is drawn once" {
+test "each key that the board and the system have is drawn once" {
   board = each(Board.all)
-  drawn = spots(board, each(Family.all))
+  family = each(Family.all)
+  drawn = spots(board, family)
   for key in keys.all_keys() {
-    is_missing = key is :typing(typing) and not layouts.has_key(board, typing)
+    is_missing = (key is :typing(typing) and not layouts.has_key(board, typing))
+      or (family is :mac and key == :named(:insert))
     expect drawn.count(spot => spot.face == :key(key)) == if is_missing { 0 } else { 1 }
   }
 }

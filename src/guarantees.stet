@@ -33,6 +33,15 @@ pub proof fn every_shortcut_can_be_pressed(keymap: Keymap) {
   }
 }
 
+// Apple's keyboards don't have it.
+pub proof fn no_command_gets_insert_on_a_mac(keymap: Keymap) {
+  require keymap.keyboard.system.family is :mac
+
+  claim every placement in keymap.placements {
+    every chord in placement.chords { chord.key != :named(:insert) }
+  }
+}
+
 pub proof fn no_reserved_chord_is_taken(keymap: Keymap) {
   claim every placement in keymap.placements {
     every chord in placement.chords { not keymap.keyboard.is_reserved(chord) }

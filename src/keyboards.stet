@@ -110,6 +110,7 @@ pub fn Keyboard.refusal(self, chord: Chord) -> Refusal? {
 
 // Whether the key is there, and pressing the chord neither starts an accent nor types by AltGr.
 pub spec fn Keyboard.can_press(self, chord: Chord) -> Bool {
+  if @system.family is :mac and chord.key == :named(:insert) { return false }
   :typing(key) = chord.key else return true
   keycap = @layout.keycap(key)
   held = chord.modifiers

@@ -99,6 +99,15 @@ test "keys that are missing, dead or twins are refused" {
   expect keyboard(:linux, russian()).refusal(chord("Backslash")) == :twin_key
 }
 
+test "Insert is missing on a Mac, even if it's reserved, and only there" {
+  family = each(Family.all)
+  insert = each("", "Ctrl+") + each("", "Alt+") + each("", "Shift+") + each("", "Meta+") + "Insert"
+  is_mac = family is :mac
+  expect keyboard(family, us()).refusal(chord(insert)) == if is_mac { :missing_key } else { none }
+  expect keyboard(family, us(), [letter(insert)]).refusal(chord(insert))
+    == if is_mac { :missing_key } else { :reserved }
+}
+
 test "a key that's dead only with Shift is refused only with Shift" {
   var international = us()
   international.set_row(0, :shifted, "~ ! @ # $ % (^) & * ( ) _ +".words().list())

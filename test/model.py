@@ -87,6 +87,7 @@ class Keyboard:
         self.fixed_names = NAMED_KEYS | {code: code for code in FUNCTION_KEYS}
         if system.family == "mac":
             self.fixed_names |= MAC_SIGNS
+            del self.fixed_names["Insert"]
 
         # What a label calls each key. Dead keys, invisible ones and twins are left out.
         printed = {code: layout.shift[code] if layout.shift.get(code, "").lower() == typed else typed

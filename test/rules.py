@@ -91,6 +91,7 @@ def check_picture(picture, keyboard, scopes, chords, labels):
         named = [key for key in keys if key not in typing and key[1].text == name]
         assert len(named) == 1, f"{len(named)} keys are drawn as {name}"
         drawn[code] = named[0]
+    assert len(keys) == len(drawn) + 6, "only Caps Lock and five modifiers should be drawn besides"
     for code, (_, name, _, *lines) in drawn.items():
         lines, here = [line.text for line in lines], expected.get(code, [])
         assert name.text == keyboard.names.get(code, name.text), f"{code} is drawn as {name.text}"
