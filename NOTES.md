@@ -11,7 +11,6 @@ SPEC.md is a short brief, so these were decided without the owner.
   keys have their W3C `KeyboardEvent.code` names.
 - **Are the example's reserved keys complete?** No. They're a sample, written from memory. Nor do
   its US layouts list what Option types on a Mac, so Option+E counts as free there.
-- **Should a Mac be given Insert?** It is, though Apple's keyboards lack it.
 - **How should a label show an accent or a vowel sign,** as on many Thai and Hindi keys? It's written
   bare, so it may be drawn on the + before it. It could go on a dotted circle (◌) instead.
 - **Is a dead key a twin of a key that types the same character?** No. Ctrl+^ means the one that
@@ -32,6 +31,7 @@ SPEC.md is a short brief, so these were decided without the owner.
    key combinations there have the same label.
 5. Every shortcut can be pressed on my keyboard, without a dead key or AltGr.
 6. No command loses a preferred shortcut that was free, and I'm told of any that's left without one.
+7. On a Mac, no command ever gets Insert, and I'm told of any that's left without a shortcut for it.
 
 ## Other rules that a user would notice
 - A letter from A to Z that the layout lacks, as Russian does, is at its US position. That counts as
@@ -50,6 +50,8 @@ SPEC.md is a short brief, so these were decided without the owner.
 - Two keys are twins if their names in a label would be the same, apart from case. Neither is used.
 - A Mac calls Backspace ⌫, Delete ⌦ and Enter ↩, in its menu, report and picture. There a key that
   types one of those signs alone counts as a twin and isn't used, but the real key still is.
+- On a Mac, Insert is a missing key, with any modifiers, and isn't in the picture. A description may
+  still name it anywhere. A preference that has it has no fallback there, but the command's others do.
 - A key types one character at each level. Write `--` for one that types more, except in an `altgr`
   line. There `--` frees the key for shortcuts, so write some character for a key that types anything
   at all with AltGr, even if it needs Shift too.

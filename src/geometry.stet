@@ -12,7 +12,9 @@ pub type Face = key(Key) | modifier(Modifiers) | caps_lock
 pub data Spot { face: Face, x: Int, y: Int, wide: Int = 4, tall: Int = 1 }
 
 pub fn spots(board: Board, family: Family) -> List<Spot> {
-  var all: List<Spot> = [named(:escape, 0, 0), named(:insert, 52, 0), named(:delete, 56, 0)]
+  var all: List<Spot> = [named(:escape, 0, 0)]
+  if systems.has_key(family, :insert) { all.push(named(:insert, 52, 0)) }
+  all.push(named(:delete, 56, 0))
   for number in 1..=12 {
     all.push(Spot { face: :key(:function(number)), x: 4 * number, y: 0 })
   }

@@ -91,6 +91,7 @@ pub fn Keyboard.refusal(self, chord: Chord) -> Refusal? {
   claim (result is none)
     == (@can_press(chord) and not @is_reserved(chord) and @key_name(chord.key) is not none)
 
+  if chord.key is :named(key) and not systems.has_key(@system.family, key) { return :missing_key }
   if chord.key is :typing(key) {
     keycap = @layout.keycap(key)
     if keycap.plain is :blank { return :missing_key }

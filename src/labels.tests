@@ -27,6 +27,7 @@ test "no two chords have the same label, even if keys type a Mac's signs" {
     (odd, if family is :mac { 42 } else { 45 }),
   ]
   (layout, typing_keys) = layouts[each(0..4)]
+  other_keys = if family is :mac { 26 } else { 27 }
   tried = keyboard(family, layout)
   var seen = Set<Text>()
   for key in keys.all_keys() {
@@ -44,5 +45,5 @@ test "no two chords have the same label, even if keys type a Mac's signs" {
     }
   }
 
-  expect seen.size == (typing_keys + 27) * 16
+  expect seen.size == (typing_keys + other_keys) * 16
 }

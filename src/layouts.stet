@@ -204,8 +204,8 @@ pub fn Layout.key_name(self, family: Family, key: Key) -> Text? {
   }
 
   // A key that types a visible character only goes without a name if it has a twin, or if that
-  // character is a Mac's sign for another key.
-  claim if result is none {
+  // character is a Mac's sign for another key. Of the other keys, only a Mac's Insert has none.
+  claim if result is none and not (family is :mac and key == :named(:insert)) {
     key is :typing(typing)
       and (@keycap(typing).name() is none
         or (family is :mac and @keycap(typing).name() is some('⌫' | '⌦' | '↩'))
@@ -231,6 +231,7 @@ pub fn Layout.key_name(self, family: Family, key: Key) -> Text? {
     }
     :function(number) => "F{number}"
     :named(named) => {
+      if not systems.has_key(family, named) { return none }
       sign = systems.sign_for(family, named) else return named.label
       "{sign}"
     }

@@ -103,7 +103,8 @@ fn draw_key(keyboard: Keyboard, spot: Spot, shown: [Entry]) -> Html {
   family = keyboard.system.family
   (name, others) = match spot.face {
     :key(:typing(key)) => printed_on(keyboard.layout.keycap(key))
-    :key(key) => (keyboard.key_name(key) else panic("only a typing key can lack a name"), "")
+    :key(key) =>
+      (keyboard.key_name(key) else panic("only a typing key is drawn without a name"), "")
     :modifier(modifier) => (modifier_name(family, modifier), "")
     :caps_lock => ("Caps Lock", "")
   }

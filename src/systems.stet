@@ -19,6 +19,11 @@ pub fn Family.modifiers(self, held: Held) -> Modifiers {
   if held.primary { held.modifiers.plus(@primary) } else { held.modifiers }
 }
 
+pub table has_key(family: Family, key: NamedKey) -> Bool {
+  :mac | :insert => false
+  _    | _       => true
+}
+
 // The sign that a label has in place of a key's usual name. A Mac's Backspace is marked "delete".
 pub table sign_for(family: Family, key: NamedKey) -> Char? {
   :mac | :backspace => '⌫'
