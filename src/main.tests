@@ -273,6 +273,89 @@ test "partners that only ask for Insert and another key both go without on a Mac
   })
 }
 
+test "a Thai vowel sign or tone mark is shown on a dotted circle" with scenarios {
+  with_tool(() => {
+    write_file(
+      "thai",
+      """
+        command new New
+          letter Primary+N
+        command new-layer New Layer
+          letter Primary+N
+        command hand Hand
+          letter H
+        command heal Heal
+          letter H
+        command eraser Eraser
+          letter E
+        command ellipse Ellipse
+          letter E
+        command move Move
+          letter V
+        command vector Vector
+          letter V
+        layout th ansi Thai
+          keys _ ๅ / - ภ ถ \u{0e38} \u{0e36} ค ต จ ข ช
+          keys ๆ ไ ำ พ ะ \u{0e31} \u{0e35} ร น ย บ ล ฃ
+          keys ฟ ห ก ด เ \u{0e49} \u{0e48} า ส ว ง
+          keys ผ ป แ อ \u{0e34} \u{0e37} ท ม ใ ฝ
+        """,
+    )
+    expect run_command("thai windows macos --out maps") == CommandResult {
+      stdout: """
+        windows/th: 4 as preferred, 4 moved
+          new-layer  Ctrl+Shift+◌ื  Ctrl+◌ื is taken by new
+          heal       Shift+◌้       ◌้ is taken by hand
+          ellipse    Shift+◌ำ      ◌ำ is taken by eraser
+          vector     Shift+อ       อ is taken by move
+        macos/th: 4 as preferred, 4 moved
+          new-layer  ⇧⌘◌ื  ⌘◌ื is taken by new
+          heal       ⇧◌้   ◌้ is taken by hand
+          ellipse    ⇧◌ำ  ◌ำ is taken by eraser
+          vector     ⇧อ   อ is taken by move
+
+        """,
+    }
+
+    expect read_file("maps/windows/th/menu.json")?.contains(`"Ctrl+◌ื"`) == true
+    expect read_file("maps/windows/th/keyboard.svg")?.contains(">Ctrl+◌ื<") == true
+  })
+}
+
+test "a reason shows a Hindi sign on a dotted circle, even where no key has it" with scenarios {
+  with_tool(() => {
+    write_file(
+      "hindi",
+      """
+        command fill Fill
+          letter Primary+F
+        command find Find
+          letter Primary+F
+        command smudge Smudge
+          letter Shift+\u{0901}
+          letter K
+        layout hi ansi Hindi
+          keys \u{094a} 1 2 3 4 5 6 7 8 9 0 - \u{0943}
+          keys \u{094c} \u{0948} \u{093e} \u{0940} \u{0942} ब ह ग द ज ड \u{093c} \u{0949}
+          keys \u{094b} \u{0947} \u{094d} \u{093f} \u{0941} प र क त च ट
+          keys \u{0946} \u{0902} म न व ल स , . य
+          shift ऎ \u{0901} ण ऩ ऴ ळ श ष । य़
+        """,
+    )
+    expect run_command("hindi gnome us") == CommandResult {
+      stdout: """
+        gnome/hi: 1 as preferred, 2 moved
+          find    Ctrl+Shift+◌ि  Ctrl+◌ि is taken by fill
+          smudge  क              ◌ँ already needs Shift
+        gnome/us: 1 as preferred, 2 moved
+          find    Ctrl+Shift+F  Ctrl+F is taken by fill
+          smudge  K             there's no easy key for ◌ँ
+
+        """,
+    }
+  })
+}
+
 test "input that's missing or wrong ends the tool with 2" with scenarios {
   with_tool(() => {
     expect run_command("x")

@@ -1,16 +1,17 @@
 import ./groups { Command, Group, Preference }
+import ./layouts { Layout }
 import ./modes { Exclusions }
 import ./planner
 import ./samples { french, keyboard, letter }
 
 // Each pair is a command's title and its shortcut.
-fn drawn(family: Family, commands: [(Str, Str)]) -> Text {
+fn drawn(family: Family, commands: [(Str, Str)], layout: Layout = french()) -> Text {
   all = commands.map(((title, shortcut)) => Group {
     commands: [Command { id: title, title }],
     preferences: [Preference { shortcuts: [letter(shortcut)] }],
   })
 
-  svg(planner.plan(keyboard(family, french()), Exclusions {}, all).keymap)
+  svg(planner.plan(keyboard(family, layout), Exclusions {}, all).keymap)
 }
 
 fn key_named(picture: Str, name: Str) -> Text {
@@ -40,6 +41,20 @@ test "the picture says which keyboard it is, and what each key types with Shift 
   picture = drawn(:mac, [])
   expect picture.count(">fr on mac<") == 2
   expect key_named(picture, "à").contains(">0 @<") and key_named(picture, "E").contains(">€<")
+}
+
+test "a key shows an accent on a dotted circle at every level, but a title is left as written" {
+  var odd = french()
+  odd.keycaps[:key_a] = Keycap {
+    plain: :symbol('\u{301}'),
+    shifted: :symbol('\u{302}'),
+    alt_gr: :dead('\u{303}'),
+  }
+
+  odd.keycaps[:key_s] = Keycap { plain: :dead('\u{304}') }
+  picture = drawn(:linux, [("\u{305}e\u{306}", "\u{301}")], odd)
+  expect key_named(picture, "◌\u{301}").contains(">◌\u{302} ◌\u{303}<")
+  expect picture.contains(">◌\u{304}<") and picture.count(">\u{305}e\u{306}<") == 2
 }
 
 test "the legend says what each mark stands for" {
