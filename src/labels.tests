@@ -1,3 +1,4 @@
+import ./layouts { Keycap, Layout }
 import ./samples { chord, french, keyboard, russian, us }
 
 test "a label is written as the system's menus write it" {
@@ -46,4 +47,27 @@ test "no two chords have the same label, even if keys type a Mac's signs" {
   }
 
   expect seen.size == (typing_keys + other_keys) * 16
+}
+
+test "of all the characters that a key may type, just the marks and AM come after a dotted circle" {
+  ranges = unicode.category_ranges("M") else panic("M is a category")
+  var marks = Set.of([0x0e33, 0x0eb3])
+  for range in ranges.chunks(2) {
+    for code in range[0]..=range[1] { marks.add(code) }
+  }
+
+  var tried = keyboard(:windows, Layout { id: "one", title: "One" })
+  pressed = chord("Ctrl+A")
+  for code in 0..=0x10ffff {
+    character = Char.of(u32(code)) else continue
+    tried.layout.keycaps[:key_a] = Keycap { plain: :symbol(character) }
+    expect label(tried, pressed)
+      == if character.is_space() or unicode.is_default_ignorable(character) {
+        none
+      } else if marks.has(code) {
+        "Ctrl+◌{character}"
+      } else {
+        "Ctrl+{character}"
+      }
+  }
 }

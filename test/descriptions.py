@@ -11,9 +11,11 @@ Description = namedtuple("Description", "text sets systems groups")
 FAMILIES = {"windows": "windows", "macos": "mac", "gnome": "linux"}
 PUNCTUATION = "`-=[]\\;',./~!@#$%^&*()_+{}|:\"<>?"
 ONLY_LETTERS = [*"öÜéßЯ€", *MAC_SIGNS.values()]
+# Marks of each kind, Thai and Lao AM, a vowel that needs no circle, and the circle itself.
+MARKS = list("\u0301\u0e37\u093f\u20dd\U0001d165\u0e33\u0eb3\u0e32\u25cc")
 ONLY_POSITIONS = ["IntlBackslash", "IntlRo", "IntlYen", "Backslash", "BracketLeft", "KeyZ"]
 KINDS_OF_KEY = [list(ascii_uppercase), list(PUNCTUATION), list("[]{}\\+"), list("0123456789"), FUNCTION_KEYS,
-                list(NAMED_KEYS), ONLY_LETTERS, ONLY_POSITIONS]
+                list(NAMED_KEYS), ONLY_LETTERS, MARKS, ONLY_POSITIONS]
 HELD = [(), (), ("Shift",), ("Alt",), ("Ctrl",), ("Meta",), ("Primary",), ("Primary", "Shift"), ("Primary", "Alt"),
         ("Shift", "Alt", "Ctrl"), ("Meta", "Shift"), ("Ctrl", "Meta", "Alt")]
 RESERVED_HELD = [("Meta",), ("Primary",), ("Alt",), ("Ctrl", "Alt"), ("Primary", "Shift"), ("Meta", "Ctrl")]
@@ -33,7 +35,8 @@ def draw_layout(rng, board, keys):
     """Returns a US layout with some keys exchanged, and others that are dead, blank, invisible or twins."""
     rows = board_rows(board)
     caps = {code: [US_PLAIN.get(code, "¥"), US_SHIFTED.get(code, "--"), "--"] for row in rows for code in row}
-    characters = [key.lower() for key in keys if len(key) == 1] + list("öéяÜ€^⌘⇧⌫⌦↩") + rng.sample(INVISIBLE, 2)
+    characters = [key.lower() for key in keys if len(key) == 1] + list("öéяÜ€^⌘⇧⌫⌦↩")
+    characters += rng.sample(INVISIBLE, 2) + rng.sample(MARKS, 2)
     for _ in range(8):
         one, other = rng.sample(list(caps), 2)
         caps[one], caps[other] = caps[other], caps[one]
@@ -52,7 +55,7 @@ def draw_layout(rng, board, keys):
 def draw_description(rng, group_count, mode_count, keys):
     def shortcuts(count):
         follow = rng.choice(["letter", "position"])
-        choices = [key for key in keys if key not in (ONLY_POSITIONS if follow == "letter" else ONLY_LETTERS)]
+        choices = [key for key in keys if key not in (ONLY_POSITIONS if follow == "letter" else ONLY_LETTERS + MARKS)]
         held, key = rng.choice(HELD), rng.choice(choices)
         # Partners differ by their keys, by their modifiers or by both, and now and then not at all.
         differ = rng.choice(["key", "key", "held", "both"])

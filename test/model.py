@@ -6,6 +6,7 @@ import re
 from collections import namedtuple
 from functools import cache
 from string import ascii_letters
+from unicodedata import category
 
 Shortcut = namedtuple("Shortcut", "follow held key")
 System = namedtuple("System", "family shortcuts modifiers")  # The last two are what it reserves.
@@ -78,6 +79,16 @@ def is_dead(word):
     return len(word) == 3
 
 
+def needs_circle(character):
+    return category(character).startswith("M") or character in "\u0e33\u0eb3"
+
+
+def shown(word):
+    """Returns how a character, or a dead key's accent, is written for a reader."""
+    character = word[1] if is_dead(word) else word
+    return "\u25cc" * needs_circle(character) + character
+
+
 class Keyboard:
     def __init__(self, system, layout):
         self.family, self.layout = system.family, layout
@@ -93,7 +104,7 @@ class Keyboard:
         printed = {code: layout.shift[code] if layout.shift.get(code, "").lower() == typed else typed
                    for code, typed in layout.keys.items() if not is_dead(typed) and typed not in INVISIBLE}
         letters = [typed.lower() for typed in layout.keys.values()] + list(self.fixed_names.values())
-        self.names = {code: name for code, name in printed.items() if letters.count(layout.keys[code].lower()) == 1}
+        self.names = {code: shown(name) for code, name in printed.items() if letters.count(layout.keys[code].lower()) == 1}
         self.names |= self.fixed_names
 
         self.reserved_modifiers = [self.real(held) for held in system.modifiers]
@@ -102,6 +113,13 @@ class Keyboard:
 
     def real(self, held):
         return frozenset(self.primary if name == "Primary" else name for name in held)
+
+    def legends(self, code):
+        """Returns what the picture has on a key that types: first by itself, then with Shift and AltGr."""
+        plain, shift, altgr = (level.get(code) for level in (self.layout.keys, self.layout.shift, self.layout.altgr))
+        if shift and not is_dead(shift) and shift.lower() == plain:
+            plain, shift = shift, None
+        return plain and shown(plain), " ".join(shown(word) for word in (shift, altgr) if word) or None
 
     def ways_to_type(self, character):
         return ([(frozenset(), code) for code, typed in self.layout.keys.items() if typed.lower() == character]

@@ -9,7 +9,7 @@ from string import ascii_uppercase
 from xml.etree import ElementTree
 
 from descriptions import KINDS_OF_KEY, draw_description, draw_keys, draw_layout, title
-from model import MODIFIERS, Keyboard, board_rows, plan, read_layouts, together
+from model import MODIFIERS, Keyboard, board_rows, needs_circle, plan, read_layouts, shown, together
 
 EXAMPLE_LAYOUTS = (Path(__file__).parent.parent / "example/layouts.keys").read_text("utf-8")
 
@@ -65,6 +65,9 @@ def check_report(report, keyboard, sets, groups, chords, labels):
     for (ids, scope, preferences), line in zip(missed, lines, strict=True):
         names, given, reason = re.split("  +", line.strip())
         assert names == " ".join(ids) and given == (" ".join(map(labels.get, ids)) if ids[0] in chords else "(none)"), line
+        assert all(before == "◌" for before, after in zip(line, line[1:]) if needs_circle(after)), line
+        if awkward := [shown(each.key.lower()) for each in preferences[0] if not keyboard.resolve(each)]:
+            assert reason in ["there's no easy key for " + " ".join(awkward), *(f"{key} already needs Shift" for key in awkward)], line
         if " is taken by " in reason:
             label, rival = reason.split(" is taken by ")
             assert labels[rival] == label and together(sets, scope, scopes[rival]), line
@@ -87,6 +90,8 @@ def check_picture(picture, keyboard, scopes, chords, labels):
     keys = sorted(picture.findall("{*}g"), key=lambda key: (int(key[0].get("y")), int(key[0].get("x"))))
     typing = [key for key in keys if key[1].get("font-size") == "17"]
     drawn = dict(zip(sum(board_rows(keyboard.layout.board), []), typing, strict=True))
+    for code, (_, name, others, *_) in drawn.items():
+        assert (name.text, others.text) == keyboard.legends(code), f"{code} is drawn with {name.text} and {others.text}"
     for code, name in keyboard.fixed_names.items():
         named = [key for key in keys if key not in typing and key[1].text == name]
         assert len(named) == 1, f"{len(named)} keys are drawn as {name}"
