@@ -11,8 +11,6 @@ SPEC.md is a short brief, so these were decided without the owner.
   keys have their W3C `KeyboardEvent.code` names.
 - **Are the example's reserved keys complete?** No. They're a sample, written from memory. Nor do
   its US layouts list what Option types on a Mac, so Option+E counts as free there.
-- **How should a label show an accent or a vowel sign,** as on many Thai and Hindi keys? It's written
-  bare, so it may be drawn on the + before it. It could go on a dotted circle (◌) instead.
 - **Is a dead key a twin of a key that types the same character?** No. Ctrl+^ means the one that
   types ^ at once, though the picture shows ^ on both.
 - **Should a fallback try harder before a command goes without?** It never drops a modifier, so
@@ -52,6 +50,9 @@ SPEC.md is a short brief, so these were decided without the owner.
   types one of those signs alone counts as a twin and isn't used, but the real key still is.
 - On a Mac, Insert is a missing key, with any modifiers, and isn't in the picture. A description may
   still name it anywhere. A preference that has it has no fallback there, but the command's others do.
+- A character in Unicode's category M, or the Thai or Lao sign AM, comes after a dotted circle (◌) in
+  labels, in the report's reasons and at every level of a key in the picture. Descriptions write it
+  bare, and titles are left as written.
 - A key types one character at each level. Write `--` for one that types more, except in an `altgr`
   line. There `--` frees the key for shortcuts, so write some character for a key that types anything
   at all with AltGr, even if it needs Shift too.

@@ -81,6 +81,16 @@ fn can_be_seen(character: Char) -> Bool {
   not character.is_space() and not unicode.is_default_ignorable(character)
 }
 
+// Returns a character as a reader should see it. An accent or a vowel sign gets a dotted circle to
+// sit on, or it would land on whatever comes before it.
+pub fn shown(character: Char) -> Text {
+  claim result == "{character}" or result == "◌{character}"
+
+  is_mark = unicode.category(character) is :nonspacing_mark | :spacing_mark | :enclosing_mark
+  is_am = character is '\u{0e33}' | '\u{0eb3}'  // This Thai and Lao letter begins with a mark.
+  if is_mark or is_am { "◌{character}" } else { "{character}" }
+}
+
 pub data Layout {
   id: Text,
   title: Text,
@@ -197,10 +207,10 @@ pub fn Layout.key_name(self, family: Family, key: Key) -> Text? {
   // It's the character that the key types alone, or else that character's capital.
   claim if key is :typing(typing) and result is some(name) {
     @keycap(typing).plain is :symbol(plain)
-      and (name == "{plain}"
+      and (name == shown(plain)
         or (@keycap(typing).shifted is :symbol(capital)
           and unicode.lower_char(capital) == plain
-          and name == "{capital}"))
+          and name == shown(capital)))
   }
 
   // A key that types a visible character only goes without a name if it has a twin, or if that
@@ -227,7 +237,7 @@ pub fn Layout.key_name(self, family: Family, key: Key) -> Text? {
         return none
       }
 
-      "{name}"
+      shown(name)
     }
     :function(number) => "F{number}"
     :named(named) => {

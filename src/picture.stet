@@ -151,8 +151,8 @@ fn printed_on(keycap: Keycap) -> (Text, Text) {
 
   main = keycap.name() else keycap.plain.character()
   (
-    if main is some(character) { "{character}" } else { "" },
-    others.filter_map(other => other.character()).map(character => "{character}").join(" "),
+    if main is some(character) { layouts.shown(character) } else { "" },
+    others.filter_map(other => other.character()).map(layouts.shown).join(" "),
   )
 }
 

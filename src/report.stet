@@ -5,6 +5,7 @@ import ./keyboards { Keyboard }
 import ./keymaps { Keymap }
 import ./keys { Chord }
 import ./labels
+import ./layouts
 import ./planner { Plan, Setback }
 
 pub fn text(plan: Plan) -> Text {
@@ -70,8 +71,9 @@ fn why_unreachable(keyboard: Keyboard, preference: Preference) -> Text {
   var awkward = List<Text>()
   for shortcut in preference.shortcuts {
     if shortcut.target is :letter(letter) and keyboard.resolve(shortcut) is none {
-      if keyboard.chord_for(letter) is not none { return "{letter} already needs Shift" }
-      awkward.push("{letter}")
+      shown = layouts.shown(letter)
+      if keyboard.chord_for(letter) is not none { return "{shown} already needs Shift" }
+      awkward.push(shown)
     }
   }
 
