@@ -9,8 +9,7 @@ SPEC.md is a short brief, so these were decided without the owner.
 - **What's an awkward key?** A dead key, or a character that needs AltGr. Neither is used.
 - **What format does the paint program read?** None was named, so keymaps and menus are JSON, and
   keys have their W3C `KeyboardEvent.code` names.
-- **Are the example's reserved keys complete?** No. They're a sample, written from memory. Nor do
-  its US layouts list what Option types on a Mac, so Option+E counts as free there.
+- **Are the example's reserved keys complete?** No. They're a sample, written from memory.
 - **Is a dead key a twin of a key that types the same character?** No. Ctrl+^ means the one that
   types ^ at once, though the picture shows ^ on both.
 - **Should a fallback try harder before a command goes without?** It never drops a modifier, so
@@ -65,6 +64,8 @@ SPEC.md is a short brief, so these were decided without the owner.
   has all its characters. In German that goes for `€`, `Shift+§` and the pair `ö ]`.
 - A shortcut that's been given out isn't taken back to make room for another command.
 - A command with no preference for a system has no shortcut there, which isn't an error.
+- The example gives a Mac its own layouts, `us-mac`, `dvorak-mac` and `de-mac`, which list Option's
+  dead keys. On the first two, those are the keys that type `` ` ``, e, u, i and n.
 - A run that's cut short may leave a folder with files missing, but never with files from two runs.
 - The picture shortens long titles and lists of modes, and a key shows at most four lines. Its list
   has every shortcut.

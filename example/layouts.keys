@@ -1,6 +1,8 @@
 # Each layout has four rows, from the digits down. (^) is a dead key, and -- types nothing.
+# On a Mac, Option types something on every key. These list only what people can't do without.
 
 layout us ansi English (US)
+  on windows gnome
   keys  `   1   2   3   4   5   6   7   8   9   0   -   =
   shift ~   !   @   #   $   %   ^   &   *   (   )   _   +
   keys  q   w   e   r   t   y   u   i   o   p   [   ]   \
@@ -10,13 +12,41 @@ layout us ansi English (US)
   keys  z   x   c   v   b   n   m   ,   .   /
   shift Z   X   C   V   B   N   M   <   >   ?
 
+layout us-mac ansi English (US, Mac)
+  on macos
+  keys  `   1   2   3   4   5   6   7   8   9   0   -   =
+  shift ~   !   @   #   $   %   ^   &   *   (   )   _   +
+  altgr (`) --  --  --  --  --  --  --  --  --  --  --  --
+  keys  q   w   e   r   t   y   u   i   o   p   [   ]   \
+  shift Q   W   E   R   T   Y   U   I   O   P   {   }   |
+  altgr --  --  (´) --  --  --  (¨) (ˆ) --  --  --  --  --
+  keys  a   s   d   f   g   h   j   k   l   ;   '
+  shift A   S   D   F   G   H   J   K   L   :   "
+  keys  z   x   c   v   b   n   m   ,   .   /
+  shift Z   X   C   V   B   N   M   <   >   ?
+  altgr --  --  --  --  --  (˜) --  --  --  --
+
 layout dvorak ansi English (Dvorak)
+  on windows gnome
   keys  `   1   2   3   4   5   6   7   8   9   0   [   ]
   shift ~   !   @   #   $   %   ^   &   *   (   )   {   }
   keys  '   ,   .   p   y   f   g   c   r   l   /   =   \
   shift "   <   >   P   Y   F   G   C   R   L   ?   +   |
   keys  a   o   e   u   i   d   h   t   n   s   -
   shift A   O   E   U   I   D   H   T   N   S   _
+  keys  ;   q   j   k   x   b   m   w   v   z
+  shift :   Q   J   K   X   B   M   W   V   Z
+
+layout dvorak-mac ansi English (Dvorak, Mac)
+  on macos
+  keys  `   1   2   3   4   5   6   7   8   9   0   [   ]
+  shift ~   !   @   #   $   %   ^   &   *   (   )   {   }
+  altgr (`) --  --  --  --  --  --  --  --  --  --  --  --
+  keys  '   ,   .   p   y   f   g   c   r   l   /   =   \
+  shift "   <   >   P   Y   F   G   C   R   L   ?   +   |
+  keys  a   o   e   u   i   d   h   t   n   s   -
+  shift A   O   E   U   I   D   H   T   N   S   _
+  altgr --  --  (´) (¨) (ˆ) --  --  --  (˜) --  --
   keys  ;   q   j   k   x   b   m   w   v   z
   shift :   Q   J   K   X   B   M   W   V   Z
 
@@ -34,7 +64,6 @@ layout de iso German
   shift >   Y   X   C   V   B   N   M   ;   :   _
   altgr |   --  --  --  --  --  --  µ   --  --  --
 
-# Option types something on every key of a Mac. This lists only what people can't do without.
 layout de-mac iso German (Mac)
   on macos
   keys  (^) 1   2   3   4   5   6   7   8   9   0   ß   (´)
