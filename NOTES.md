@@ -1,22 +1,7 @@
 # Notes
 
 ## Open questions
-SPEC.md is a short brief, so these were decided without the owner.
-- **Which modes can be active together?** Any two, unless an `exclusive` line names both. A forgotten
-  line then costs a fallback, and never causes a clash.
-- **Who wins a clash?** A higher preference beats a lower one, and any preference beats a fallback.
-  Between equals, the command that's described first wins.
-- **What's an awkward key?** A dead key, or a character that needs AltGr. Neither is used.
-- **What format does the paint program read?** None was named, so keymaps and menus are JSON, and
-  keys have their W3C `KeyboardEvent.code` names.
-- **Are the example's reserved keys complete?** No. They're a sample, written from memory.
-- **Is a dead key a twin of a key that types the same character?** No. Ctrl+^ means the one that
-  types ^ at once, though the picture shows ^ on both.
-- **Should a fallback try harder before a command goes without?** It never drops a modifier, so
-  Ctrl+Alt+E has nowhere to go on Windows if every key has an AltGr character. And it has no start for
-  some characters that a US keyboard lacks (below). Both are reported, and a second preference helps.
-- **Should old folders be removed?** Those of systems and layouts that are no longer described are
-  left in the output, with their old keymaps, since the folder may hold other things.
+None.
 
 ## Rules that must always hold
 1. One keystroke never triggers two commands: commands that can be active together never share a
@@ -31,6 +16,11 @@ SPEC.md is a short brief, so these were decided without the owner.
 7. On a Mac, no command ever gets Insert, and I'm told of any that's left without a shortcut for it.
 
 ## Other rules that a user would notice
+- Any two modes can be on together, unless an `exclusive` line names both. A forgotten line then
+  costs a fallback, and never causes a clash.
+- In a clash, a higher preference beats a lower one, and any preference beats a fallback. Between
+  equals, the command that's described first wins.
+- A dead key, or a character that needs AltGr, is awkward and isn't used.
 - A letter from A to Z that the layout lacks, as Russian does, is at its US position. That counts as
   getting the preference, unless the key has another letter from A to Z. Then it's only a fallback.
 - A character that needs Shift gets it, and a label names the key by what it types alone. So
@@ -45,6 +35,7 @@ SPEC.md is a short brief, so these were decided without the owner.
   `altgr` character, with or without Shift.
 - A key that types a space or an invisible character, such as a joiner, isn't used.
 - Two keys are twins if their names in a label would be the same, apart from case. Neither is used.
+- A dead key is no twin. Ctrl+^ means the key that types ^ at once, though the picture shows ^ on both.
 - A Mac calls Backspace ⌫, Delete ⌦ and Enter ↩, in its menu, report and picture. There a key that
   types one of those signs alone counts as a twin and isn't used, but the real key still is.
 - On a Mac, Insert is a missing key, with any modifiers, and isn't in the picture. A description may
@@ -54,18 +45,24 @@ SPEC.md is a short brief, so these were decided without the owner.
   bare, and titles are left as written.
 - A key types one character at each level. Write `--` for one that types more, except in an `altgr`
   line. There `--` frees the key for shortcuts, so write some character for a key that types anything
-  at all with AltGr, even if it needs Shift too.
+  at all with AltGr, even if it needs Shift too. Shift+AltGr has no line of its own.
 - Modifiers are added in this order: Shift, Alt, Primary, Primary+Shift, Alt+Shift, Primary+Alt, and
   all three. Of two keys that are as near, the one in the nearer row comes first, then the upper, and
   then the left. Each change is tried on all of a command's preferences before the next.
-- A fallback never drops a modifier. A function key only moves to another, and Tab, Enter and the
+- A fallback never drops a modifier. So on Windows, if every key has an AltGr character, Ctrl+Alt+E
+  has nowhere to go, and is reported. A function key only moves to another, and Tab, Enter and the
   like only gain modifiers.
 - A preference that the layout has no easy keys for has no fallback of its own, unless a US keyboard
   has all its characters. In German that goes for `€`, `Shift+§` and the pair `ö ]`.
 - A shortcut that's been given out isn't taken back to make room for another command.
 - A command with no preference for a system has no shortcut there, which isn't an error.
+- Keymaps and menus are JSON, and a keymap's keys have their W3C `KeyboardEvent.code` names on every
+  system.
+- The example's reserved keys are a sample, and aren't complete.
 - The example gives a Mac its own layouts, `us-mac`, `dvorak-mac` and `de-mac`, which list Option's
   dead keys. On the first two, those are the keys that type `` ` ``, e, u, i and n.
 - A run that's cut short may leave a folder with files missing, but never with files from two runs.
+- Folders of systems and layouts that are no longer described stay in the output, with their old
+  keymaps, since the folder may hold other things.
 - The picture shortens long titles and lists of modes, and a key shows at most four lines. Its list
   has every shortcut.
