@@ -72,7 +72,11 @@ and dots.
 The modifiers are `Ctrl`, `Alt`, `Shift`, `Meta` (Windows, Super or Command) and `Primary`, which is
 Command on a Mac and Ctrl elsewhere. Besides characters, the keys are `F1` to `F12`, `Escape`, `Tab`,
 `Space`, `Enter`, `Backspace`, `Insert`, `Delete`, `Home`, `End`, `PageUp`, `PageDown`, `ArrowUp`,
-`ArrowDown`, `ArrowLeft` and `ArrowRight`.
+`ArrowDown`, `ArrowLeft` and `ArrowRight`. A Mac has no Insert, so a command that asks for it needs
+another preference there.
+
+A Mac's labels call Backspace ⌫, Delete ⌦ and Enter ↩. An accent or a vowel sign is written bare in a
+description, and shown on a dotted circle, as in Ctrl+◌ื.
 
 ## How a clash is settled
 Every command has its turn at one step before any goes on to the next. Within a step, the command
@@ -92,8 +96,8 @@ been read, and end before the files and the report are written out.
 | Reserved keys | No command gets a chord that holds reserved modifiers, a reserved position, or a key that has a reserved letter alone, with Shift or with AltGr. Its capital counts too, but with Shift only if Shift was reserved. A chord only counts as reserved if a reservation concerns it. | Just when a reserved character's US position is reserved too. |
 | Letter or position | A position stays on its key. A letter is looked for on a key that types it, and on one that isn't dead, invisible or a twin if there is one. A missing letter from A to Z is at its US position, unless that key has another, so no two of them ask for the same chord. | Which of several such keys is chosen. |
 | Pairs | Partners all get a shortcut or none does. They set out from one preference, all as written or all at their US positions. A fallback changes them in the same way: it drops no modifier, and they keep their difference in modifiers and their distance. | The tables of where keys are, and what they type in the US. |
-| Labels | A command has a label just when it has a shortcut, and no other chord on that keyboard has that label. It names a key by the character that it types, or by its capital, and no other key's name differs just by case. | The words for modifiers, and for keys such as PageUp. Which characters count as invisible. |
-| Shortcuts can be pressed | A shortcut's key is never blank or dead, nor dead with Shift if Shift is held. It never holds what acts as AltGr on a key that has an `altgr` character. | That a layout has just the keys of its board. |
+| Labels | A command has a label just when it has a shortcut, and no other chord on that keyboard has that label. It names a typing key by its character, or by its capital, with at most a dotted circle before it, and no other key's name differs just by case. Backspace, Delete and Enter are ⌫, ⌦ and ↩ on a Mac, and Backspace, Del and Enter elsewhere, whatever the layout types. | The words for modifiers, and for other keys such as PageUp. Which characters count as invisible, and which get the circle. |
+| Shortcuts can be pressed | A shortcut's key is never blank or dead, nor dead with Shift if Shift is held. It never holds what acts as AltGr on a key that has an `altgr` character. On a Mac, it's never Insert. | That a layout has just the keys of its board. |
 | Free preferences are kept | A command only misses a preference if it gets a better one, if the keyboard rules it out or partners would share a chord, or if a command that can be active with it won one of its chords by a higher preference, or by an equal one that's described earlier. | The order of the fallbacks, and that one is found whenever there is one. |
 | You're told | A command that asked for a shortcut and has none gets a row in the report, and the exit code isn't 0. | Printing the rows, their reasons and the counts, and that the code is 1. |
 
@@ -104,4 +108,5 @@ of the finished keymap at run time.
 test/rules.py runs the built program on random descriptions of up to about 1,900 commands, with every
 kind of key and reservation, on the example's layouts and on odd ones for all four boards. It checks
 the rules again from the files and the report alone, and compares every keymap with the one from a
-plain planner in test/model.py.
+plain planner in test/model.py. test/example.py checks that none of Option's dead keys is given out
+on the example's Mac layouts.
