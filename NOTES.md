@@ -12,14 +12,32 @@ None.
 4. A menu label names exactly the keys that trigger its command on my system and layout, and no two
    key combinations there have the same label.
 5. Every shortcut can be pressed on my keyboard, without a dead key or AltGr.
-6. No command loses a preferred shortcut that was free, and I'm told of any that's left without one.
+6. No command loses a preferred shortcut that was free, unless `--keep` keeps its old one, and I'm
+   told of any that's left without one.
 7. On a Mac, no command ever gets Insert, and I'm told of any that's left without a shortcut for it.
+8. With `--keep`, a shortcut that I've learned only changes or goes for one of five reasons, and the
+   report always tells me. Its command is no longer described, has no preference here, is renewed or
+   has to move with its partners, or else an old shortcut of theirs is now taken or unusable.
+9. Whatever the old keymaps hold, nothing clashes, nothing reserved or unpressable is given out, and
+   partners move together.
+10. Keeping a run's own output, with the same descriptions and no `--renew`, writes the same files
+    again.
 
 ## Other rules that a user would notice
 - Any two modes can be on together, unless an `exclusive` line names both. A forgotten line then
   costs a fallback, and never causes a clash.
-- In a clash, a higher preference beats a lower one, and any preference beats a fallback. Between
-  equals, the command that's described first wins.
+- In a clash, a kept shortcut beats any preference, a higher preference beats a lower one, and any
+  preference beats a fallback. Of two old shortcuts, one whose command and partners have the same
+  sets of modes as before beats one whose don't. Between equals, the command that's described first
+  wins.
+- What's kept is the key's position and the modifiers. If a layout is edited so that the key types
+  something else, the label changes, and the shortcut still counts as the same.
+- Partners' old shortcuts are a possible fallback if the steps that settle a clash lead to them on
+  today's layout, whether or not they're free. So adding Win, or moving to a key that the board now
+  lacks, isn't one.
+- An old shortcut only counts as taken if another command has kept it.
+- An old keymap needs every field that the program writes, and any others are ignored. The order of
+  its modifiers and modes doesn't matter, and nor do repeats. `Primary` is an unknown modifier there.
 - A dead key, or a character that needs AltGr, is awkward and isn't used.
 - A letter from A to Z that the layout lacks, as Russian does, is at its US position. That counts as
   getting the preference, unless the key has another letter from A to Z. Then it's only a fallback.
