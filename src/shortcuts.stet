@@ -11,7 +11,7 @@ pub type Target = letter(Char) | position(Key)
 pub data Held { modifiers: Modifiers = Modifiers {}, primary: Bool = false }
 pub data Shortcut { held: Held, target: Target }
 
-// A mistake in a description, which the reader of the file gives a line number.
+// A mistake in a description or an old keymap. The reader of the file adds where it is.
 pub data Mistake { message: Text }
 
 pub fn parse_held(text: Str) -> Held {

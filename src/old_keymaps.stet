@@ -1,0 +1,50 @@
+// The shortcuts that an earlier run gave out on one keyboard, read back from its keymap.json.
+import json
+import ./exports { Binding, KeymapFile }
+import ./keyboards { Keyboard }
+import ./keys { Chord, Key, Modifiers }
+import ./shortcuts { Mistake }
+
+// `modes` is empty for a command that applied everywhere.
+pub data OldShortcut { chord: Chord, modes: Set<Text> = Set() }
+
+// It has each command's shortcut by its name, in the file's order. They may clash or be unusable.
+pub data OldKeymap { shortcuts: Map<Text, OldShortcut> = Map() }
+
+pub fn parse(text: Str, keyboard: Keyboard) -> OldKeymap {
+  file = json.decode<KeymapFile>(text) catch e { fail Mistake { message: "{e}" } }
+  if file.system != keyboard.system.id or file.layout != keyboard.layout.id {
+    fail Mistake { message: "it's for {file.system}/{file.layout}, and not {keyboard.id()}" }
+  }
+
+  var found = OldKeymap {}
+  for binding in file.bindings {
+    if found.shortcuts.has(binding.command) {
+      fail Mistake { message: "the command '{binding.command}' is listed twice" }
+    }
+
+    found.shortcuts[binding.command] = OldShortcut {
+      chord: parse_chord(binding),
+      modes: Set.of(binding.modes),
+    }
+  }
+
+  found
+}
+
+fn parse_chord(binding: Binding) -> Chord {
+  var modifiers = Modifiers {}
+  for name in binding.modifiers {
+    match name {
+      "Ctrl" => modifiers.ctrl = true
+      "Alt" => modifiers.alt = true
+      "Shift" => modifiers.shift = true
+      "Meta" => modifiers.meta = true
+      else => fail Mistake { message: "'{binding.command}' has the unknown modifier '{name}'" }
+    }
+  }
+
+  key = Key.from_code(binding.key)
+    else fail Mistake { message: "'{binding.command}' has the unknown key '{binding.key}'" }
+  Chord { modifiers, key }
+}
