@@ -2,7 +2,6 @@
 import json { Json }
 import ./keymaps { Keymap }
 import ./keys { Chord }
-import ./modes { Scope }
 
 // `modes` is empty for a command that applies everywhere.
 pub data Binding is Json { command: Text, key: Text, modifiers: List<Text>, modes: List<Text> }
@@ -20,7 +19,7 @@ pub fn keymap_json(keymap: Keymap) -> Text {
         command: placement.group.commands[at].id,
         key: chord.key.code(),
         modifiers: modifier_names(chord),
-        modes: mode_names(placement.group.scope),
+        modes: placement.group.scope.mode_names(),
       })
     }
   }
@@ -60,11 +59,4 @@ fn modifier_names(chord: Chord) -> List<Text> {
   if chord.modifiers.shift { names.push("Shift") }
   if chord.modifiers.meta { names.push("Meta") }
   names
-}
-
-fn mode_names(scope: Scope) -> List<Text> {
-  match scope {
-    :everywhere => []
-    :in_modes(names) => names
-  }
 }

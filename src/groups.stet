@@ -58,6 +58,13 @@ pub fn Preference.at_us_positions(self, keyboard: Keyboard) -> List<Chord>? {
   chords
 }
 
+// Returns the chords from which the preference's fallbacks set out.
+pub fn Preference.fallback_start(self, keyboard: Keyboard) -> List<Chord>? {
+  claim if result is some(chords) { @starts_from(keyboard, chords) }
+
+  @as_written(keyboard) else @at_us_positions(keyboard)
+}
+
 // Whether a fallback may set out from these chords. If any shortcut goes to its US position, all
 // do.
 pub spec fn Preference.starts_from(self, keyboard: Keyboard, chords: [Chord]) -> Bool {

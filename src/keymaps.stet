@@ -13,6 +13,7 @@ pub data Placement {
   wanted: List<Chord> = [],
   move: Move = Move {},
   chords: List<Chord> = [],
+  is_kept: Bool = false,  // The chords are from an earlier run.
 }
 
 pub type Keymap {
@@ -112,6 +113,13 @@ pub fn Keymap.place(edit self, at: Size, wanted: [Chord], move: Move) -> Obstacl
   placement.move = move
   placement.chords = chords
   none
+}
+
+// Does the same for chords that the group had in an earlier run.
+pub fn Keymap.keep(edit self, at: Size, wanted: [Chord], move: Move) -> Obstacle? {
+  obstacle = @place(at, wanted, move)
+  if obstacle is none { @placements[at].is_kept = true }
+  obstacle
 }
 
 // Whether it's about the same keyboard, modes and commands, and has taken no shortcut back.

@@ -3,6 +3,13 @@
 // Where a command applies: everywhere, or while at least one of these modes is on.
 pub type Scope = everywhere | in_modes(List<Text>)
 
+pub fn Scope.mode_names(self) -> List<Text> {
+  match self {
+    :everywhere => []
+    :in_modes(names) => names
+  }
+}
+
 // At most one mode of each set is on at a time. Any other modes may be on together.
 pub data Exclusions { sets: List<Set<Text>> = [] }
 

@@ -13,6 +13,17 @@ pub fn Move.apply(self, board: Board, chord: Chord) -> Chord? {
   Chord { modifiers: chord.modifiers.plus(@added), key: try @slide(board, chord.key) }
 }
 
+// Whether the move takes each chord of `start` to the one at the same position in `end`.
+pub fn Move.leads(self, board: Board, start: [Chord], end: [Chord]) -> Bool {
+  require start.size == end.size
+
+  for i, chord in start {
+    if @apply(board, chord) != end[i] { return false }
+  }
+
+  true
+}
+
 // A key stays among its own kind, so a shortcut that works while typing never becomes a letter.
 fn Move.slide(self, board: Board, key: Key) -> Key? {
   if @down == 0 and @right == 0 { return key }
@@ -66,4 +77,9 @@ pub fn to_other_keys(family: Family) -> List<Move> {
   slides.sort_by(slide => (Int(slide.down).pow(2) + Int(slide.right).pow(2), slide.down.abs()))
   slides + with_more_modifiers(family)
     .flat_map(more => slides.map(slide => Move { ..slide, added: more.added }))
+}
+
+// Returns all the moves that the planner may try.
+pub fn every_fallback(family: Family) -> List<Move> {
+  [Move {}] + with_more_modifiers(family) + to_other_keys(family)
 }

@@ -1,6 +1,7 @@
 // The shortcuts that an earlier run gave out on one keyboard, read back from its keymap.json.
 import json
 import ./exports { Binding, KeymapFile }
+import ./groups { Group }
 import ./keyboards { Keyboard }
 import ./keys { Chord, Key, Modifiers }
 import ./shortcuts { Mistake }
@@ -10,6 +11,20 @@ pub data OldShortcut { chord: Chord, modes: Set<Text> = Set() }
 
 // It has each command's shortcut by its name, in the file's order. They may clash or be unusable.
 pub data OldKeymap { shortcuts: Map<Text, OldShortcut> = Map() }
+
+// Returns the chord that each of the group's commands had, or none if any of them had none.
+pub fn OldKeymap.chords_of(self, group: Group) -> List<Chord>? {
+  var chords = List<Chord>()
+  for command in group.commands { chords.push(try @shortcuts.get(command.id)?.chord) }
+  chords
+}
+
+// Whether all of the group's commands had the set of modes that they have now.
+pub fn OldKeymap.has_same_modes(self, group: Group) -> Bool {
+  group.commands.all(command => {
+    @shortcuts.get(command.id) is some(had) and had.modes == Set.of(group.scope.mode_names())
+  })
+}
 
 pub fn parse(text: Str, keyboard: Keyboard) -> OldKeymap {
   file = json.decode<KeymapFile>(text) catch e { fail Mistake { message: "{e}" } }

@@ -1,10 +1,11 @@
 // Finds chords for every group on one keyboard.
 //
 // It works in rounds, and every group has its turn in one round before any group has it in the
-// next. So a fallback never takes what another command asked for.
+// next. So a fallback never takes what another command asked for. Old shortcuts come first of all.
 part planner_rules
 
 import ./groups { Group, Preference }
+import ./keeping { Request, Verdict }
 import ./keyboards { Keyboard }
 import ./keymaps { Keymap, Obstacle }
 import ./keys { Chord }
@@ -14,10 +15,19 @@ import ./moves { Move }
 // Why the group at this position didn't get its first preference.
 pub data Setback { at: Size, preference: Preference, obstacle: Obstacle }
 
-pub type Plan { pub readonly keymap: Keymap, pub readonly setbacks: List<Setback> }
+pub type Plan {
+  pub readonly keymap: Keymap,
+  pub readonly setbacks: List<Setback>,
+  pub readonly verdicts: List<Verdict>,  // What became of each group's old shortcuts.
+}
   claim has_setbacks_before(@keymap, @setbacks, @keymap.placements.size)
 
-pub fn plan(keyboard: Keyboard, exclusions: Exclusions, all: [Group]) -> Plan {
+pub fn plan(
+  keyboard: Keyboard,
+  exclusions: Exclusions,
+  all: [Group],
+  request: Request = Request {},
+) -> Plan {
   claim identical(result.keymap.keyboard, keyboard)
     and identical(result.keymap.exclusions, exclusions)
   claim result.keymap.placements.size == all.size
@@ -26,6 +36,7 @@ pub fn plan(keyboard: Keyboard, exclusions: Exclusions, all: [Group]) -> Plan {
   claim no_free_preference_is_lost(result.keymap)
 
   var keymap = Keymap.new(keyboard, exclusions, all)
+  verdicts = keeping.restore(edit keymap, request)
   preferences = all.map(group => group.preferences_on(keyboard.system))
   setbacks = place_preferences(edit keymap, preferences)
   spec preferred = keymap
@@ -36,7 +47,7 @@ pub fn plan(keyboard: Keyboard, exclusions: Exclusions, all: [Group]) -> Plan {
   place_fallbacks(edit keymap, starts, moves.with_more_modifiers(family))
   place_fallbacks(edit keymap, starts, moves.to_other_keys(family))
   proof turns_stay_fair(preferred, keymap)
-  Plan { keymap, setbacks }
+  Plan { keymap, setbacks, verdicts }
 }
 
 // Tries everyone's first preference, then everyone's second, and so on.
@@ -105,19 +116,12 @@ fn fallback_starts(keymap: Keymap, preferences: [List<Preference>]) -> List<List
       if keymap.is_placed(at) {
         []
       } else {
-        ranked.filter_map(preference => fallback_start(keymap.keyboard, preference))
+        ranked.filter_map(preference => preference.fallback_start(keymap.keyboard))
       }
     )
   }
 
   starts
-}
-
-// Returns the chords from which a preference's fallbacks set out.
-fn fallback_start(keyboard: Keyboard, preference: Preference) -> List<Chord>? {
-  claim if result is some(chords) { preference.starts_from(keyboard, chords) }
-
-  preference.as_written(keyboard) else preference.at_us_positions(keyboard)
 }
 
 fn place_fallbacks(edit keymap: Keymap, starts: [List<List<Chord>>], tries: [Move]) {
