@@ -22,6 +22,10 @@ pub fn Description.keyboards(self) -> List<Keyboard> {
   })
 }
 
+pub fn Description.has_command(self, id: Str) -> Bool {
+  @groups.any(group => group.commands.any(command => command.id == id))
+}
+
 fn is_on(layout: Layout, system: System) -> Bool {
   layout.systems.is_empty() or layout.systems.has(system.id)
 }

@@ -69,6 +69,7 @@ pub type Obstacle =
   | repeated(Chord)  // Two of the group's own commands would have it.
   | refused(Chord, Refusal)
   | taken(Chord, holder: Size)
+  | kept  // The group stays on the chords that it had in an earlier run.
 
 pub fn Keymap.new(take keyboard: Keyboard, take exclusions: Exclusions, all: [Group]) -> Keymap {
   Keymap { keyboard, exclusions, placements: all.map(group => Placement { group }), holders: Map() }
@@ -187,6 +188,18 @@ fn record(edit holders: Map<Chord, List<Size>>, chords: [Chord], at: Size) {
   }
 
   for added in chords { holders.get_or_insert(added, []).push(at) }
+}
+
+// Whether the group could have these chords in place of its own, with no other group moving.
+pub fn Keymap.could_have(self, at: Size, chords: [Chord]) -> Bool {
+  for i, chord in chords {
+    if chords[..i].has(chord) or @keyboard.refusal(chord) is not none { return false }
+
+    // If the group has the chord itself, no rival can have it too.
+    if @rival(@placements[at].group.scope, chord) is some(holder) and holder != at { return false }
+  }
+
+  true
 }
 
 // Returns the position of a group that has the chord, and can be active in this scope.

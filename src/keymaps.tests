@@ -43,3 +43,11 @@ test "a pair's chords get the same move" {
   expect keymap.place(2, [chord("["), chord("Shift+P")], move) is none
   expect keymap.placements[2].chords == [chord("Alt+'"), chord("Alt+Shift+;")]
 }
+
+test "a pair could have its own chords the other way round, but none that's taken or unusable" {
+  var keymap = empty_keymap()
+  expect keymap.place(1, [chord("B")], Move {}) is none
+  expect keymap.keep(2, [chord("]"), chord("[")], Move {}) is none
+  expect keymap.could_have(2, [chord("["), chord(each("]", "V"))])
+  expect not keymap.could_have(2, [chord("["), chord(each("B", "Meta+Q", "["))])
+}

@@ -1,10 +1,13 @@
-// shortcut-maps FILE... [--out FOLDER]
+// shortcut-maps FILE... [--out FOLDER] [--keep FOLDER [--renew NAME]...]
 import cli
 import io
 import system
 import ./description
 import ./exports
+import ./keeping { Request }
+import ./keyboards { Keyboard }
 import ./keymaps { Keymap }
+import ./old_keymaps { OldKeymap }
 import ./outline { Invalid, Source }
 import ./picture
 import ./planner
@@ -14,12 +17,16 @@ import ./report
 // and reports the commands that had to move.
 data Options {
   files: Files,
-  out: cli.File?,  // write each keyboard's files in FOLDER/SYSTEM/LAYOUT
-}
+  out: cli.File?,     // write each keyboard's files in FOLDER/SYSTEM/LAYOUT
+  keep: cli.File?,    // keep the shortcuts that an earlier run wrote in FOLDER
+  renew: List<Text>,  // don't keep this command's shortcut, or its partners'
+} where renew.is_empty() or keep is not none, "--renew needs --keep"
 
 type Files = List<cli.File> where it.size > 0
 
-Options is cli.Cli { files as "FILE", out as "-o --out FOLDER" }
+Options is cli.Cli {
+  files as "FILE", out as "-o --out FOLDER", keep as "--keep FOLDER", renew as "--renew NAME"
+}
 
 type Failure = bad_input(Text) | write_failed(Text)
 
@@ -34,8 +41,34 @@ fn read_description(files: [cli.File]) -> description.Description {
   description.parse(sources) catch Invalid(e) { fail Failure.bad_input(e.message) }
 }
 
+fn folder_of(top: Path, keyboard: Keyboard) -> Path {
+  "{top}/{keyboard.system.id}/{keyboard.layout.id}"
+}
+
+// Returns the old keymaps by their keyboards' ids.
+fn read_old_keymaps(keep: cli.File?, keyboards: [Keyboard]) -> Map<Text, OldKeymap> {
+  top = keep else return Map()
+  var found = Map<Text, OldKeymap>()
+  for keyboard in keyboards {
+    text = io.read_text("{folder_of(top.path(), keyboard)}/keymap.json") catch e {
+      if e.reason is :missing | :not_folder { continue }
+      fail Failure.bad_input(e.unquoted())
+    }
+
+    found[keyboard.id()] = old_keymaps.parse(text, keyboard) catch e {
+      fail Failure.bad_input("{top.text()}/{keyboard.id()}/keymap.json: {e.message}")
+    }
+  }
+
+  if found.is_empty() {
+    fail Failure.bad_input("{top.text()}: no described keyboard has a keymap.json there")
+  }
+
+  found
+}
+
 fn write_files(out: Path, keymap: Keymap) {
-  folder: Path = "{out}/{keymap.keyboard.system.id}/{keymap.keyboard.layout.id}"
+  folder = folder_of(out, keymap.keyboard)
   files = [
     ("keymap.json", exports.keymap_json(keymap)),
     ("menu.json", exports.menu_json(keymap)),
@@ -59,9 +92,17 @@ fn run(options: Options) -> Bool {
   }
 
   described = read_description(options.files)
+  if options.renew.first_where(name => not described.has_command(name)) is some(name) {
+    fail Failure.bad_input("--renew: there's no command named '{name}'")
+  }
+
+  keyboards = described.keyboards()
+  earlier = read_old_keymaps(options.keep, keyboards)
   var summary = "", is_complete = true
-  for keyboard in described.keyboards() {
-    plan = planner.plan(keyboard, described.exclusions, described.groups)
+  for keyboard in keyboards {
+    learned = earlier.get(keyboard.id())
+    request = Request { learned: learned else OldKeymap {}, renewed: Set.of(options.renew) }
+    plan = planner.plan(keyboard, described.exclusions, described.groups, request)
     if options.out is some(out) {
       write_files(out.path(), plan.keymap) catch e { fail Failure.write_failed(e.unquoted()) }
     }

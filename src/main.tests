@@ -3,6 +3,7 @@ import json
 import server/scenarios {
   CommandResult, check_concurrent, read_file, run_command, start_command, write_file,
 }
+import ./exports { Binding, KeymapFile }
 
 const french = """
   system windows windows Windows
@@ -434,5 +435,77 @@ test "whatever fails, old labels are never left beside a new keymap" with scenar
     )
     old_count = files.count(file => file.lower_ascii().contains("larger"))
     expect old_count == 0 or old_count == files.size
+  })
+}
+
+// Each line has a command's name, its modifiers and key, and any modes, as in "flow Alt+KeyF
+// brush".
+fn write_old_keymap(keyboard_id: Str, lines: [Str]) {
+  bindings = lines.map(line => {
+    words = line.words().map(word => "{word}")
+    var modifiers = words[1].split('+').map(name => "{name}")
+    key = modifiers.pop() else panic("a chord ends with its key")
+    Binding { command: words[0], key, modifiers, modes: words[2..] }
+  })
+
+  ids = keyboard_id.split('/').list()
+  file = KeymapFile { system: ids[0], layout: ids[1], bindings }
+  write_file("maps/{keyboard_id}/keymap.json", json.encode(file))
+}
+
+fn mistake(message: Str) -> CommandResult {
+  CommandResult { exit_code: 2, stderr: "shortcut-maps: {message}\n" }
+}
+
+test "an earlier run's shortcuts are kept until they're renewed" with scenarios {
+  with_tool(() => {
+    expect run_command("paint fr --out maps").exit_code == 0
+    write_file("paint", commands.replace("Primary+Z", "F9"))
+    expect run_command("paint fr --keep maps --out next").stdout.lines()[..3] == [
+      "windows/fr: 0 as preferred, 3 moved",
+      "  undo            Ctrl+Z  kept, though its first preference is free",
+      "  smaller larger  ) =     kept",
+    ]
+    for file in ["keymap.json", "menu.json", "keyboard.svg"] {
+      expect read_file("next/windows/fr/{file}") == read_file("maps/windows/fr/{file}")
+    }
+
+    expect run_command("paint fr --keep maps --renew undo --out maps").exit_code == 0
+    expect read_file("maps/windows/fr/keymap.json")?.contains("F9") == true
+  })
+}
+
+test "--renew needs --keep, and a command that's described" with scenarios {
+  with_tool(() => {
+    write_old_keymap("windows/fr", [])
+    alone = run_command("paint fr --renew undo --out next")
+    expect alone.exit_code == 2 and alone.stderr.contains("--renew needs --keep")
+    expect run_command("paint fr --keep maps --renew larger --renew redo --out next")
+      == mistake("--renew: there's no command named 'redo'")
+    expect read_file("next/windows/fr/keymap.json") is none
+  })
+}
+
+test "--keep needs a keymap for at least one described keyboard" with scenarios {
+  with_tool(() => {
+    write_old_keymap("windows/us", ["undo Ctrl+KeyZ"])
+    for folder in ["relaese", "maps", "maps/windows/us", "paint"] {
+      expect run_command("paint fr --keep {folder}")
+        == mistake("{folder}: no described keyboard has a keymap.json there")
+    }
+  })
+}
+
+test "nothing is written if the last keyboard's old keymap is wrong or can't be read"
+    with scenarios {
+  with_tool(() => {
+    write_old_keymap("windows/fr", [])
+    command = "paint fr us --keep maps --out maps"
+    path = "maps/windows/us/keymap.json"
+    write_file(path, `{"system":"windows","layout":"de","bindings":[]}`)
+    expect run_command(command) == mistake("{path}: it's for windows/de, and not windows/us")
+    write_file(path, [u8(0xff)])
+    expect run_command(command) == mistake("{path}: it isn't UTF-8 text")
+    expect read_file("maps/windows/fr/menu.json") is none
   })
 }

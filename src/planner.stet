@@ -88,6 +88,11 @@ fn take_turn(edit keymap: Keymap, rank: Size, at: Size, ranked: [Preference]) ->
   claim if result is none and rank < ranked.size { won_before(keymap, at, rank, at + 1) }
 
   preference = ranked.get(rank) else return none
+  placement = keymap.placements[at]
+  if placement.is_kept and preference.as_written(keymap.keyboard) != placement.chords {
+    return :kept
+  }
+
   if keymap.is_placed(at) { return none }
   wanted = preference.as_written(keymap.keyboard) else return :unreachable
   spec before = keymap

@@ -64,6 +64,11 @@ fn reason(keymap: Keymap, setback: Setback) -> Text {
       at = rival.chords.find(chord) else panic("a chord that was given out is never taken back")
       "{describe(keyboard, chord)} is taken by {rival.group.commands[at].id}"
     }
+    :kept => {
+      is_free = setback.preference.as_written(keyboard) is some(wanted)
+        and keymap.could_have(setback.at, wanted)
+      if is_free { "kept, though its first preference is free" } else { "kept" }
+    }
   }
 }
 
