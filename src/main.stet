@@ -108,6 +108,7 @@ fn run(options: Options) -> Bool {
     }
 
     summary.add(report.text(plan))
+    if learned is some(last_time) { summary.add(report.since_last_time(plan, last_time)) }
     if not plan.is_complete() { is_complete = false }
   }
 

@@ -12,10 +12,12 @@ pub data OldShortcut { chord: Chord, modes: Set<Text> = Set() }
 // It has each command's shortcut by its name, in the file's order. They may clash or be unusable.
 pub data OldKeymap { shortcuts: Map<Text, OldShortcut> = Map() }
 
+pub fn OldKeymap.chord_of(self, command: Text) -> Chord? { @shortcuts.get(command)?.chord }
+
 // Returns the chord that each of the group's commands had, or none if any of them had none.
 pub fn OldKeymap.chords_of(self, group: Group) -> List<Chord>? {
   var chords = List<Chord>()
-  for command in group.commands { chords.push(try @shortcuts.get(command.id)?.chord) }
+  for command in group.commands { chords.push(try @chord_of(command.id)) }
   chords
 }
 

@@ -13,7 +13,7 @@ import ./modes { Exclusions }
 import ./moves { Move }
 
 // Why the group at this position didn't get its first preference.
-pub data Setback { at: Size, preference: Preference, obstacle: Obstacle }
+pub data Setback { at: Size, obstacle: Obstacle }
 
 pub type Plan {
   pub readonly keymap: Keymap,
@@ -71,7 +71,7 @@ fn place_preferences(edit keymap: Keymap, preferences: [List<Preference>]) -> Li
       invariant has_setbacks_before(keymap, setbacks, if rank == 0 { at } else { preferences.size })
 
       if take_turn(edit keymap, rank, at, ranked) is some(obstacle) and rank == 0 {
-        setbacks.push(Setback { at, preference: ranked[0], obstacle })
+        setbacks.push(Setback { at, obstacle })
       }
     }
   }

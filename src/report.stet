@@ -1,11 +1,13 @@
-// Tells contributors which commands missed their first preference, and why.
+// Tells contributors which commands missed their first preference or have changed, and why.
 import unicode
+import ./changes { Change }
 import ./groups { Group, Preference }
 import ./keyboards { Keyboard }
-import ./keymaps { Keymap }
+import ./keymaps { Keymap, Obstacle }
 import ./keys { Chord }
 import ./labels
 import ./layouts
+import ./old_keymaps { OldKeymap }
 import ./planner { Plan, Setback }
 
 pub fn text(plan: Plan) -> Text {
@@ -24,7 +26,11 @@ pub fn text(plan: Plan) -> Text {
 
   var heading = "{keymap.keyboard.id()}: {as_preferred} as preferred, {moved} moved"
   if without > 0 { heading.add(", {without} left without a shortcut") }
-  table = unicode.format_table(rows(plan), [])
+  section(heading, rows(plan))
+}
+
+fn section(heading: Str, cells: [List<Text>]) -> Text {
+  table = unicode.format_table(cells, [])
   "{heading}\n" + table.lines().map(line => "  {line}\n").join("")
 }
 
@@ -49,24 +55,60 @@ fn row(keymap: Keymap, setback: Setback) -> List<Text> {
   [
     names(placement.group),
     if given.is_empty() { "(none)" } else { given.join(" ") },
-    reason(keymap, setback),
+    reason(keymap, setback.at, setback.obstacle),
   ]
 }
 
-fn reason(keymap: Keymap, setback: Setback) -> Text {
+pub fn since_last_time(plan: Plan, learned: OldKeymap) -> Text {
+  all = changes.since(learned, plan.keymap)
+  gained = all.count(change => change.before is none)
+  lost = all.count(change => change.after is none)
+  changed = all.size - gained - lost
+  same = learned.shortcuts.size - changed - lost
+  counts = "{same} same, {changed} changed, {gained} new, {lost} lost"
+  section(
+    "{plan.keymap.keyboard.id()} since last time: {counts}",
+    all.map(change => change_row(plan, change)),
+  )
+}
+
+fn change_row(plan: Plan, change: Change) -> List<Text> {
+  keyboard = plan.keymap.keyboard
+  [
+    change.command,
+    change.before.map(chord => describe(keyboard, chord)) else "(none)",
+    change.after.map(chord => describe(keyboard, chord)) else "(none)",
+    why_changed(plan, change),
+  ]
+}
+
+fn why_changed(plan: Plan, change: Change) -> Text {
+  if change.before is none { return "new" }
+  at = change.at else return "no longer described"
+  match plan.verdicts[at] {
+    :no_preference => "no preference here"
+    :renewed => "renewed"
+    :incomplete | :parted => "partners move together"
+    :blocked(obstacle) => reason(plan.keymap, at, obstacle)
+    :kept => panic("a shortcut that's kept doesn't change")
+  }
+}
+
+// Says what was in the way of the group at this position, which has a preference here.
+fn reason(keymap: Keymap, at: Size, obstacle: Obstacle) -> Text {
   keyboard = keymap.keyboard
-  match setback.obstacle {
-    :unreachable => why_unreachable(keyboard, setback.preference)
+  first = keymap.placements[at].group.preferences_on(keyboard.system)[0]
+  match obstacle {
+    :unreachable => why_unreachable(keyboard, first)
     :repeated(chord) => "{describe(keyboard, chord)} is asked for twice"
     :refused(chord, refusal) => "{describe(keyboard, chord)} {refusal.reason}"
     :taken(chord, holder) => {
       rival = keymap.placements[holder]
-      at = rival.chords.find(chord) else panic("a chord that was given out is never taken back")
-      "{describe(keyboard, chord)} is taken by {rival.group.commands[at].id}"
+      i = rival.chords.find(chord) else panic("a chord that was given out is never taken back")
+      "{describe(keyboard, chord)} is taken by {rival.group.commands[i].id}"
     }
     :kept => {
-      is_free = setback.preference.as_written(keyboard) is some(wanted)
-        and keymap.could_have(setback.at, wanted)
+      is_free = first.as_written(keyboard) is some(wanted) and keymap.could_have(at, wanted)
       if is_free { "kept, though its first preference is free" } else { "kept" }
     }
   }
