@@ -79,7 +79,10 @@ None.
 - The example's reserved keys are a sample, and aren't complete.
 - The example gives a Mac its own layouts, `us-mac`, `dvorak-mac` and `de-mac`, which list Option's
   dead keys. On the first two, those are the keys that type `` ` ``, e, u, i and n.
-- A run that's cut short may leave a folder with files missing, but never with files from two runs.
+- A run that's cut short may leave a folder with files missing, but never with files from two runs,
+  apart from a hidden unfinished one. It never leaves a keyboard without the keymap.json that it had.
+- Runs whose `--keep` folder is also their `--out` folder take turns. Each prints a keyboard's part of
+  the report before it replaces that keymap, and stops if it can't, so no change goes untold.
 - Folders of systems and layouts that are no longer described stay in the output, with their old
   keymaps, since the folder may hold other things.
 - The picture shortens long titles and lists of modes, and a key shows at most four lines. Its list

@@ -69,18 +69,37 @@ fn read_old_keymaps(keep: cli.File?, keyboards: [Keyboard]) -> Map<Text, OldKeym
 
 fn write_files(out: Path, keymap: Keymap) {
   folder = folder_of(out, keymap.keyboard)
-  files = [
-    ("keymap.json", exports.keymap_json(keymap)),
-    ("menu.json", exports.menu_json(keymap)),
-    ("keyboard.svg", picture.svg(keymap)),
-  ]
+  files = [("menu.json", exports.menu_json(keymap)), ("keyboard.svg", picture.svg(keymap))]
 
   // One run's labels must never be left beside another's keymap. So runs take turns, and the old
-  // files all go first, in case this one is cut short.
+  // labels go first, in case this one is cut short.
   io.make_folders(folder)
   _lock = io.lock("{folder}/")
   for (name, _) in files { io.remove("{folder}/{name}") }
+
+  // The keymap is replaced in one step, since --keep would take a missing one for a new keyboard.
+  // Unlike a save, a rename also replaces a link or a file that's read-only.
+  io.save("{folder}/.keymap.json.new", exports.keymap_json(keymap))
+  io.rename("{folder}/.keymap.json.new", "{folder}/keymap.json")
   for (name, contents) in files { io.save("{folder}/{name}", contents) }
+}
+
+// Returns a lock if the run will replace the keymaps that it keeps from. Such runs take turns, so
+// that each reads what the last one wrote.
+fn lock_if_in_place(options: Options) -> io.Lock? {
+  keep = try options.keep
+  out = try options.out
+  is_in_place = io.is_same_file(keep.path(), out.path()) catch e {
+    if e.path == keep.text() { fail Failure.bad_input(e.unquoted()) }
+    fail Failure.write_failed(e.unquoted())
+  }
+
+  if not is_in_place { return none }
+  io.lock(out.path()) catch e { fail Failure.write_failed(e.unquoted()) }
+}
+
+fn print_report(text: Str) {
+  io.with_stdout(add => add(text)) catch e { fail Failure.write_failed(e.unquoted()) }
 }
 
 // Returns false if a command was left without a shortcut.
@@ -97,22 +116,26 @@ fn run(options: Options) -> Bool {
   }
 
   keyboards = described.keyboards()
+  in_place_lock = lock_if_in_place(options)
   earlier = read_old_keymaps(options.keep, keyboards)
   var summary = "", is_complete = true
   for keyboard in keyboards {
     learned = earlier.get(keyboard.id())
     request = Request { learned: learned else OldKeymap {}, renewed: Set.of(options.renew) }
     plan = planner.plan(keyboard, described.exclusions, described.groups, request)
+    summary.add(report.text(plan))
+    if learned is some(last_time) { summary.add(report.since_last_time(plan, last_time)) }
+
+    // Once the old keymap is gone, no later run could tell what changed.
+    if in_place_lock is not none { print_report(replace(edit summary, "")) }
     if options.out is some(out) {
       write_files(out.path(), plan.keymap) catch e { fail Failure.write_failed(e.unquoted()) }
     }
 
-    summary.add(report.text(plan))
-    if learned is some(last_time) { summary.add(report.since_last_time(plan, last_time)) }
     if not plan.is_complete() { is_complete = false }
   }
 
-  io.with_stdout(add => add(summary)) catch e { fail Failure.write_failed(e.unquoted()) }
+  print_report(summary)
   is_complete
 }
 

@@ -719,3 +719,24 @@ test "an old keymap with no shortcuts still counts as one" with scenarios {
     }
   })
 }
+
+test "whatever fails while a folder is replaced, no shortcut changes untold" with scenarios {
+  with_tool(() => {
+    expect run_command("paint fr --out maps").exit_code == 0
+    write_file("paint", "command undo Undo\n  letter F9")
+    simulate(() => {
+      told = run_command("paint fr --keep maps --out maps").stdout
+      keymap = read_file("maps/windows/fr/keymap.json") else ""
+      expect keymap.contains("KeyW")
+      expect keymap.contains("larger") or told.contains("no longer described")
+    })
+  })
+}
+
+test "two runs that replace the folder that they keep from take turns" with scenarios {
+  with_tool(() => {
+    write_old_keymap("windows/fr", [])
+    write_file("other", "command undo Undo\n  letter F9")
+    check_concurrent("paint fr --keep maps --out maps", "other fr --keep maps --out maps")
+  })
+}
