@@ -2,7 +2,7 @@
 from collections import namedtuple
 from string import ascii_uppercase
 
-from model import FUNCTION_KEYS, INVISIBLE, MAC_SIGNS, NAMED_KEYS, US_PLAIN, US_SHIFTED, Shortcut, System, board_rows
+from model import FUNCTION_KEYS, INVISIBLE, MAC_SIGNS, MODIFIERS, NAMED_KEYS, US_PLAIN, US_SHIFTED, Shortcut, System, board_rows
 
 Group = namedtuple("Group", "ids scope preferences")
 Preference = namedtuple("Preference", "shortcuts systems")
@@ -52,6 +52,23 @@ def draw_layout(rng, board, keys):
     return "\n".join([f"layout odd-{board} {board} Odd"] + lines) + "\n"
 
 
+def written(some):
+    return " ".join([some[0].follow] + ["+".join([*each.held, each.key]) for each in some])
+
+
+def in_lines(rng, start, words):
+    """Shares the words between up to two lines."""
+    cut = rng.randint(0, len(words))
+    return [" ".join([start, *part]) for part in (words[:cut], words[cut:]) if part]
+
+
+def group_lines(rng, group):
+    ids, scope, preferences = group
+    return ([f"command {ids[0]} {title(ids[0])}"] + [f"  with {other} {title(other)}" for other in ids[1:]]
+            + in_lines(rng, "  in", scope)
+            + ["  " + " ".join([written(some), *(["on", *on] if on else [])]) for some, on in preferences])
+
+
 def draw_description(rng, group_count, mode_count, keys):
     def shortcuts(count):
         follow = rng.choice(["letter", "position"])
@@ -62,17 +79,9 @@ def draw_description(rng, group_count, mode_count, keys):
         return [Shortcut(follow, held if differ == "key" else rng.choice(HELD),
                          key if differ == "held" else rng.choice(choices)) for _ in range(count)]
 
-    def written(some):
-        return " ".join([some[0].follow] + ["+".join([*each.held, each.key]) for each in some])
-
-    def in_lines(start, words):
-        """Shares the words between up to two lines."""
-        cut = rng.randint(0, len(words))
-        return [" ".join([start, *part]) for part in (words[:cut], words[cut:]) if part]
-
     modes = [f"m{number}" for number in range(mode_count)]
     sets = tuple(tuple(rng.sample(modes, rng.randint(mode_count // 2, mode_count))) for _ in range(2))
-    lines = in_lines("modes", modes) + ["exclusive " + " ".join(each) for each in sets]
+    lines = in_lines(rng, "modes", modes) + ["exclusive " + " ".join(each) for each in sets]
 
     systems = {}
     for name, family in FAMILIES.items():
@@ -80,7 +89,7 @@ def draw_description(rng, group_count, mode_count, keys):
         modifiers = rng.sample(RESERVED_HELD, rng.choice([0, 0, 1, 2, 3]))
         systems[name] = System(family, sum(reserved, []), modifiers)
         lines += [f"system {name} {family} S"] + ["  reserve " + written(each) for each in reserved]
-        lines += in_lines("  reserve modifiers", ["+".join(held) for held in modifiers])
+        lines += in_lines(rng, "  reserve modifiers", ["+".join(held) for held in modifiers])
 
     groups = []
     for number in range(group_count):
@@ -89,8 +98,32 @@ def draw_description(rng, group_count, mode_count, keys):
         preferences = [Preference(shortcuts(len(ids)), rng.sample(list(systems), rng.choice([0, 0, 0, 0, 1, 2])))
                        for _ in range(rng.choice([0, 1, 1, 1, 2, 2, 3, 3]))]
         groups.append(Group(ids, scope, preferences))
-        lines += [f"command {ids[0]} {title(ids[0])}"] + [f"  with {other} {title(other)}" for other in ids[1:]]
-        lines += in_lines("  in", scope)
-        lines += ["  " + " ".join([written(some), *(["on", *on] if on else [])]) for some, on in preferences]
+        lines += group_lines(rng, groups[-1])
 
     return Description("\n".join(lines), sets, systems, groups)
+
+
+def draw_next_release(rng, described, other):
+    """Returns the description after some edits, whose new parts come from another of the same size."""
+    groups = []
+    for group, donor in zip(described.groups, other.groups, strict=True):
+        ids, scope, preferences = group
+        alone = [Group([name], scope, [Preference([some[at]], on) for some, on in preferences]) for at, name in enumerate(ids)]
+        new = donor._replace(ids=["n" + name[1:] for name in donor.ids])
+        edits = [[], [donor], [new, group], alone, [group._replace(scope=donor.scope)], [group._replace(ids=ids[::-1])],
+                 [Group(ids, scope[::-1], preferences[::-1])], [group._replace(preferences=preferences[1:])]]
+        groups += rng.choice(edits) if rng.random() < 0.5 else [group]
+    rng.shuffle(groups)
+    setting = rng.choice([described, other])
+    lines = [setting.text.split("\ncommand ")[0]] + [line for group in groups for line in group_lines(rng, group)]
+    return setting._replace(text="\n".join(lines), groups=groups)
+
+
+def tamper(rng, bindings):
+    """Edits a keymap as no run would have, so that it may have clashes and unusable keys."""
+    for binding in rng.sample(bindings, len(bindings) // 4):
+        other = rng.choice(bindings)
+        binding |= rng.choice([{"key": other["key"], "modifiers": other["modifiers"]}, {"modes": ["gone"]},
+                               {"key": rng.choice([*US_PLAIN, *ONLY_POSITIONS, "Insert"])},
+                               {"modifiers": rng.sample(MODIFIERS, rng.randint(0, 4))}])
+    rng.shuffle(bindings)

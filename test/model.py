@@ -11,6 +11,7 @@ from unicodedata import category
 Shortcut = namedtuple("Shortcut", "follow held key")
 System = namedtuple("System", "family shortcuts modifiers")  # The last two are what it reserves.
 Layout = namedtuple("Layout", "board systems keys shift altgr")  # Each level maps codes to words.
+Old = namedtuple("Old", "chord modes")
 
 FUNCTION_KEYS = [f"F{number}" for number in range(1, 13)]
 NAMED_KEYS = {"Escape": "Esc", "Delete": "Del", "PageUp": "PgUp", "PageDown": "PgDn",
@@ -181,6 +182,36 @@ class Keyboard:
     def is_usable(self, chord):
         return not self.is_reserved(chord) and not self.is_awkward(chord)
 
+    def why_unusable(self, chord):
+        held, code = chord
+        typed = self.layout.keys.get(code, "")
+        reasons = [(not typed and code not in self.fixed_names, "is missing"),
+                   (is_dead(typed) or ("Shift" in held and is_dead(self.layout.shift.get(code, ""))), "is a dead key"),
+                   (typed in INVISIBLE, "types nothing that can be seen"),
+                   (held - SHIFT == ALT_GR[self.family] and code in self.layout.altgr, "types a character"),
+                   (self.is_reserved(chord), "is reserved"),
+                   (code not in self.names, "looks like another key")]
+        return next(reason for applies, reason in reasons if applies)
+
+    def label(self, chord):
+        """Returns what the report calls a chord, or the lack of one."""
+        if not chord:
+            return "(none)"
+        held, code = chord
+        return "".join(word for word, name in zip(WORDS[self.family], MODIFIERS) if name in held) + self.names.get(code, code)
+
+    def is_possible_fallback(self, shortcuts, chords):
+        """Whether the chords are this preference, or one change to all of it that a fallback may make."""
+        start = self.start(shortcuts)
+        on_board = sum(board_rows(self.layout.board), FUNCTION_KEYS)
+        changes = set()
+        for (held, code), (new_held, new_code) in zip(start or [], chords):
+            step = self.step(code, new_code)
+            if not step or new_code not in [code, *on_board] or not held <= new_held <= held | {"Shift", "Alt", self.primary}:
+                return False
+            changes.add((new_held - held, step))
+        return len(changes) == 1
+
     def chords_named_by(self, label):
         """Returns every chord that someone who reads the label might press."""
         held = set()
@@ -197,7 +228,43 @@ def together(sets, a, b):
     return not a or not b or any(x == y or not any(x in s and y in s for s in sets) for x in a for y in b)
 
 
-def plan(keyboard, sets, groups):
+def keep(keyboard, sets, groups, old, renewed):
+    """Returns the chords of the commands that are kept, and the reason why each other one isn't."""
+    kept, holders, reasons = {}, {}, dict.fromkeys(old, "no longer described")
+
+    def has_new_modes(group):
+        return any(name not in old or old[name].modes != set(group.scope) for name in group.ids)
+
+    def why_not(ids, scope, preferences):
+        if not preferences:
+            return "no preference here"
+        if set(ids) & set(renewed):
+            return "renewed"
+        if not all(name in old for name in ids):
+            return "partners move together" if len(ids) > 1 else "new"
+        chords = [old[name].chord for name in ids]
+        if len(ids) > 1 and not any(keyboard.is_possible_fallback(each, chords) for each in preferences):
+            return "partners move together"
+        for at, chord in enumerate(chords):
+            if not keyboard.is_usable(chord):
+                return f"{keyboard.label(chord)} {keyboard.why_unusable(chord)}"
+            if chord in chords[:at]:
+                return f"{keyboard.label(chord)} is asked for twice"
+            for name, other in holders.get(chord, []):
+                if together(sets, scope, other):
+                    return f"{keyboard.label(chord)} is taken by {name}"
+
+    for group in sorted(groups, key=has_new_modes):
+        reason = why_not(*group)
+        for name in group.ids:
+            reasons[name] = reason
+            if not reason:
+                kept[name] = old[name].chord
+                holders.setdefault(kept[name], []).append((name, group.scope))
+    return kept, reasons
+
+
+def plan(keyboard, sets, groups, kept):
     """Returns each command's chord, by the steps under "How a clash is settled" in README.md."""
     place = places(keyboard.layout.board)
     on_board = sum(board_rows(keyboard.layout.board), [])
@@ -229,7 +296,10 @@ def plan(keyboard, sets, groups):
         nearest = sorted((distance, rank, codes) for rank, start in enumerate(starts) for distance, codes in slides(start))
         return (moved(starts[rank], added, codes) for added in [nothing] + additions for _, rank, codes in nearest)
 
-    given, scopes_using = {}, {}
+    given, scopes_using = dict(kept), {}
+    for group in groups:
+        for name in kept.keys() & group.ids:
+            scopes_using.setdefault(kept[name], []).append(group.scope)
 
     def is_free(chord, scope):
         return (chord is not None and keyboard.is_usable(chord)

@@ -9,13 +9,14 @@ from string import ascii_uppercase
 from xml.etree import ElementTree
 
 from descriptions import KINDS_OF_KEY, draw_description, draw_keys, draw_layout, title
-from model import MODIFIERS, Keyboard, board_rows, needs_circle, plan, read_layouts, shown, together
+from model import MODIFIERS, Keyboard, Old, board_rows, keep, needs_circle, plan, read_layouts, shown, together
 
 EXAMPLE_LAYOUTS = (Path(__file__).parent.parent / "example/layouts.keys").read_text("utf-8")
 
 
-def check(folder, report, keyboard, sets, groups):
-    """Returns whether every command that asked for a shortcut has one."""
+def check(folder, report, keyboard, sets, groups, old, renewed, news):
+    """Returns whether every command that asked for a shortcut has one. `old` is None if there's no old keymap."""
+    kept, reasons = keep(keyboard, sets, groups, old or {}, renewed)
     bindings = json.loads((folder / "keymap.json").read_bytes())["bindings"]
     items = json.loads((folder / "menu.json").read_bytes())["items"]
     labels = {item["command"]: item.get("shortcut") for item in items}
@@ -31,10 +32,15 @@ def check(folder, report, keyboard, sets, groups):
         return keyboard.is_usable(chord) and not any(
             other not in ignored and together(sets, scope, scopes[other]) for other in holders.get(chord, []))
 
+    def could_have(ids, scope, shortcuts):
+        wanted = [keyboard.resolve(shortcut) for shortcut in shortcuts]
+        return None not in wanted and len(set(wanted)) == len(wanted) and all(is_free(chord, scope, ids) for chord in wanted)
+
     for ids, scope, preferences in groups:
         given = [chords[name] for name in ids if name in chords]
         assert len(given) in (0, len(ids)), f"{ids} were parted"
-        assert not given or any(is_moved_whole(keyboard, each, given) for each in preferences), f"{ids} were parted"
+        if given and (len(ids) > 1 or ids[0] not in kept):
+            assert any(is_moved_whole(keyboard, each, given) for each in preferences), f"{ids} were parted"
         for name in ids:
             if name in chords:
                 assert is_free(chords[name], scope, [name]), f"{name} clashes, or is reserved or awkward"
@@ -42,20 +48,20 @@ def check(folder, report, keyboard, sets, groups):
             else:
                 assert labels[name] is None
         for shortcuts in preferences:
-            wanted = [keyboard.resolve(shortcut) for shortcut in shortcuts]
-            if wanted == given:
+            if ids[0] in kept or list(map(keyboard.resolve, shortcuts)) == given:
                 break
-            if None not in wanted and len(set(wanted)) == len(wanted):
-                assert not all(is_free(chord, scope, ids) for chord in wanted), f"{ids} lost a free preference"
+            assert not could_have(ids, scope, shortcuts), f"{ids} lost a free preference"
 
-    differences = chords.items() ^ plan(keyboard, sets, groups).items()
+    differences = chords.items() ^ plan(keyboard, sets, groups, kept).items()
     assert not differences, f"the plain planner disagrees about {differences}"
-    check_report(report, keyboard, sets, groups, chords, labels)
+    check_report(report, keyboard, sets, groups, chords, labels, kept, could_have)
+    if old is not None:
+        check_news(news, keyboard, scopes, chords, old, reasons)
     check_picture(ElementTree.parse(folder / "keyboard.svg").getroot(), keyboard, scopes, chords, labels)
     return all(group.ids[0] in chords for group in groups if group.preferences)
 
 
-def check_report(report, keyboard, sets, groups, chords, labels):
+def check_report(report, keyboard, sets, groups, chords, labels, kept, could_have):
     """It has a row for each group that missed its first preference, and counts the commands."""
     heading, *lines = report
     asking = [group for group in groups if group.preferences]
@@ -66,7 +72,9 @@ def check_report(report, keyboard, sets, groups, chords, labels):
         names, given, reason = re.split("  +", line.strip())
         assert names == " ".join(ids) and given == (" ".join(map(labels.get, ids)) if ids[0] in chords else "(none)"), line
         assert all(before == "◌" for before, after in zip(line, line[1:]) if needs_circle(after)), line
-        if awkward := [shown(each.key.lower()) for each in preferences[0] if not keyboard.resolve(each)]:
+        if ids[0] in kept:
+            assert reason == "kept" + ", though its first preference is free" * could_have(ids, scope, preferences[0]), line
+        elif awkward := [shown(each.key.lower()) for each in preferences[0] if not keyboard.resolve(each)]:
             assert reason in ["there's no easy key for " + " ".join(awkward), *(f"{key} already needs Shift" for key in awkward)], line
         if " is taken by " in reason:
             label, rival = reason.split(" is taken by ")
@@ -76,6 +84,21 @@ def check_report(report, keyboard, sets, groups, chords, labels):
     moved = sum(name in chords for group in missed for name in group.ids)
     without = sum(name not in chords for group in asking for name in group.ids)
     assert heading == f"{len(chords) - moved} as preferred, {moved} moved" + f", {without} left without a shortcut" * bool(without)
+
+
+def check_news(news, keyboard, described, chords, old, reasons):
+    """It has a row for each command whose shortcut isn't what it was, and counts them."""
+    counts, rows = dict.fromkeys(["same", "changed", "new", "lost"], 0), []
+    for name in dict.fromkeys([*described, *old]):
+        before, after = old[name].chord if name in old else None, chords.get(name)
+        if before or after:
+            counts["same" if before == after else "new" if not before else "changed" if after else "lost"] += 1
+        if before != after:
+            rows.append([name, keyboard.label(before), keyboard.label(after), reasons[name] if before else "new"])
+    heading, *lines = news
+    assert heading == ", ".join(f"{count} {kind}" for kind, count in counts.items()), heading
+    for line, row in zip(lines, rows, strict=True):
+        assert re.split("  +", line.strip()) == row, (line, row)
 
 
 def check_picture(picture, keyboard, scopes, chords, labels):
@@ -131,35 +154,53 @@ def is_moved_whole(keyboard, shortcuts, given):
     return len(changes) == 1 and changes.pop()[1] is not None
 
 
-def run(seed, group_count, mode_count, keys, odd_boards):
-    print("seed", seed)
-    rng = random.Random(seed)
-    keys = keys or draw_keys(rng)
-    described = draw_description(rng, group_count, mode_count, keys)
-    layouts_text = EXAMPLE_LAYOUTS + "".join(draw_layout(rng, board, keys) for board in odd_boards)
+def read_old(path):
+    if path.exists():
+        return {each["command"]: Old((frozenset(each["modifiers"]), each["key"]), set(each["modes"]))
+                for each in json.loads(path.read_bytes())["bindings"]}
+
+
+def run_program(described, odd_layouts, *options):
     Path("random.keys").write_text(described.text, "utf-8")
-    Path("layouts.keys").write_text(layouts_text, "utf-8")
-    out = Path(f"maps-{seed}")
-    ran = subprocess.run([os.environ["PROGRAM"], "random.keys", "layouts.keys", "--out", out], capture_output=True)
-    assert ran.returncode in (0, 1) and len(list(out.glob("*/*"))) == 13 + 3 * len(odd_boards), ran.stderr
+    Path("layouts.keys").write_text(EXAMPLE_LAYOUTS + "".join(odd_layouts), "utf-8")
+    return subprocess.run([os.environ["PROGRAM"], "random.keys", "layouts.keys", *options], capture_output=True)
+
+
+def run_and_check(described, odd_layouts, out, is_keeping=False, renewed=()):
+    olds = {f"{folder.parent.name}/{folder.name}": read_old(folder / "keymap.json") for folder in out.glob("*/*") if is_keeping}
+    options = ["--out", out] + ["--keep", out] * is_keeping + [word for name in renewed for word in ("--renew", name)]
+    ran = run_program(described, odd_layouts, *options)
+    assert ran.returncode in (0, 1) and len(list(out.glob("*/*"))) == 13 + 3 * len(odd_layouts), ran.stderr
 
     reports = split_report(ran.stdout.decode())
     complete = []
     for system_name, system in described.systems.items():
         groups = [group._replace(preferences=[shortcuts for shortcuts, on in group.preferences if not on or system_name in on])
                   for group in described.groups]
-        for layout_name, layout in read_layouts(layouts_text).items():
+        for layout_name, layout in read_layouts(EXAMPLE_LAYOUTS + "".join(odd_layouts)).items():
             if not layout.systems or system_name in layout.systems:
                 name = f"{system_name}/{layout_name}"
                 print(" ", name)
-                complete.append(check(out / name, reports.pop(name), Keyboard(system, layout), described.sets, groups))
+                old = olds.get(name)
+                news = None if old is None else reports.pop(f"{name} since last time")
+                keyboard = Keyboard(system, layout)
+                complete.append(check(out / name, reports.pop(name), keyboard, described.sets, groups, old, renewed, news))
     assert not reports and ran.returncode == (0 if all(complete) else 1)
     return ran.returncode
+
+
+def run(seed, group_count, mode_count, keys, odd_boards):
+    print("seed", seed)
+    rng = random.Random(seed)
+    keys = keys or draw_keys(rng)
+    described = draw_description(rng, group_count, mode_count, keys)
+    return run_and_check(described, [draw_layout(rng, board, keys) for board in odd_boards], Path(f"maps-{seed}"))
 
 
 BOARDS = ["ansi", "iso", "abnt", "jis"]
 # Many small descriptions that crowd a few keys, and two that have more commands than there are keys.
 sizes = [(25, 5, "AQWZME", [])] * 20 + [(25, 5, None, BOARDS)] * 30
 sizes += [(1200, 40, ascii_uppercase, []), (300, 5, sum(KINDS_OF_KEY, []), BOARDS)]
-exit_codes = {run(seed, *size) for seed, size in enumerate(sizes)}
-assert exit_codes == {0, 1}
+if __name__ == "__main__":
+    exit_codes = {run(seed, *size) for seed, size in enumerate(sizes)}
+    assert exit_codes == {0, 1}
