@@ -20,12 +20,19 @@ pub type Verdict =
 
 // Returns a verdict for each group.
 pub fn restore(edit keymap: Keymap, request: Request) -> List<Verdict> {
+  proved require every placement in keymap.placements { placement.chords.is_empty() }
+  claim keymap.has_setting_of(old keymap) and has_only_kept_groups(keymap)
+
   var verdicts = List.filled(keymap.placements.size, Verdict.incomplete)
   tries = moves.every_fallback(keymap.keyboard.system.family)
 
   // Where a change of modes makes two old shortcuts clash, the command that changed gives way.
   for same_modes in [true, false] {
+    invariant keymap.has_setting_of(old keymap) and has_only_kept_groups(keymap)
+
     for at in 0..verdicts.size {
+      invariant keymap.has_setting_of(old keymap) and has_only_kept_groups(keymap)
+
       if request.learned.has_same_modes(keymap.placements[at].group) == same_modes {
         verdicts[at] = restore_group(edit keymap, at, request, tries)
       }
@@ -36,6 +43,9 @@ pub fn restore(edit keymap: Keymap, request: Request) -> List<Verdict> {
 }
 
 fn restore_group(edit keymap: Keymap, at: Size, request: Request, tries: [Move]) -> Verdict {
+  proved require has_only_kept_groups(keymap)
+  claim keymap.has_setting_of(old keymap) and has_only_kept_groups(keymap)
+
   group = keymap.placements[at].group
   if group.preferences_on(keymap.keyboard.system).is_empty() { return :no_preference }
   if group.commands.any(command => request.renewed.has(command.id)) { return :renewed }
@@ -59,4 +69,16 @@ fn route_to(chords: [Chord], keyboard: Keyboard, group: Group, tries: [Move]) ->
   }
 
   none
+}
+
+// Each group that's placed was kept, and if it has partners, they set out from one preference.
+pub spec fn has_only_kept_groups(keymap: Keymap) -> Bool {
+  every placement in keymap.placements {
+    placement.chords.is_empty()
+      or (placement.is_kept
+        and (placement.group.commands.size == 1
+          or any preference in placement.group.ranked_on(keymap.keyboard.system) {
+            preference.starts_from(keymap.keyboard, placement.wanted)
+          }))
+  }
 }

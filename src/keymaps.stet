@@ -53,6 +53,10 @@ pub type Keymap {
         })
   }
 
+  claim every placement in @placements {
+    if placement.is_kept { not placement.chords.is_empty() }
+  }
+
   claim every at, placement in @placements {
     every chord in placement.chords { is_holder(@holders, chord, at) }
   }
@@ -118,20 +122,39 @@ pub fn Keymap.place(edit self, at: Size, wanted: [Chord], move: Move) -> Obstacl
 
 // Does the same for chords that the group had in an earlier run.
 pub fn Keymap.keep(edit self, at: Size, wanted: [Chord], move: Move) -> Obstacle? {
+  require at < @placements.size and not @is_placed(at)
+  require wanted.size == @placements[at].group.commands.size
+
+  claim @has_setting_of(old self)
+  claim if result is none {
+    @placements[at].is_kept and @placements[at].wanted == wanted and @placements[at].move == move
+  } else {
+    identical(self, old self)
+  }
+
+  claim every other, placement in @placements {
+    if other != at { placement == (old @placements)[other] }
+  }
+
   obstacle = @place(at, wanted, move)
   if obstacle is none { @placements[at].is_kept = true }
   obstacle
 }
 
-// Whether it's about the same keyboard, modes and commands, and has taken no shortcut back.
-pub spec fn Keymap.extends(self, earlier: Keymap) -> Bool {
+// Whether it's about the same keyboard, modes and commands.
+pub spec fn Keymap.has_setting_of(self, earlier: Keymap) -> Bool {
   identical(@keyboard, earlier.keyboard)
     and identical(@exclusions, earlier.exclusions)
     and @placements.size == earlier.placements.size
-    and every at, before in earlier.placements {
-      @placements[at].group == before.group
-        and (before.chords.is_empty() or @placements[at] == before)
-    }
+    and every at, before in earlier.placements { @placements[at].group == before.group }
+}
+
+// Whether it has also taken no shortcut back, and counts the same ones as kept.
+pub spec fn Keymap.extends(self, earlier: Keymap) -> Bool {
+  @has_setting_of(earlier) and every at, before in earlier.placements {
+    @placements[at].is_kept == before.is_kept
+      and (before.chords.is_empty() or @placements[at] == before)
+  }
 }
 
 // Returns the wanted chords after the move, or fails with what's in the way of one of them.

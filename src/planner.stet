@@ -53,7 +53,7 @@ pub fn plan(
 // Tries everyone's first preference, then everyone's second, and so on.
 fn place_preferences(edit keymap: Keymap, preferences: [List<Preference>]) -> List<Setback> {
   proved require are_preferences_of(keymap, preferences)
-  proved require every placement in keymap.placements { placement.chords.is_empty() }
+  proved require keeping.has_only_kept_groups(keymap)
   claim keymap.extends(old keymap) and partners_set_out_together(keymap)
   claim no_free_preference_is_lost(keymap)
   claim has_setbacks_before(keymap, result, keymap.placements.size)

@@ -2,9 +2,12 @@
 part of planner
 
 // The chords of a group that's placed all come from one of its preferences, read in one way.
+// Only a kept command that has no partners may be anywhere else.
 spec fn partners_set_out_together(keymap: Keymap) -> Bool {
   every at, placement in keymap.placements {
-    placement.chords.is_empty() or is_start(keymap, at, placement.wanted)
+    placement.chords.is_empty()
+      or (placement.is_kept and placement.group.commands.size == 1)
+      or is_start(keymap, at, placement.wanted)
   }
 }
 
@@ -28,8 +31,8 @@ spec fn are_starts_of(keymap: Keymap, starts: [List<List<Chord>>]) -> Bool {
   }
 }
 
-// Of the groups before `end`, each that missed its first preference has a setback. One that asked
-// for nothing never has.
+// Of the groups before `end`, each that missed its first preference and wasn't kept has a setback.
+// One that asked for nothing never has.
 spec fn has_setbacks_before(keymap: Keymap, setbacks: [Setback], end: Int) -> Bool {
   (every setback in setbacks { preferences_at(keymap, setback.at).size > 0 })
     and every at in 0..end {
@@ -46,8 +49,9 @@ spec fn no_free_preference_is_lost(keymap: Keymap) -> Bool {
   }
 }
 
-// The group has this preference or a better one. Or else the keyboard rules the preference out, or
-// a group that can be active with this one asked for one of its chords at an earlier turn.
+// The group has this preference, a better one or its old chords. Or else the keyboard rules the
+// preference out, or a group that can be active with this one kept one of its chords, or asked for
+// it at an earlier turn.
 spec fn had_fair_turn(keymap: Keymap, rank: Int, at: Int) -> Bool {
   preference = preferences_at(keymap, at).get(rank) else return true
   won_before(keymap, at, rank, at + 1)
@@ -60,9 +64,10 @@ spec fn had_fair_turn(keymap: Keymap, rank: Int, at: Int) -> Bool {
 }
 
 // Whether the winner has exactly the chords of a preference whose turn comes before the given one.
-// Turns go by rank, and then by the order of the groups.
+// Turns go by rank, and then by the order of the groups. Keeping old chords comes before them all.
 spec fn won_before(keymap: Keymap, winner: Int, rank: Int, at: Int) -> Bool {
   placement = keymap.placements.get(winner) else return false
+  if placement.is_kept { return true }
   not placement.chords.is_empty() and any won, preference in preferences_at(keymap, winner) {
     is_before(won, winner, rank, at) and preference.asks_for(keymap.keyboard, placement.chords)
   }
@@ -101,12 +106,18 @@ spec fn is_fair_before(keymap: Keymap, rank: Int, at: Int) -> Bool {
   }
 }
 
-// From a contributor's side: if my first choice can be used, and no command that can be active with
-// mine asks for any of its chords, I get it.
+// From a contributor's side: if my command isn't kept, my first choice can be used, and no command
+// that can be active with mine asks for any of its chords or has kept one, I get it.
 pub proof fn an_uncontested_first_choice_is_given(keymap: Keymap, at: Size) {
   require no_free_preference_is_lost(keymap)
   require at < keymap.placements.size and preferences_at(keymap, at).size > 0
   require is_usable(keymap.keyboard, preferences_at(keymap, at)[0])
+  require every other, placement in keymap.placements {
+    if placement.is_kept {
+      other != at and not is_rival(keymap, other, at, preferences_at(keymap, at)[0])
+    }
+  }
+
   require every other, placement in keymap.placements {
     if other != at
         and keymap.exclusions.can_overlap(
