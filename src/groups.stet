@@ -61,6 +61,9 @@ pub fn Preference.at_us_positions(self, keyboard: Keyboard) -> List<Chord>? {
 // Returns the chords from which the preference's fallbacks set out.
 pub fn Preference.fallback_start(self, keyboard: Keyboard) -> List<Chord>? {
   claim if result is some(chords) { @starts_from(keyboard, chords) }
+  claim every chords: List<Chord> {
+    if @starts_from(keyboard, chords) { result == chords }
+  }
 
   @as_written(keyboard) else @at_us_positions(keyboard)
 }

@@ -1,5 +1,7 @@
 // Gives commands their old shortcuts back, before any preference is tried.
-import ./groups { Group }
+part keeping_rules
+
+import ./groups { Group, Preference }
 import ./keyboards { Keyboard }
 import ./keymaps { Keymap, Obstacle }
 import ./keys { Chord }
@@ -22,18 +24,39 @@ pub type Verdict =
 pub fn restore(edit keymap: Keymap, request: Request) -> List<Verdict> {
   proved require every placement in keymap.placements { placement.chords.is_empty() }
   claim keymap.has_setting_of(old keymap) and has_only_kept_groups(keymap)
+  claim are_true(result, keymap, request)
 
   var verdicts = List.filled(keymap.placements.size, Verdict.incomplete)
   tries = moves.every_fallback(keymap.keyboard.system.family)
 
   // Where a change of modes makes two old shortcuts clash, the command that changed gives way.
-  for same_modes in [true, false] {
+  rounds = keymap.placements.map(placement => if request.learned.has_same_modes(placement.group) {
+    0
+  } else {
+    1
+  })
+
+  for now in 0..2 {
     invariant keymap.has_setting_of(old keymap) and has_only_kept_groups(keymap)
+    invariant verdicts.size == rounds.size and every other, round in rounds {
+      if round < now {
+        is_true(verdicts[other], keymap, other, request)
+      } else {
+        not keymap.placements[other].is_kept
+      }
+    }
 
-    for at in 0..verdicts.size {
+    for at in 0..rounds.size {
       invariant keymap.has_setting_of(old keymap) and has_only_kept_groups(keymap)
+      invariant verdicts.size == rounds.size and every other, round in rounds {
+        if round < now or (round == now and other < at) {
+          is_true(verdicts[other], keymap, other, request)
+        } else {
+          not keymap.placements[other].is_kept
+        }
+      }
 
-      if request.learned.has_same_modes(keymap.placements[at].group) == same_modes {
+      if rounds[at] == now {
         verdicts[at] = restore_group(edit keymap, at, request, tries)
       }
     }
@@ -43,8 +66,17 @@ pub fn restore(edit keymap: Keymap, request: Request) -> List<Verdict> {
 }
 
 fn restore_group(edit keymap: Keymap, at: Size, request: Request, tries: [Move]) -> Verdict {
-  proved require has_only_kept_groups(keymap)
+  proved require has_only_kept_groups(keymap) and has_every_fallback(tries, keymap.keyboard)
+  proved require at < keymap.placements.size and not keymap.placements[at].is_kept
   claim keymap.has_setting_of(old keymap) and has_only_kept_groups(keymap)
+  claim is_true(result, keymap, at, request)
+  claim every other, placement in keymap.placements {
+    if other != at {
+      placement == (old keymap).placements[other] and every verdict: Verdict {
+        if is_true(verdict, old keymap, other, request) { is_true(verdict, keymap, other, request) }
+      }
+    }
+  }
 
   group = keymap.placements[at].group
   if group.preferences_on(keymap.keyboard.system).is_empty() { return :no_preference }
@@ -60,6 +92,16 @@ data Route { start: List<Chord>, move: Move = Move {} }
 // Returns a way for the group to get these chords. A command by itself may have any, but partners
 // have to get there together from one of their preferences.
 fn route_to(chords: [Chord], keyboard: Keyboard, group: Group, tries: [Move]) -> Route? {
+  proved require has_every_fallback(tries, keyboard)
+  claim if result is some(route) {
+    route.move.takes(keyboard.layout.board, route.start, chords)
+      and (group.commands.size == 1 or any preference in group.ranked_on(keyboard.system) {
+        preference.starts_from(keyboard, route.start)
+      })
+  } else {
+    group.commands.size > 1 and no_fallback_leads_to(chords, keyboard, group)
+  }
+
   if group.commands.size == 1 { return Route { start: chords } }
   for preference in group.preferences_on(keyboard.system) {
     start = preference.fallback_start(keyboard) else continue
@@ -69,16 +111,4 @@ fn route_to(chords: [Chord], keyboard: Keyboard, group: Group, tries: [Move]) ->
   }
 
   none
-}
-
-// Each group that's placed was kept, and if it has partners, they set out from one preference.
-pub spec fn has_only_kept_groups(keymap: Keymap) -> Bool {
-  every placement in keymap.placements {
-    placement.chords.is_empty()
-      or (placement.is_kept
-        and (placement.group.commands.size == 1
-          or any preference in placement.group.ranked_on(keymap.keyboard.system) {
-            preference.starts_from(keymap.keyboard, placement.wanted)
-          }))
-  }
 }

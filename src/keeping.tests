@@ -1,4 +1,4 @@
-import ./groups { Command, Preference }
+import ./groups { Command }
 import ./modes { Exclusions }
 import ./old_keymaps { OldShortcut }
 import ./planner { Plan }

@@ -111,6 +111,12 @@ pub fn Keymap.place(edit self, at: Size, wanted: [Chord], move: Move) -> Obstacl
     if other != at { placement == (old @placements)[other] }
   }
 
+  claim every moved: List<Chord> {
+    if result is some(obstacle) and move.takes(@keyboard.layout.board, wanted, moved) {
+      @is_in_the_way(obstacle, at, moved)
+    }
+  }
+
   chords = @free_chords(at, wanted, move) catch obstacle { return obstacle }
   record(edit @holders, chords, at)
   edit placement = @placements[at]
@@ -134,6 +140,12 @@ pub fn Keymap.keep(edit self, at: Size, wanted: [Chord], move: Move) -> Obstacle
 
   claim every other, placement in @placements {
     if other != at { placement == (old @placements)[other] }
+  }
+
+  claim every moved: List<Chord> {
+    if result is some(obstacle) and move.takes(@keyboard.layout.board, wanted, moved) {
+      @is_in_the_way(obstacle, at, moved)
+    }
   }
 
   obstacle = @place(at, wanted, move)
@@ -164,6 +176,12 @@ inline fn Keymap.free_chords(self, at: Size, wanted: [Chord], move: Move) -> Lis
   claim if succeeds {
     result.size == wanted.size
       and every i, chord in result { move.apply(@keyboard.layout.board, wanted[i]) == chord }
+  }
+
+  claim every moved: List<Chord> {
+    if fails Obstacle(obstacle) and move.takes(@keyboard.layout.board, wanted, moved) {
+      @is_in_the_way(obstacle, at, moved)
+    }
   }
 
   var chords = List<Chord>()
@@ -198,6 +216,22 @@ pub spec fn Keymap.fits(self, at: Int, wanted: [Chord], move: Move) -> Bool {
   }
 }
 
+// Whether the obstacle really stops the group from having these chords.
+pub spec fn Keymap.is_in_the_way(self, obstacle: Obstacle, at: Int, chords: [Chord]) -> Bool {
+  asker = @placements.get(at) else return false
+  match obstacle {
+    :repeated(chord) => any i in 0..chords.size {
+      chords[i] == chord and any j in 0..i { chords[j] == chord }
+    }
+    :refused(chord, refusal) => chords.has(chord) and @keyboard.refusal(chord) == refusal
+    :taken(chord, holder) => chords.has(chord)
+      and @placements.get(holder) is some(rival)
+      and rival.chords.has(chord)
+      and @exclusions.can_overlap(asker.group.scope, rival.group.scope)
+    :unreachable | :kept => false
+  }
+}
+
 spec fn is_holder(holders: Map<Chord, List<Size>>, chord: Chord, at: Int) -> Bool {
   holders.get(chord) is some(positions) and any position in positions { position == at }
 }
@@ -215,6 +249,17 @@ fn record(edit holders: Map<Chord, List<Size>>, chords: [Chord], at: Size) {
 
 // Whether the group could have these chords in place of its own, with no other group moving.
 pub fn Keymap.could_have(self, at: Size, chords: [Chord]) -> Bool {
+  require at < @placements.size
+  claim result == every i, chord in chords {
+    not chords[..i].has(chord)
+      and @keyboard.refusal(chord) is none
+      and every other, placement in @placements {
+        if other != at and placement.chords.has(chord) {
+          not @exclusions.can_overlap(@placements[at].group.scope, placement.group.scope)
+        }
+      }
+  }
+
   for i, chord in chords {
     if chords[..i].has(chord) or @keyboard.refusal(chord) is not none { return false }
 

@@ -16,9 +16,21 @@ pub fn OldKeymap.chord_of(self, command: Text) -> Chord? { @shortcuts.get(comman
 
 // Returns the chord that each of the group's commands had, or none if any of them had none.
 pub fn OldKeymap.chords_of(self, group: Group) -> List<Chord>? {
+  claim if result is some(chords) {
+    @gave(group, chords)
+  } else {
+    any command in group.commands { not @shortcuts.has(command.id) }
+  }
+
   var chords = List<Chord>()
   for command in group.commands { chords.push(try @chord_of(command.id)) }
   chords
+}
+
+pub spec fn OldKeymap.gave(self, group: Group, chords: [Chord]) -> Bool {
+  chords.size == group.commands.size and every i, command in group.commands {
+    @shortcuts.get(command.id) is some(had) and had.chord == chords[i]
+  }
 }
 
 // Whether all of the group's commands had the set of modes that they have now.

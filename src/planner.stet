@@ -34,6 +34,7 @@ pub fn plan(
     and every at, group in all { result.keymap.placements[at].group == group }
   claim partners_set_out_together(result.keymap)
   claim no_free_preference_is_lost(result.keymap)
+  claim keeping.are_true(result.verdicts, result.keymap, request)
 
   var keymap = Keymap.new(keyboard, exclusions, all)
   verdicts = keeping.restore(edit keymap, request)
