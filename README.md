@@ -23,6 +23,42 @@ Each folder, such as tmp/maps/windows/de, gets three files:
 It exits with 1 if a command was left without a shortcut (the files are still written), with 2 for a
 mistake in the input (nothing is written), and with 3 if it couldn't write.
 
+## From one release to the next
+Save each release's output, and name it with `--keep` when you make the next. Commands then keep the
+shortcuts that people have learned, even if their preferences have changed, and new ones fit around
+them.
+
+    tmp/main example/*.keys --out tmp/1.0
+    # Edit the descriptions, and then:
+    tmp/main example/*.keys --keep tmp/1.0                # only reports what would change
+    tmp/main example/*.keys --keep tmp/1.0 --out tmp/1.1
+    tmp/main example/*.keys --keep tmp/1.0 --out tmp/1.1 --renew export  # plans export afresh
+
+`--renew` may be repeated, and the `--keep` folder may also be the `--out` folder. A keyboard that has
+no keymap.json there is planned afresh. Each other one gets a part in the report for release notes:
+
+    windows/us since last time: 30 same, 1 changed, 1 new, 1 lost
+      curves  Ctrl+M  Ctrl+Shift+M  Ctrl+M is reserved
+      mixer   (none)  Ctrl+K        new
+      print   Ctrl+P  (none)        no longer described
+
+A shortcut only changes or goes for one of these reasons, and the report gives the first that applies.
+
+| Reason | Meaning |
+|-|-|
+| no longer described | The command is gone, or has another name. |
+| no preference here | It has none for this system. |
+| renewed | `--renew` names it or a partner. |
+| partners move together | One of them had no shortcut, or their old ones are neither a preference of theirs nor a possible fallback of one. |
+| Ctrl+M is reserved, and the like | Its old shortcut, or a partner's, is now taken, reserved or otherwise unusable. |
+
+In the usual part of the report, a kept command that lacks its first preference counts as moved, with
+the reason "kept". If that says "kept, though its first preference is free", you may want to renew it.
+
+A changed or lost shortcut doesn't itself change the exit code. It's a mistake in the input if no
+described keyboard has an old keymap, if one is unreadable, malformed or for another keyboard, or if
+`--renew` names no described command or comes without `--keep`.
+
 ## Describing things
 Split a description among as many files as you like. Indented lines belong to the heading above, and
 a line that begins with `#` is a comment. Lines end with LF or CR LF. Names use a-z, 0-9, `-`, `_`
@@ -86,9 +122,12 @@ that's described first goes first.
 3. The same key, with Shift, Alt or Primary added.
 4. The nearest free key, and then those keys with modifiers added.
 
+With `--keep`, commands get their old shortcuts back before step 1. Those whose set of modes is
+unchanged, and their partners' too, go first.
+
 ## What's proved, and what's tested
-The proofs hold for any commands, modes, systems and layouts. They begin once the descriptions have
-been read, and end before the files and the report are written out.
+The proofs hold for any commands, modes, systems, layouts and old keymaps. They begin once the
+descriptions and old keymaps have been read, and end before the files and the report are written out.
 
 | Rule | Proved | Only tested |
 |-|-|-|
@@ -98,7 +137,8 @@ been read, and end before the files and the report are written out.
 | Pairs | Partners all get a shortcut or none does. They set out from one preference, all as written or all at their US positions. A fallback changes them in the same way: it drops no modifier, and they keep their difference in modifiers and their distance. | The tables of where keys are, and what they type in the US. |
 | Labels | A command has a label just when it has a shortcut, and no other chord on that keyboard has that label. It names a typing key by its character, or by its capital, with at most a dotted circle before it, and no other key's name differs just by case. Backspace, Delete and Enter are ⌫, ⌦ and ↩ on a Mac, and Backspace, Del and Enter elsewhere, whatever the layout types. | The words for modifiers, and for other keys such as PageUp. Which characters count as invisible, and which get the circle. |
 | Shortcuts can be pressed | A shortcut's key is never blank or dead, nor dead with Shift if Shift is held. It never holds what acts as AltGr on a key that has an `altgr` character. On a Mac, it's never Insert. | That a layout has just the keys of its board. |
-| Free preferences are kept | A command only misses a preference if it gets a better one, if the keyboard rules it out or partners would share a chord, or if a command that can be active with it won one of its chords by a higher preference, or by an equal one that's described earlier. | The order of the fallbacks, and that one is found whenever there is one. |
+| Free preferences are given | A command only misses a preference if it gets a better one or keeps its old shortcut, if the keyboard rules it out or partners would share a chord, or if a command that can be active with it kept one of its chords, or won it by a higher preference or by an equal one that's described earlier. | The order of the fallbacks, and that one is found whenever there is one. |
+| Learned shortcuts stay | A described command has exactly its old shortcut unless it has no preference here, it or a partner is renewed, a partner had none, no preference or fallback leads the partners there, or one of their old shortcuts is unusable, is shared between them, or was kept by a command that can be active with them. | Which of two clashing commands is kept. That a kept pair's fallback is one that the planner would try. That keeping a run's own output writes the same files. |
 | You're told | A command that asked for a shortcut and has none gets a row in the report, and the exit code isn't 0. | Printing the rows, their reasons and the counts, and that the code is 1. |
 
 Reading descriptions, writing the JSON and drawing the picture are only tested, apart from a proof
@@ -108,5 +148,7 @@ of the finished keymap at run time.
 test/rules.py runs the built program on random descriptions of up to about 1,900 commands, with every
 kind of key and reservation, on the example's layouts and on odd ones for all four boards. It checks
 the rules again from the files and the report alone, and compares every keymap with the one from a
-plain planner in test/model.py. test/example.py checks that none of Option's dead keys is given out
-on the example's Mac layouts.
+plain planner in test/model.py. test/releases.py does the same with `--keep`, after random edits to
+the descriptions and the old keymaps. test/example.py checks that none of Option's dead keys is given
+out on the example's Mac layouts. Replacing a kept folder is tested with simulated crashes and disk
+failures, and with two runs at once.
