@@ -139,7 +139,7 @@ descriptions and old keymaps have been read, and end before the files and the re
 | Shortcuts can be pressed | A shortcut's key is never blank or dead, nor dead with Shift if Shift is held. It never holds what acts as AltGr on a key that has an `altgr` character. On a Mac, it's never Insert. | That a layout has just the keys of its board. |
 | Free preferences are given | A command only misses a preference if it gets a better one or keeps its old shortcut, if the keyboard rules it out or partners would share a chord, or if a command that can be active with it kept one of its chords, or won it by a higher preference or by an equal one that's described earlier. | The order of the fallbacks, and that one is found whenever there is one. |
 | Learned shortcuts stay | A described command has exactly its old shortcut unless it has no preference here, it or a partner is renewed, a partner had none, no preference or fallback leads the partners there, or one of their old shortcuts is unusable, is shared between them, or was kept by a command that can be active with them. | Which of two clashing commands is kept. That a kept pair's fallback is one that the planner would try. That keeping a run's own output writes the same files. |
-| You're told | A command that asked for a shortcut and has none gets a row in the report, and the exit code isn't 0. | Printing the rows, their reasons and the counts, and that the code is 1. |
+| You're told | A command that asked for a shortcut and has none gets a row in the report, and the exit code isn't 0. Every command whose shortcut differs from the old keymap's gets a row too, even if it's no longer described. | Printing the rows, their reasons and the counts, and that the code is 1. |
 
 Reading descriptions, writing the JSON and drawing the picture are only tested, apart from a proof
 that no two keys or sets of modifiers have the same names in keymap.json. No rule rests on a check

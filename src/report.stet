@@ -66,10 +66,15 @@ pub fn since_last_time(plan: Plan, learned: OldKeymap) -> Text {
   changed = all.size - gained - lost
   same = learned.shortcuts.size - changed - lost
   counts = "{same} same, {changed} changed, {gained} new, {lost} lost"
-  section(
-    "{plan.keymap.keyboard.id()} since last time: {counts}",
-    all.map(change => change_row(plan, change)),
-  )
+  section("{plan.keymap.keyboard.id()} since last time: {counts}", change_rows(plan, all))
+}
+
+fn change_rows(plan: Plan, all: [Change]) -> List<List<Text>> {
+  claim every change in all {
+    any cells in result { cells.size == 4 and cells[0] == change.command }
+  }
+
+  all.map(change => change_row(plan, change))
 }
 
 fn change_row(plan: Plan, change: Change) -> List<Text> {
