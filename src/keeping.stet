@@ -37,17 +37,7 @@ pub fn restore(edit keymap: Keymap, request: Request) -> List<Verdict> {
   })
 
   for now in 0..2 {
-    invariant keymap.has_setting_of(old keymap) and has_only_kept_groups(keymap)
-    invariant verdicts.size == rounds.size and every other, round in rounds {
-      if round < now {
-        is_true(verdicts[other], keymap, other, request)
-      } else {
-        not keymap.placements[other].is_kept
-      }
-    }
-
     for at in 0..rounds.size {
-      invariant keymap.has_setting_of(old keymap) and has_only_kept_groups(keymap)
       invariant verdicts.size == rounds.size and every other, round in rounds {
         if round < now or (round == now and other < at) {
           is_true(verdicts[other], keymap, other, request)

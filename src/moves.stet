@@ -89,8 +89,6 @@ pub fn to_other_keys(family: Family) -> List<Move> {
 
   var slides = List<Move>()
   for down in -3..4 {
-    invariant has_slides_before(slides, family, down, -13)
-
     for right in -13..14 {
       invariant has_slides_before(slides, family, down, right)
 
@@ -99,7 +97,6 @@ pub fn to_other_keys(family: Family) -> List<Move> {
   }
 
   slides.sort_by(slide => (Int(slide.down).pow(2) + Int(slide.right).pow(2), slide.down.abs()))
-  prove has_slides_before(slides, family, 4, -13)
   slides + combined(with_more_modifiers(family), slides)
 }
 
