@@ -35,6 +35,7 @@ None.
 - Partners' old shortcuts are a possible fallback if the steps that settle a clash lead to them on
   today's layout, whether or not they're free. So adding Win, or moving to a key that the board now
   lacks, isn't one.
+- A keyboard also has no old keymap if a link there leads nowhere, or its folder is a plain file.
 - An old shortcut only counts as taken if another command has kept it.
 - An old keymap needs every field that the program writes, and any others are ignored. The order of
   its modifiers and modes doesn't matter, and nor do repeats. `Primary` is an unknown modifier there.
