@@ -1,7 +1,11 @@
 # Notes
 
 ## Open questions
-None.
+- What should happen if a layout's words give two key combinations the same label, as `call Ctrl Shift`,
+  `call Delete E` or `call Home Ctrl+A` would? The ticket allows any word, but rules 4 and 11 leave
+  no way to use these. For now they're a mistake in the description.
+- Should a Mac use the words for modifiers where it spells them out? For now its legend still says
+  "⇧ Shift", and its report "already needs Shift", since those keys keep their signs.
 
 ## Rules that must always hold
 1. One keystroke never triggers two commands: commands that can be active together never share a
@@ -22,6 +26,8 @@ None.
    partners move together.
 10. Keeping a run's own output, with the same descriptions and no `--renew`, writes the same files
     again.
+11. A layout's words change no shortcut: keymap.json is the same with them or without.
+12. A layout's words appear on that layout alone, and are the same in its menu, report and picture.
 
 ## Other rules that a user would notice
 - Any two modes can be on together, unless an `exclusive` line names both. A forgotten line then
@@ -59,9 +65,14 @@ None.
   types one of those signs alone counts as a twin and isn't used, but the real key still is.
 - On a Mac, Insert is a missing key, with any modifiers, and isn't in the picture. A description may
   still name it anywhere. A preference that has it has no fallback there, but the command's others do.
+- Words are refused only if two key combinations would get the same label, apart from case and
+  invisible characters, on a system that has the layout. So two keys may swap names, and a word may
+  have a plus sign, as `Bild+` does. A word may also be what's on a dead key or a twin, which no label
+  names, and a modifier may share one with a key that isn't a modifier, since that always comes last.
+- Any space, even a no-break one, makes a word into several, and invisible characters alone are no word.
 - A character in Unicode's category M, or the Thai or Lao sign AM, comes after a dotted circle (◌) in
   labels, in the report's reasons and at every level of a key in the picture. Descriptions write it
-  bare, and titles are left as written.
+  bare, and titles and a layout's words are left as written.
 - A key types one character at each level. Write `--` for one that types more, except in an `altgr`
   line. There `--` frees the key for shortcuts, so write some character for a key that types anything
   at all with AltGr, even if it needs Shift too. Shift+AltGr has no line of its own.
@@ -87,4 +98,4 @@ None.
 - Folders of systems and layouts that are no longer described stay in the output, with their old
   keymaps, since the folder may hold other things.
 - The picture shortens long titles and lists of modes, and a key shows at most four lines. Its list
-  has every shortcut.
+  has every shortcut. A layout's word is never shortened, but is printed smaller if it doesn't fit.
