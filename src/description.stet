@@ -159,7 +159,13 @@ fn parse_layout(block: Block, edit names: Names) -> Layout {
       continue
     }
 
-    level = level_of(line.keyword) else fail unexpected(line, "keys, shift, altgr or on")
+    if line.keyword == "call" {
+      [code, word] = line.words else fail line.invalid("expected 'call KEY WORD'")
+      line.blaming(() => layout.set_word(code, word))
+      continue
+    }
+
+    level = level_of(line.keyword) else fail unexpected(line, "keys, shift, altgr, call or on")
     if level is :plain {
       row += 1
       levels_given.clear()

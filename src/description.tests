@@ -162,7 +162,7 @@ test "a line that's misspelled or given twice is refused, and not passed over" {
   layout = "layout x iso X\n keys {row}\n altgr {row}\n"
   rest = " keys a\n".repeat(3)
   expect complaint("{layout} option {row}\n{rest}")
-    == "a:4: expected keys, shift, altgr or on, but found 'option'"
+    == "a:4: expected keys, shift, altgr, call or on, but found 'option'"
   expect complaint("{layout} altgr {row}\n{rest}")
     == "a:4: each 'altgr' line needs its own 'keys' line above it"
 }
@@ -189,4 +189,55 @@ test "however a line is broken, the next is read or refused, and never swallowed
   }
 
   expect described == read(lines.join("\n"))
+}
+
+// The lines begin at a:2.
+fn layout_with(lines: Str) -> Text {
+  """
+    layout x ansi X
+    {lines}
+      keys ` 1 2 3 4 5 6 7 8 9 0 - =
+      keys q w e r t y u i o p [ ] \\
+      keys a s d f g h j k l ; '
+      keys z x c v b n m , . /
+    """
+}
+
+test "a call line may come anywhere in a layout, and counts for that one alone" {
+  lines = machines.lines()
+  at = each(6..=12)
+  text = lines[..at].join("\n") + "\n  call PageUp Bild↑\n" + lines[at..].join("\n")
+  var expected = read("")
+  expected.layouts[0].words["PageUp"] = "Bild↑"
+  expect parse([Source { name: "a", text }]) == expected
+}
+
+test "just the modifiers and the fifteen named keys can have a word" {
+  names =
+    "Ctrl, Alt, Shift, Meta, Escape, Tab, Space, Enter, Backspace, Insert, Delete, Home, End, "
+      + "PageUp, PageDown, ArrowUp, ArrowDown, ArrowLeft, ArrowRight"
+  for name in names.split_text(", ") {
+    expect read(layout_with(" call {name} Wort")).layouts[0].words.get(name) == "Wort"
+  }
+
+  for name in ["Primary", "F1", "KeyA", "A", "Del", "ctrl", "Win", "Ctrl+Alt", "CapsLock"] {
+    expect complaint(layout_with(" call {name} Wort")) == "a:2: '{name}' isn't one of {names}"
+  }
+}
+
+test "a call line has one word, and a key has one line" {
+  for line in [" call", " call Ctrl", " call PageUp Bild auf"] {
+    expect complaint(layout_with(line)) == "a:2: expected 'call KEY WORD'"
+  }
+
+  for word in ["Bild\u{a0}auf", "前\u{3000}頁", "\u{a0}", "\u{200d}"] {
+    expect complaint(layout_with(" call PageUp {word}"))
+      == "a:2: expected one word for PageUp, which can be seen and has no spaces"
+  }
+
+  expect complaint(layout_with(" call Ctrl Strg\n call Ctrl Strg"))
+    == "a:3: this layout already has a word for Ctrl"
+
+  // Persian spells some words with a non-joiner.
+  expect complaint(layout_with(" call Backspace پس\u{200c}بر")) == "none"
 }

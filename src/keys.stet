@@ -100,6 +100,14 @@ pub proof fn a_code_names_one_key(a: Key, b: Key) {
 
 pub fn Key.from_code(code: Str) -> Key? { all_keys().first_where(key => key.code() == code) }
 
+// The modifier keys, in the order of a label. `code` is what a description calls each.
+pub table Modifier | code: Str {
+  ctrl             | "Ctrl"
+  alt              | "Alt"
+  shift            | "Shift"
+  meta             | "Meta"
+}
+
 // Meta is the Windows, Super or Command key.
 pub data Modifiers {
   ctrl: Bool = false,

@@ -1,6 +1,6 @@
 // Keyboard layouts: which keys a keyboard has, and what each of them types.
 import unicode
-import ./keys { Chord, Key, Modifiers, NamedKey, TypingKey }
+import ./keys { Chord, Key, Modifier, Modifiers, NamedKey, TypingKey }
 import ./shortcuts { Mistake }
 import ./systems { Family }
 
@@ -97,6 +97,7 @@ pub data Layout {
   systems: List<Text> = [],  // If it's empty, every system has the layout.
   board: Board = :ansi,
   keycaps: Map<TypingKey, Keycap> = Map(),
+  words: Map<Text, Text> = Map(),  // What it calls modifiers and named keys, by their codes.
 }
 
 pub fn Layout.keycap(self, key: TypingKey) -> Keycap { @keycaps.get(key) else Keycap {} }
@@ -130,6 +131,25 @@ fn parse_legend(word: Str) -> Legend {
     [character] => :symbol(character)
     else => fail Mistake { message: "'{word}' isn't one character, a dead key such as (^), or --" }
   }
+}
+
+// Gives a modifier or a named key the word that's printed on it.
+pub fn Layout.set_word(edit self, code: Str, word: Str) {
+  codes = Modifier.all.map(modifier => modifier.code) + NamedKey.all.map(key => key.code)
+  if not codes.has(code) {
+    fail Mistake { message: "'{code}' isn't one of {codes.join(", ")}" }
+  }
+
+  if @words.has(code) {
+    fail Mistake { message: "this layout already has a word for {code}" }
+  }
+
+  characters = word.char_list()
+  if characters.any(character => character.is_space()) or not characters.any(can_be_seen) {
+    fail Mistake { message: "expected one word for {code}, which can be seen and has no spaces" }
+  }
+
+  @words[code] = word
 }
 
 // Whether the key types this lower-case letter, or other character, with no modifier.
