@@ -1,5 +1,5 @@
 // One layout on one system: what a written shortcut means there, and which chords may be used.
-import ./keys { Chord, Key, Modifiers }
+import ./keys { Chord, Key, Modifier, Modifiers }
 import ./layouts { Layout }
 import ./shortcuts { Shortcut }
 import ./systems { Reservation, System }
@@ -9,6 +9,12 @@ pub data Keyboard { system: System, layout: Layout }
 pub fn Keyboard.id(self) -> Text { "{@system.id}/{@layout.id}" }
 
 pub fn Keyboard.key_name(self, key: Key) -> Text? { @layout.key_name(@system.family, key) }
+
+// Returns the layout's own word for a modifier, if it has one. A Mac keeps its signs.
+pub fn Keyboard.word_for(self, modifier: Modifier) -> Text? {
+  if @system.family is :mac { return none }
+  @layout.words.get(modifier.code)
+}
 
 pub fn Keyboard.chord_for(self, letter: Char) -> Chord? {
   @layout.chord_for(@system.family, letter)

@@ -1,7 +1,7 @@
 // The text that names a chord in a menu, such as Ctrl+Shift+Z or ⇧⌘Z.
 import unicode
 import ./keyboards { Keyboard }
-import ./keys { Chord, Key, Modifiers, NamedKey, TypingKey }
+import ./keys { Chord, Key, Modifier, Modifiers, NamedKey, TypingKey }
 import ./systems { Family }
 
 // Returns none if the key has no name on this layout.
@@ -13,14 +13,28 @@ pub fn label(keyboard: Keyboard, chord: Chord) -> Text? {
   }
 
   name = try keyboard.key_name(chord.key)
-  prefix(keyboard.system.family, chord.modifiers) + name
+  prefix(keyboard, chord.modifiers) + name
 }
 
-pub fn prefix(family: Family, modifiers: Modifiers) -> Text {
-  word(family.words[0], modifiers.ctrl)
-    + word(family.words[1], modifiers.alt)
-    + word(family.words[2], modifiers.shift)
-    + word(family.words[3], modifiers.meta)
+pub fn prefix(keyboard: Keyboard, modifiers: Modifiers) -> Text {
+  ctrl = written(keyboard, :ctrl)
+  alt = written(keyboard, :alt)
+  shift = written(keyboard, :shift)
+  meta = written(keyboard, :meta)
+  those_held([ctrl[..], alt[..], shift[..], meta[..]], modifiers)
+}
+
+fn written(keyboard: Keyboard, modifier: Modifier) -> Text {
+  own = keyboard.word_for(modifier) else return keyboard.system.family.words[Int(modifier)]
+  own + "+"
+}
+
+// The words are for Ctrl, Alt, Shift and Meta.
+pub fn those_held(words: [Str; 4], modifiers: Modifiers) -> Text {
+  word(words[0], modifiers.ctrl)
+    + word(words[1], modifiers.alt)
+    + word(words[2], modifiers.shift)
+    + word(words[3], modifiers.meta)
 }
 
 fn word(text: Str, is_held: Bool) -> Str {
@@ -52,7 +66,7 @@ pub proof fn editing_keys_have_their_systems_names(keyboard: Keyboard, modifiers
 
 spec fn is_called(keyboard: Keyboard, modifiers: Modifiers, key: NamedKey, name: Str) -> Bool {
   chord = Chord { modifiers, key: :named(key) }
-  label(keyboard, chord) == prefix(keyboard.system.family, modifiers) + name
+  label(keyboard, chord) == prefix(keyboard, modifiers) + name
     and (keyboard.refusal(chord) is none or keyboard.is_reserved(chord))
 }
 
@@ -79,7 +93,7 @@ proof fn names_are_bare(keyboard: Keyboard, key: Key) {
 
 proof fn splits_one_way(family: Family, a: Modifiers, first: Str, b: Modifiers, second: Str) {
   require is_bare(family, first) and is_bare(family, second)
-  require prefix(family, a) + first == prefix(family, b) + second
+  require those_held(family.words, a) + first == those_held(family.words, b) + second
 
   claim a == b and first == second
 }

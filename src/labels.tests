@@ -1,5 +1,5 @@
 import ./layouts { Keycap, Layout }
-import ./samples { chord, french, keyboard, russian, us }
+import ./samples { calling, chord, french, keyboard, russian, us }
 
 test "a label is written as the system's menus write it" {
   everything = chord("Meta+Shift+Alt+Ctrl+F2")
@@ -13,6 +13,16 @@ test "a label names the key that's under the finger" {
   expect label(keyboard(:windows, french()), chord("Ctrl+Shift+1")) == "Ctrl+Shift+&"
   expect label(keyboard(:mac, russian()), chord("Meta+Z")) == "⌘Я"
   expect label(keyboard(:linux, french()), chord("[")) is none
+}
+
+test "a layout's words replace the usual ones, but not a Mac's signs" {
+  layout = calling(us(), ["Meta Logo", "Shift Umschalt", "Ctrl Strg", "Delete Entf", "Home Pos1"])
+  everything = chord("Meta+Shift+Alt+Ctrl+Delete")
+  expect label(keyboard(each(Family.windows, Family.linux), layout), everything)
+    == "Strg+Alt+Umschalt+Logo+Entf"
+  expect label(keyboard(:mac, layout), everything) == "⌃⌥⇧⌘⌦"
+  expect label(keyboard(each(Family.all), layout), chord("Home")) == "Pos1"
+  expect label(keyboard(each(Family.all), layout), chord("PageUp")) == "PgUp"
 }
 
 test "no two chords have the same label, even if keys type a Mac's signs" {

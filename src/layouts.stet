@@ -262,7 +262,7 @@ pub fn Layout.key_name(self, family: Family, key: Key) -> Text? {
     :function(number) => "F{number}"
     :named(named) => {
       if not systems.has_key(family, named) { return none }
-      sign = systems.sign_for(family, named) else return named.label
+      sign = systems.sign_for(family, named) else return @words.get(named.code) else named.label
       "{sign}"
     }
   }

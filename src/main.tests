@@ -740,3 +740,205 @@ test "two runs that replace the folder that they keep from take turns" with scen
     check_concurrent("paint fr --keep maps --out maps", "other fr --keep maps --out maps")
   })
 }
+
+const german = """
+  layout de iso German
+    keys (^) 1 2 3 4 5 6 7 8 9 0 ß (´)
+    keys q w e r t z u i o p ü +
+    shift Q W E R T Z U I O P Ü *
+    altgr @ -- € -- -- -- -- -- -- -- -- ~
+    keys a s d f g h j k l ö ä #
+    shift A S D F G H J K L Ö Ä '
+    keys < y x c v b n m , . -
+    shift > Y X C V B N M ; : _
+  """
+
+// Each line has a key and its word. They're the layout's lines from 2 on.
+fn german_calling(lines: [Str]) -> Text {
+  german.replace("German", "German" + lines.map(line => "\n  call {line}").join(""))
+}
+
+test "a layout's words are in its report and its menu, and in no other's" with scenarios {
+  with_tool(() => {
+    write_file("de", german_calling(["Ctrl Strg", "Shift Umschalt", "Delete Entf"]))
+    write_file(
+      "paint",
+      """
+        command clear Clear
+          letter Primary+Delete
+        command purge Purge
+          letter Primary+Delete
+        command export Export
+          letter Primary+Alt+E
+        command backward Backward
+          with forward Forward
+          letter Primary+[ Primary+]
+        command top Top
+          letter Home
+        command first First
+          letter Home
+        """,
+    )
+    expect run_command("paint windows us de --out maps") == CommandResult {
+      stdout: """
+        windows/us: 5 as preferred, 2 moved
+          purge  Ctrl+Shift+Del  Ctrl+Del is taken by clear
+          first  Shift+Home      Home is taken by top
+        windows/de: 2 as preferred, 5 moved
+          purge             Strg+Umschalt+Entf  Strg+Entf is taken by clear
+          export            Strg+Alt+W          Strg+Alt+E types a character
+          backward forward  Strg+Ü Strg++       there's no easy key for [ ]
+          first             Umschalt+Home       Home is taken by top
+
+        """,
+    }
+
+    expect read_file("maps/windows/de/menu.json")?.contains(`"Strg+Umschalt+Entf"`) == true
+    write_file("de", german)
+    expect run_command("paint windows us de --out plain").exit_code == 0
+    for file in ["de/keymap.json", "us/keymap.json", "us/menu.json", "us/keyboard.svg"] {
+      expect read_file("maps/windows/{file}") == read_file("plain/windows/{file}")
+    }
+  })
+}
+
+test "a Mac keeps its signs and its missing Insert, but its other keys take their words"
+    with scenarios {
+  with_tool(() => {
+    words = ["Ctrl Strg", "Shift Umschalt", "Delete Entf", "Space Leertaste", "Insert Einfg"]
+    write_file("de", german + words.map(line => "\n  call {line}").join(""))
+    write_file(
+      "paint",
+      """
+        command pan Pan
+          letter Space
+        command peek Peek
+          letter Space
+        command clear Clear
+          letter Primary+Delete
+        command purge Purge
+          letter Primary+Delete
+        command paste Paste
+          letter Shift+Insert
+        """,
+    )
+    expect run_command("paint windows macos de") == CommandResult {
+      exit_code: 1,
+      stdout: """
+        windows/de: 3 as preferred, 2 moved
+          peek   Umschalt+Leertaste  Leertaste is taken by pan
+          purge  Strg+Umschalt+Entf  Strg+Entf is taken by clear
+        macos/de: 2 as preferred, 2 moved, 1 left without a shortcut
+          peek   ⇧Leertaste  Leertaste is taken by pan
+          purge  ⇧⌘⌦         ⌘⌦ is taken by clear
+          paste  (none)      ⇧Insert is missing
+
+        """,
+      stderr: "shortcut-maps: some commands were left without a shortcut\n",
+    }
+  })
+}
+
+test "words may be in any script, and the report's columns still line up" with scenarios {
+  with_tool(() => {
+    japanese = english
+      .replace("us ansi English", "ja ansi Japanese\n  call Meta Logo")
+      .replace("  shift Q", "  call Enter 改行\n  shift Q")
+    write_file("ja", "{japanese}\n  call PageDown 次頁\n  call Alt オルト")
+    write_file(
+      "paint",
+      """
+        command apply Apply
+          letter Meta+Enter
+        command next Next
+          letter Alt+PageDown
+        system gnome linux GNOME
+          reserve letter Meta+Enter Alt+PageDown
+        """,
+    )
+    expect run_command("paint ja") == CommandResult {
+      stdout: """
+        gnome/ja: 0 as preferred, 2 moved
+          apply  Shift+Logo+改行    Logo+改行 is reserved
+          next   オルト+Shift+次頁  オルト+次頁 is reserved
+
+        """,
+    }
+  })
+}
+
+test "a reason that names Shift uses the layout's word too" with scenarios {
+  with_tool(() => {
+    write_file("de", german_calling(["Shift Umschalt"]))
+    write_file("paint", "command star Star\n  letter Shift+*\n  letter F2")
+    expect run_command("paint windows macos de") == CommandResult {
+      stdout: """
+        windows/de: 0 as preferred, 1 moved
+          star  F2  * already needs Umschalt
+        macos/de: 0 as preferred, 1 moved
+          star  F2  * already needs Shift
+
+        """,
+    }
+  })
+}
+
+test "old labels use today's words, and new words don't count as a change" with scenarios {
+  with_tool(() => {
+    write_file("de", german_calling([
+      "Ctrl Strg", "Shift Umschalt", "Delete Entf", "Escape Abbruch",
+    ]))
+    write_file(
+      "paint",
+      """
+        command save Save
+          letter Primary+S
+        command clear Clear
+          letter Delete
+        command curves Curves
+          letter Primary+M
+        command cancel Cancel
+          letter Escape
+        system windows windows Windows
+          reserve letter Ctrl+M
+        """,
+    )
+    write_old_keymap("windows/de", [
+      "save Ctrl+KeyS", "clear Shift+Delete", "curves Ctrl+KeyM", "print Ctrl+IntlYen",
+    ])
+    expect run_command("paint de --keep maps") == CommandResult {
+      stdout: """
+        windows/de: 2 as preferred, 2 moved
+          clear   Umschalt+Entf    kept, though its first preference is free
+          curves  Strg+Umschalt+M  Strg+M is reserved
+        windows/de since last time: 2 same, 1 changed, 1 new, 1 lost
+          curves  Strg+M        Strg+Umschalt+M  Strg+M is reserved
+          cancel  (none)        Abbruch          new
+          print   Strg+IntlYen  (none)           no longer described
+
+        """,
+    }
+  })
+}
+
+test "a mistake in a call line, or its word in a shortcut, ends the tool with 2" with scenarios {
+  with_tool(() => {
+    for (text, message) in [
+      (german_calling(["Primary Strg"]), "de:2: 'Primary' isn't one of Ctrl, Alt, Shift, Meta, "),
+      (
+        german_calling(["Shift Umschalt"]) + "\n  call Shift Umsch",
+        "de:11: this layout already has a word for Shift",
+      ),
+      (german_calling(["PageUp Bild auf"]), "de:2: expected 'call KEY WORD'"),
+      (
+        german_calling(["Ctrl Strg"]) + "\ncommand save Save\n  letter Strg+S",
+        "de:12: 'Strg' isn't Primary, Ctrl, Alt, Shift or Meta",
+      ),
+    ] {
+      write_file("de", text)
+      ran = run_command("paint windows de")
+      expect ran.exit_code == 2 and ran.stdout == ""
+      expect ran.stderr.starts_with("shortcut-maps: {message}")
+    }
+  })
+}

@@ -48,7 +48,7 @@ pub fn svg(keymap: Keymap) -> Text {
     <title>{title}</title>
     <rect width="{page_width}" height="{page_height}" fill="#fff"/>
     <text x="{margin + 4}" y="56" font-size="28" font-weight="bold" fill="#1c2430">{title}</text>
-    <text x="{page_width - margin - 4}" y="56" font-size="14" text-anchor="end" fill="#56606e">{legend(keyboard.system.family)}</text>
+    <text x="{page_width - margin - 4}" y="56" font-size="14" text-anchor="end" fill="#56606e">{legend(keyboard)}</text>
     {drawn_keys}{list}</svg>
 
     """
@@ -78,24 +78,25 @@ fn entries(keymap: Keymap) -> List<Entry> {
 
 // Keys are too small for the modifiers' names, so every system borrows the Mac's marks.
 fn marks(family: Family, modifiers: Modifiers) -> Text {
-  text = labels.prefix(:mac, modifiers)
+  text = labels.those_held(Family.mac.words, modifiers)
   if family is :mac { text } else { text.replace("⌘", "❖") }
 }
 
-fn modifier_name(family: Family, modifier: Modifiers) -> Text {
+fn modifier_name(keyboard: Keyboard, modifier: Modifiers) -> Text {
+  family = keyboard.system.family
   if family is :mac { return marks(family, modifier) }
-  "{marks(family, modifier)} {labels.prefix(family, modifier).trim_suffix("+")}"
+  "{marks(family, modifier)} {labels.prefix(keyboard, modifier).trim_suffix("+")}"
 }
 
-fn legend(family: Family) -> Text {
-  if family is :mac { return "⌃ Control · ⌥ Option · ⇧ Shift · ⌘ Command" }
+fn legend(keyboard: Keyboard) -> Text {
+  if keyboard.system.family is :mac { return "⌃ Control · ⌥ Option · ⇧ Shift · ⌘ Command" }
   [
     Modifiers { ctrl: true },
     Modifiers { alt: true },
     Modifiers { shift: true },
     Modifiers { meta: true },
   ]
-    .map(modifier => modifier_name(family, modifier))
+    .map(modifier => modifier_name(keyboard, modifier))
     .join(" · ")
 }
 
@@ -105,7 +106,7 @@ fn draw_key(keyboard: Keyboard, spot: Spot, shown: [Entry]) -> Html {
     :key(:typing(key)) => printed_on(keyboard.layout.keycap(key))
     :key(key) =>
       (keyboard.key_name(key) else panic("only a typing key is drawn without a name"), "")
-    :modifier(modifier) => (modifier_name(family, modifier), "")
+    :modifier(modifier) => (modifier_name(keyboard, modifier), "")
     :caps_lock => ("Caps Lock", "")
   }
 

@@ -2,7 +2,7 @@ import ./groups { Command, Group, Preference }
 import ./layouts { Layout }
 import ./modes { Exclusions }
 import ./planner
-import ./samples { french, keyboard, letter }
+import ./samples { calling, french, keyboard, letter }
 
 // Each pair is a command's title and its shortcut.
 fn drawn(family: Family, commands: [(Str, Str)], layout: Layout = french()) -> Text {
@@ -61,6 +61,19 @@ test "the legend says what each mark stands for" {
   expect drawn(:windows, []).contains(">⌃ Ctrl · ⌥ Alt · ⇧ Shift · ❖ Win<")
   expect drawn(:linux, []).contains(">⌃ Ctrl · ⌥ Alt · ⇧ Shift · ❖ Super<")
   expect drawn(:mac, []).contains(">⌃ Control · ⌥ Option · ⇧ Shift · ⌘ Command<")
+}
+
+test "a layout's words are on the keys, in the legend and in the list" {
+  layout = calling(french(), ["Shift Maj", "Meta <&>+", "Delete Suppr", "Space Espace"])
+  commands = [("Clear", "Shift+Delete"), ("Pan", "Shift+Space")]
+  picture = drawn(:windows, commands, layout)
+  expect picture.contains(">⌃ Ctrl · ⌥ Alt · ⇧ Maj · ❖ &lt;&amp;&gt;+<")
+  expect picture.count(">⇧ Maj<") == 2 and key_named(picture, "Suppr").contains(">⇧Clear<")
+  expect picture.contains(">Maj+Suppr<") and picture.contains(">Maj+Espace<")
+  expect not ["Shift", "Win", "Del", "Space"].any(usual => picture.contains(usual))
+
+  on_mac = drawn(:mac, commands, layout)
+  expect on_mac == drawn(:mac, commands).replace("Space", "Espace")
 }
 
 test "a long title is shortened, but never its marks or its label" {

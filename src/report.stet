@@ -124,7 +124,10 @@ fn why_unreachable(keyboard: Keyboard, preference: Preference) -> Text {
   for shortcut in preference.shortcuts {
     if shortcut.target is :letter(letter) and keyboard.resolve(shortcut) is none {
       shown = layouts.shown(letter)
-      if keyboard.chord_for(letter) is not none { return "{shown} already needs Shift" }
+      if keyboard.chord_for(letter) is not none {
+        return "{shown} already needs {keyboard.word_for(:shift) else "Shift"}"
+      }
+
       awkward.push(shown)
     }
   }
@@ -134,6 +137,5 @@ fn why_unreachable(keyboard: Keyboard, preference: Preference) -> Text {
 
 // A key that has no name on this layout goes by its code.
 fn describe(keyboard: Keyboard, chord: Chord) -> Text {
-  labels.label(keyboard, chord)
-    else (labels.prefix(keyboard.system.family, chord.modifiers) + chord.key.code())
+  labels.label(keyboard, chord) else (labels.prefix(keyboard, chord.modifiers) + chord.key.code())
 }

@@ -28,6 +28,16 @@ pub fn keyboard(family: Family, take layout: Layout, reserved: [Shortcut] = []) 
   }
 }
 
+// Each line has a key and its word, as in "Ctrl Strg".
+pub fn calling(take layout: Layout, lines: [Str]) -> Layout {
+  for line in lines {
+    [code, word] = line.words().list() else panic("a line has a key and a word")
+    layout.set_word(code, word) catch e { panic("{e.message}") }
+  }
+
+  layout
+}
+
 // Each text has a line for each row.
 fn from_rows(id: Str, board: Board, plain: Str, shifted: Str, alt_gr: Str = "") -> Layout {
   var built = Layout { id, title: id, board }
