@@ -2,6 +2,8 @@
 // that an earlier command wins a clash.
 import ./groups { Command, Group, Preference }
 import ./keyboards { Keyboard }
+import ./keys { Chord }
+import ./labels
 import ./layouts { Board, Layout, Level }
 import ./modes { Exclusions }
 import ./outline { Block, Invalid, Line, Source }
@@ -60,7 +62,28 @@ pub fn parse(sources: [Source]) -> Description {
     }
   }
 
+  for keyboard in described.keyboards() {
+    if labels.find_lookalikes(keyboard) is some((a, b)) { fail blame_word(blocks, keyboard, a, b) }
+  }
+
   described
+}
+
+// Blames the last of the layout's lines without which the two chords could be told apart.
+fn blame_word(blocks: [Block], keyboard: Keyboard, a: Chord, b: Chord) -> Invalid {
+  block = blocks.first_where(block => {
+    block.heading.keyword == "layout" and block.heading.words[0] == keyboard.layout.id
+  }) else panic("a layout is read from a block")
+
+  line = block.body.filter(line => line.keyword == "call").last_where(line => {
+    var without = copy keyboard
+    without.layout.words.retain((code, _) => code != line.words[0])
+    labels.as_read(without, a) != labels.as_read(without, b)
+  }) else panic("the usual labels can be told apart")
+
+  usual = Keyboard { ..keyboard, layout: Layout { ..keyboard.layout, words: Map() } }
+  both = [a, b].filter_map(chord => labels.label(usual, chord)).join(" and ")
+  line.invalid("with this word, {both} would have the same label on {keyboard.id()}")
 }
 
 type Kind = mode | system | layout | command

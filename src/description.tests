@@ -241,3 +241,35 @@ test "a call line has one word, and a key has one line" {
   // Persian spells some words with a non-joiner.
   expect complaint(layout_with(" call Backspace پس\u{200c}بر")) == "none"
 }
+
+test "words that give two chords the same label are refused, at the last line that's to blame" {
+  for (lines, number, both, system) in [
+    (" call Ctrl Shift", 2, "Ctrl+` and Shift+`", "gnome"),
+    (" call Alt super", 2, "Alt+` and Super+`", "gnome"),
+    (" call Meta Ctrl+Alt", 2, "Ctrl+Alt+` and Super+`", "gnome"),
+    (" call Delete E\n call Ctrl Strg", 2, "e and Del", "gnome"),
+    (" call Home F1", 2, "F1 and Home", "gnome"),
+    (" call Home E\u{200d}nd", 2, "Home and End", "gnome"),
+    (" call PageUp Bild\n call PageDown BILD\n call End Ende", 3, "PgUp and PgDn", "gnome"),
+    (" call Home Strg+A\n call Ctrl Strg", 3, "Ctrl+a and Home", "gnome"),
+    (" call Home ⌘Q\n call Meta Logo", 2, "⌘q and Home", "macos"),
+    (" call ArrowLeft ⌫\n call Backspace Rück", 2, "⌫ and Left", "macos"),
+  ] {
+    expect complaint(layout_with(lines))
+      == "a:{number}: with this word, {both} would have the same label on {system}/x"
+  }
+}
+
+test "words that leave every chord its own label are accepted" {
+  lines = each(
+    " call Home End\n call End Home",
+    " call Ctrl Alt\n call Alt Ctrl",
+    " call PageUp Bild+\n call PageDown Bild-",
+    " call Shift ↑\n call ArrowUp ↑",
+    " call Ctrl Ctrl\n call Delete Del",
+    " call Alt Win",
+    " on gnome\n call Backspace ⌫\n call Home ⌘Q",
+    " on macos\n call Ctrl Shift\n call Insert Home\n call Delete End\n call Home Del",
+  )
+  expect complaint(layout_with(lines)) == "none"
+}

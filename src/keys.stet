@@ -140,6 +140,24 @@ pub fn Modifiers.has_any(self, other: Modifiers) -> Bool {
 // A real key combination: one key, pressed while exactly these modifiers are held.
 pub data Chord { modifiers: Modifiers, key: Key }
 
+pub fn all_chords() -> List<Chord> {
+  var chords = List<Chord>()
+  for key in all_keys() {
+    for bits in 0..16 {
+      modifiers = Modifiers {
+        ctrl: bits % 2 == 1,
+        alt: bits / 2 % 2 == 1,
+        shift: bits / 4 % 2 == 1,
+        meta: bits / 8 == 1,
+      }
+
+      chords.push(Chord { modifiers, key })
+    }
+  }
+
+  chords
+}
+
 // Returns the chord that types this character on a US keyboard.
 pub fn us_chord(character: Char) -> Chord? {
   claim if result is some(chord) {

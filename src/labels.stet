@@ -2,6 +2,7 @@
 import unicode
 import ./keyboards { Keyboard }
 import ./keys { Chord, Key, Modifier, Modifiers, NamedKey, TypingKey }
+import ./layouts
 import ./systems { Family }
 
 // Returns none if the key has no name on this layout.
@@ -39,6 +40,26 @@ pub fn those_held(words: [Str; 4], modifiers: Modifiers) -> Text {
 
 fn word(text: Str, is_held: Bool) -> Str {
   if is_held { text } else { "" }
+}
+
+// Returns two chords that the layout's words make a reader take for each other, if there are any.
+pub fn find_lookalikes(keyboard: Keyboard) -> (Chord, Chord)? {
+  if keyboard.layout.words.is_empty() { return none }
+
+  var seen = Map<List<Char>, Chord>()
+  for chord in keys.all_chords() {
+    reading = as_read(keyboard, chord) else continue
+    if seen.get(reading) is some(earlier) { return (earlier, chord) }
+    seen[reading] = chord
+  }
+
+  none
+}
+
+// Returns what a reader makes of a chord's label, who minds neither case nor what can't be seen.
+pub fn as_read(keyboard: Keyboard, chord: Chord) -> List<Char>? {
+  text = try label(keyboard, chord)
+  text.char_list().filter(layouts.can_be_seen).map(unicode.lower_char)
 }
 
 // A label leaves no doubt about which keys to press.

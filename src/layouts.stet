@@ -77,7 +77,7 @@ fn Keycap.is_twin_of(self, other: Keycap) -> Bool {
 }
 
 // Some layouts have a key for a joiner or a no-break space.
-fn can_be_seen(character: Char) -> Bool {
+pub fn can_be_seen(character: Char) -> Bool {
   not character.is_space() and not unicode.is_default_ignorable(character)
 }
 

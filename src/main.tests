@@ -930,6 +930,7 @@ test "a mistake in a call line, or its word in a shortcut, ends the tool with 2"
         "de:11: this layout already has a word for Shift",
       ),
       (german_calling(["PageUp Bild auf"]), "de:2: expected 'call KEY WORD'"),
+      (german_calling(["Delete Ü"]), "de:2: with this word, Ü and Del would have the same label"),
       (
         german_calling(["Ctrl Strg"]) + "\ncommand save Save\n  letter Strg+S",
         "de:12: 'Strg' isn't Primary, Ctrl, Alt, Shift or Meta",
