@@ -20,6 +20,10 @@ const list_columns = 4
 const list_line_height = 21
 const lines_per_key = 4
 
+// These are in characters at full size. The longest label without a layout's words just fits.
+const legend_room = 80
+const label_room = 30
+
 // Each scope has a color. They're all dark enough to print in gray.
 const inks: [Str; 8] = [
   "#1c2430", "#0b5cad", "#b3420e", "#1a7034", "#8a2b9c", "#0a6e78", "#b01848", "#6e5a00",
@@ -43,12 +47,13 @@ pub fn svg(keymap: Keymap) -> Text {
 
   page_height = list_top + (columns.map(column => column.size).max() else 0) * list_line_height + 10
   title = "{keyboard.layout.title} on {keyboard.system.title}"
+  marks_legend = legend(keyboard)
   page: Html = """
     <svg xmlns="http://www.w3.org/2000/svg" viewBox="0 0 {page_width} {page_height}" font-family="sans-serif">
     <title>{title}</title>
     <rect width="{page_width}" height="{page_height}" fill="#fff"/>
     <text x="{margin + 4}" y="56" font-size="28" font-weight="bold" fill="#1c2430">{title}</text>
-    <text x="{page_width - margin - 4}" y="56" font-size="14" text-anchor="end" fill="#56606e">{legend(keyboard)}</text>
+    <text x="{page_width - margin - 4}" y="56" font-size="{size_to_fit(marks_legend, 14, legend_room)}" text-anchor="end" fill="#56606e">{marks_legend}</text>
     {drawn_keys}{list}</svg>
 
     """
@@ -132,7 +137,7 @@ fn draw_key(keyboard: Keyboard, spot: Spot, shown: [Entry]) -> Html {
     "#eef0f3"
   }
 
-  size = if spot.face is :key(:typing(_)) { 17 } else { 13 }
+  size = if spot.face is :key(:typing(_)) { 17 } else { size_to_fit(name, 13, width / 9) }
   """
     <g><rect x="{x}" y="{y}" width="{width}" height="{spot.tall * row_height - 4}" rx="7" fill="{fill}" stroke="#8b94a1"/>
     <text x="{x + 6}" y="{y + 20}" font-size="{size}" font-weight="bold" fill="#1c2430">{name}</text>
@@ -140,6 +145,12 @@ fn draw_key(keyboard: Keyboard, spot: Spot, shown: [Entry]) -> Html {
     {lines}</g>
 
     """
+}
+
+// A layout's words are never shortened, so text that's too long for its room gets a smaller font.
+fn size_to_fit(text: Str, full_size: Int, room: Int) -> Int {
+  needed = unicode.display_width(text)
+  if needed <= room { full_size } else { max(full_size * room / needed, 1) }
 }
 
 // Returns a key's main legend, and those that it has with Shift and AltGr.
@@ -208,8 +219,8 @@ fn draw_list_line(line: ListLine, x: Int, y: Int) -> Html {
 
       """
     :item(entry) => """
-      <text x="{x + 10}" y="{y}" font-size="13" fill="{entry.ink}">{unicode.truncate(entry.title, 42 - unicode.display_width(entry.label))}</text>
-      <text x="{x + 320}" y="{y}" font-size="13" text-anchor="end" fill="{entry.ink}">{entry.label}</text>
+      <text x="{x + 10}" y="{y}" font-size="13" fill="{entry.ink}">{unicode.truncate(entry.title, 42 - min(unicode.display_width(entry.label), label_room))}</text>
+      <text x="{x + 320}" y="{y}" font-size="{size_to_fit(entry.label, 13, label_room)}" text-anchor="end" fill="{entry.ink}">{entry.label}</text>
       <rect x="{x + 10}" y="{y + 5}" width="310" height="1" fill="#d9dde3"/>
 
       """

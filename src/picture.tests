@@ -82,6 +82,30 @@ test "a long title is shortened, but never its marks or its label" {
   expect picture.contains(">Ctrl+Alt+Shift+Super+Backspace<") and picture.count("W…<") == 2
 }
 
+// Returns the font size of the first element that has just this text.
+fn size_of(picture: Str, text: Str) -> Int? {
+  element = try picture.split_text("<text").first_where(each => each.contains(">{text}</text>"))
+  (try element.cut_text(`font-size="`).1).cut('"').0.to_int()
+}
+
+test "a long word is printed whole but smaller, and leaves room for the title" {
+  words = [
+    "Ctrl Steuerungstaste",
+    "PageDown Bild-nach-unten",
+    "Home Anfang",
+    "Meta {"W".repeat(999)}",
+  ]
+  commands = [("Merge Visible Layers", "Ctrl+Alt+PageDown"), ("Top", "Home"), ("Far", "Meta+F1")]
+  picture = drawn(:linux, commands, calling(french(), words))
+  expect size_of(picture, "Anfang") == 13 and size_of(picture, "Bild-nach-unten") == 8
+  expect size_of(picture, "Steuerungstaste+Alt+Bild-nach-unten") == 11
+  expect size_of(picture, "⌃ Steuerungstaste · ⌥ Alt · ⇧ Shift · ❖ {"W".repeat(999)}") == 1
+  expect picture.contains(">Merge Visib…<") and picture.contains(">Far<")
+
+  longest = "Ctrl+Alt+Shift+Super+Backspace"
+  expect size_of(drawn(:linux, [("Clear", longest.replace("Super", "Meta"))]), longest) == 13
+}
+
 test "a crowded key says how many more it has, and the list has them all" {
   picture = drawn(:linux, List.filled(6, ("Brush", "B")))
   expect key_named(picture, "B").contains(">and 3 more<")
