@@ -63,6 +63,21 @@ layout de iso German
   keys  <   y   x   c   v   b   n   m   ,   .   -
   shift >   Y   X   C   V   B   N   M   ;   :   _
   altgr |   --  --  --  --  --  --  µ   --  --  --
+  call  Ctrl       Strg
+  call  Shift      Umschalt
+  call  Space      Leertaste
+  call  Enter      Eingabe
+  call  Backspace  Rücktaste
+  call  Insert     Einfg
+  call  Delete     Entf
+  call  Home       Pos1
+  call  End        Ende
+  call  PageUp     Bild↑
+  call  PageDown   Bild↓
+  call  ArrowUp    Oben
+  call  ArrowDown  Unten
+  call  ArrowLeft  Links
+  call  ArrowRight Rechts
 
 layout de-mac iso German (Mac)
   on macos
@@ -78,6 +93,15 @@ layout de-mac iso German (Mac)
   keys  <   y   x   c   v   b   n   m   ,   .   -
   shift >   Y   X   C   V   B   N   M   ;   :   _
   altgr --  --  --  --  --  --  (~) --  --  --  --
+  call  Space      Leertaste
+  call  Home       Pos1
+  call  End        Ende
+  call  PageUp     Bild↑
+  call  PageDown   Bild↓
+  call  ArrowUp    Oben
+  call  ArrowDown  Unten
+  call  ArrowLeft  Links
+  call  ArrowRight Rechts
 
 layout fr iso French (AZERTY)
   on windows gnome
@@ -91,6 +115,21 @@ layout fr iso French (AZERTY)
   shift Q   S   D   F   G   H   J   K   L   M   %   µ
   keys  <   w   x   c   v   b   n   ,   ;   :   !
   shift >   W   X   C   V   B   N   ?   .   /   §
+  call  Shift      Maj
+  call  Escape     Échap
+  call  Space      Espace
+  call  Enter      Entrée
+  call  Backspace  Retour
+  call  Insert     Inser
+  call  Delete     Suppr
+  call  Home       Début
+  call  End        Fin
+  call  PageUp     PgPréc
+  call  PageDown   PgSuiv
+  call  ArrowUp    Haut
+  call  ArrowDown  Bas
+  call  ArrowLeft  Gauche
+  call  ArrowRight Droite
 
 layout ru ansi Russian
   on windows gnome

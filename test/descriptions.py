@@ -19,6 +19,8 @@ KINDS_OF_KEY = [list(ascii_uppercase), list(PUNCTUATION), list("[]{}\\+"), list(
 HELD = [(), (), ("Shift",), ("Alt",), ("Ctrl",), ("Meta",), ("Primary",), ("Primary", "Shift"), ("Primary", "Alt"),
         ("Shift", "Alt", "Ctrl"), ("Meta", "Shift"), ("Ctrl", "Meta", "Alt")]
 RESERVED_HELD = [("Meta",), ("Primary",), ("Alt",), ("Ctrl", "Alt"), ("Primary", "Shift"), ("Meta", "Ctrl")]
+# Whichever keys have these words, no two chords get the same label.
+OWN_WORDS = ["Strg", "Umschalt", "Échap", "Bild↑", "Bild+", "Ввод", "改行", "オルト", "<&\">", "#1", "on", "--", "Steuerungstaste" * 2]
 
 
 def title(name):
@@ -31,8 +33,8 @@ def draw_keys(rng):
     return [rng.choice(kind) for kind in KINDS_OF_KEY + rng.sample(KINDS_OF_KEY, 2)]
 
 
-def draw_layout(rng, board, keys):
-    """Returns a US layout with some keys exchanged, and others that are dead, blank, invisible or twins."""
+def draw_layout(rng, board, keys, words=OWN_WORDS):
+    """Returns a US layout with some keys exchanged, others that are dead, blank, invisible or twins, and some of the words."""
     rows = board_rows(board)
     caps = {code: [US_PLAIN.get(code, "¥"), US_SHIFTED.get(code, "--"), "--"] for row in rows for code in row}
     characters = [key.lower() for key in keys if len(key) == 1] + list("öéяÜ€^⌘⇧⌫⌦↩")
@@ -49,6 +51,9 @@ def draw_layout(rng, board, keys):
                 cap[level] = rng.choice([character, character, f"({character})", "--"])
     lines = [f"  {keyword} " + " ".join(caps[code][level] for code in row)
              for row in rows for level, keyword in enumerate(["keys", "shift", "altgr"])]
+    count = rng.randint(0, len(words))
+    for key, word in zip(rng.sample([*MODIFIERS, *NAMED_KEYS], count), rng.sample(words, count)):
+        lines.insert(rng.randint(0, len(lines)), f"  call {key} {word}")
     return "\n".join([f"layout odd-{board} {board} Odd"] + lines) + "\n"
 
 

@@ -10,7 +10,7 @@ from unicodedata import category
 
 Shortcut = namedtuple("Shortcut", "follow held key")
 System = namedtuple("System", "family shortcuts modifiers")  # The last two are what it reserves.
-Layout = namedtuple("Layout", "board systems keys shift altgr")  # Each level maps codes to words.
+Layout = namedtuple("Layout", "board systems keys shift altgr calls")  # The last four map codes to words.
 Old = namedtuple("Old", "chord modes")
 
 FUNCTION_KEYS = [f"F{number}" for number in range(1, 13)]
@@ -65,10 +65,12 @@ def read_layouts(text):
     for line in text.splitlines():
         words = re.findall("[^ ]+", line)
         if words[:1] == ["layout"]:
-            layout = layouts[words[1]] = Layout(words[2], [], {}, {}, {})
+            layout = layouts[words[1]] = Layout(words[2], [], {}, {}, {}, {})
             rows = iter(board_rows(words[2]))
         elif words[:1] == ["on"]:
             layout.systems.extend(words[1:])
+        elif words[:1] == ["call"]:
+            layout.calls[words[1]] = words[2]
         elif words and words[0] in ("keys", "shift", "altgr"):
             if words[0] == "keys":
                 row = next(rows)
@@ -106,6 +108,12 @@ class Keyboard:
                    for code, typed in layout.keys.items() if not is_dead(typed) and typed not in INVISIBLE}
         letters = [typed.lower() for typed in layout.keys.values()] + list(self.fixed_names.values())
         self.names = {code: shown(name) for code, name in printed.items() if letters.count(layout.keys[code].lower()) == 1}
+
+        # The layout's words come last, since they make no twins. A Mac keeps its signs.
+        self.calls = {key: word for key, word in layout.calls.items()
+                      if system.family != "mac" or key not in [*MODIFIERS, *MAC_SIGNS, "Insert"]}
+        self.words = [self.calls[name] + "+" if name in self.calls else usual for name, usual in zip(MODIFIERS, WORDS[system.family])]
+        self.fixed_names = {code: self.calls.get(code, name) for code, name in self.fixed_names.items()}
         self.names |= self.fixed_names
 
         self.reserved_modifiers = [self.real(held) for held in system.modifiers]
@@ -198,7 +206,7 @@ class Keyboard:
         if not chord:
             return "(none)"
         held, code = chord
-        return "".join(word for word, name in zip(WORDS[self.family], MODIFIERS) if name in held) + self.names.get(code, code)
+        return "".join(word for word, name in zip(self.words, MODIFIERS) if name in held) + self.names.get(code, code)
 
     def is_possible_fallback(self, shortcuts, chords):
         """Whether the chords are this preference, or one change to all of it that a fallback may make."""
@@ -215,7 +223,7 @@ class Keyboard:
     def chords_named_by(self, label):
         """Returns every chord that someone who reads the label might press."""
         held = set()
-        for word, modifier in zip(WORDS[self.family], MODIFIERS):
+        for word, modifier in zip(self.words, MODIFIERS):
             if label.startswith(word) and label != word:
                 held.add(modifier)
                 label = label[len(word):]

@@ -4,6 +4,7 @@
 It shares nothing with the program but the example's layouts, which it reads for itself.
 """
 import json, os, random, re, subprocess
+from collections import Counter
 from pathlib import Path
 from string import ascii_uppercase
 from xml.etree import ElementTree
@@ -75,7 +76,8 @@ def check_report(report, keyboard, sets, groups, chords, labels, kept, could_hav
         if ids[0] in kept:
             assert reason == "kept" + ", though its first preference is free" * could_have(ids, scope, preferences[0]), line
         elif awkward := [shown(each.key.lower()) for each in preferences[0] if not keyboard.resolve(each)]:
-            assert reason in ["there's no easy key for " + " ".join(awkward), *(f"{key} already needs Shift" for key in awkward)], line
+            shift = keyboard.calls.get("Shift", "Shift")
+            assert reason in ["there's no easy key for " + " ".join(awkward), *(f"{key} already needs {shift}" for key in awkward)], line
         if " is taken by " in reason:
             label, rival = reason.split(" is taken by ")
             assert labels[rival] == label and together(sets, scope, scopes[rival]), line
@@ -120,11 +122,16 @@ def check_picture(picture, keyboard, scopes, chords, labels):
         assert len(named) == 1, f"{len(named)} keys are drawn as {name}"
         drawn[code] = named[0]
     assert len(keys) == len(drawn) + 6, "only Caps Lock and five modifiers should be drawn besides"
+    spelled = [f"{mark} {word[:-1]}" for mark, word in zip(marks, keyboard.words)]
+    besides = {key[1].text for key in keys if key not in drawn.values()}
+    assert besides == {"Caps Lock", *(marks if keyboard.family == "mac" else spelled)}, besides
+    legend = picture.findall("{*}text")[1].text
+    assert legend == ("⌃ Control · ⌥ Option · ⇧ Shift · ⌘ Command" if keyboard.family == "mac" else " · ".join(spelled)), legend
     for code, (_, name, _, *lines) in drawn.items():
         lines, here = [line.text for line in lines], expected.get(code, [])
         assert name.text == keyboard.names.get(code, name.text), f"{code} is drawn as {name.text}"
         if len(here) > 4:
-            assert len(set(lines[:3]) & set(here)) == 3 and lines[3:] == [f"and {len(here) - 3} more"], (code, lines)
+            assert (Counter(lines[:3]) & Counter(here)).total() == 3 and lines[3:] == [f"and {len(here) - 3} more"], (code, lines)
         else:
             assert sorted(lines) == sorted(here), (code, lines)
 

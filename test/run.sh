@@ -6,6 +6,8 @@ example=$(dirname "$0")/../example
 "$PROGRAM" "$example"/*.keys > report
 test "$(grep -c 'as preferred' report)" = 13
 grep -q 'hide-edges .*⇧⌘H .*⌘H is reserved' report
+test "$(grep -c 'invert-mask .*Strg+Umschalt+I .*Strg+I is taken' report)" = 2
+test "$(grep -c 'invert-mask .*Ctrl+Maj+I .*Ctrl+I is taken' report)" = 2
 
 # Option+E starts an acute accent on a Mac's English layouts, so it can't be a shortcut there.
 printf 'command erase Erase\n  letter Alt+E\n' > erase.keys

@@ -1,0 +1,57 @@
+#!/usr/bin/env python3
+"""Gives a layout awkward words. They have to be refused just if two chords would share a label, and else change no shortcut."""
+import os, random, re, subprocess
+from itertools import combinations
+from pathlib import Path
+
+from descriptions import draw_description, draw_keys, draw_layout
+from model import INVISIBLE, MODIFIERS, Keyboard, read_layouts
+from rules import BOARDS
+
+AWKWARD = ["Ctrl", "shift", "Alt", "Win", "Super", "Ctrl+Alt", "Alt+Shift", "Ctrl+A", "Shift+F1", "Alt+", "Ctrl++", "+", "++",
+           "E", "ü", "Я", "F1", "F13", "End", "E\u200dnd", "Del", "Delete", "Insert", "Enter", "⌫", "↩", "⌘", "⌘Q", "⇧⌘", "⌘⇧Q",
+           "Wort", "WORT", "Wort+Wort", "Wort+A", "◌\u0301", "\u0301"]
+ALL_HELD = [frozenset(held) for count in range(5) for held in combinations(MODIFIERS, count)]
+
+
+def has_lookalikes(keyboard):
+    labels = [keyboard.label((held, code)) for held in ALL_HELD for code in keyboard.names]
+    return len({label.lower().translate(dict.fromkeys(map(ord, INVISIBLE))) for label in labels}) < len(labels)
+
+
+def run_program(described, layouts, out):
+    Path("random.keys").write_text(described.text, "utf-8")
+    Path("layouts.keys").write_text(layouts, "utf-8")
+    ran = subprocess.run([os.environ["PROGRAM"], "random.keys", "layouts.keys", "--out", out], capture_output=True, text=True)
+    return ran, {path.relative_to(out): path.read_bytes() for path in Path(out).glob("*/*/*")}
+
+
+def run(seed):
+    """Returns whether the words were refused."""
+    print("seed", seed)
+    rng = random.Random(seed)
+    keys = draw_keys(rng)
+    described = draw_description(rng, 25, 5, keys)
+    board, other_board = rng.sample(BOARDS, 2)
+    systems = rng.sample(list(described.systems), rng.randint(1, 3))
+    layouts = draw_layout(rng, board, keys, rng.sample(AWKWARD, 5)) + f"  on {' '.join(systems)}\n"
+    layouts += draw_layout(rng, other_board, keys, [])
+    ran, files = run_program(described, layouts, f"maps-{seed}")
+
+    layout = read_layouts(layouts)[f"odd-{board}"]
+    if any(has_lookalikes(Keyboard(described.systems[name], layout)) for name in systems):
+        assert (ran.returncode, ran.stdout, files) == (2, "", {}), ran.stderr
+        blamed = re.search(r"layouts.keys:(\d+): with this word", ran.stderr)
+        assert layouts.split("\n")[int(blamed[1]) - 1].startswith("  call "), ran.stderr
+        return True
+
+    plain, plain_files = run_program(described, re.sub("  call .*\n", "", layouts), f"plain-{seed}")
+    assert ran.returncode == plain.returncode and files.keys() == plain_files.keys() and files, ran.stderr
+    for path in files:
+        if path.name == "keymap.json" or path.parent.name == f"odd-{other_board}":
+            assert files[path] == plain_files[path], path
+    return False
+
+
+refused = [run(seed) for seed in range(200)]
+assert 40 < sum(refused) < 160
