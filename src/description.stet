@@ -33,6 +33,10 @@ fn is_on(layout: Layout, system: System) -> Bool {
 }
 
 pub fn parse(sources: [Source]) -> Description {
+  claim if succeeds {
+    every keyboard in result.keyboards() { labels.has_distinct_labels(keyboard) }
+  }
+
   blocks = sources.flat_map(source => outline.blocks(source))
   var described = Description {}, names = Names {}
 

@@ -3,7 +3,7 @@ import unicode
 import ./keyboards { Keyboard }
 import ./keymaps { Keymap }
 import ./keys { Chord, Key, Modifiers, TypingKey }
-import ./layouts { Board, Legend }
+import ./layouts { Board, Layout, Legend }
 import ./moves { Move }
 import ./shortcuts { Held, Shortcut }
 import ./systems { Reservation }
@@ -46,6 +46,19 @@ pub proof fn no_reserved_chord_is_taken(keymap: Keymap) {
   claim every placement in keymap.placements {
     every chord in placement.chords { not keymap.keyboard.is_reserved(chord) }
   }
+}
+
+// A layout's words change neither where a shortcut lands nor which chords may be given out.
+pub proof fn words_change_no_chord(
+  keyboard: Keyboard,
+  words: Map<Text, Text>,
+  shortcut: Shortcut,
+  chord: Chord,
+) {
+  spec worded = Keyboard { ..keyboard, layout: Layout { ..keyboard.layout, words } }
+  claim worded.resolve(shortcut) == keyboard.resolve(shortcut)
+  claim worded.us_position(shortcut) == keyboard.us_position(shortcut)
+  claim worded.refusal(chord) == keyboard.refusal(chord)
 }
 
 // A shortcut that follows a position is on that key, with just its own modifiers, on every layout.

@@ -78,6 +78,8 @@ pub type FunctionNumber = Int where 1 <= it <= 12
 pub type Key = typing(TypingKey) | function(FunctionNumber) | named(NamedKey)
 
 pub fn all_keys() -> List<Key> {
+  claim every key: Key { result.has(key) }
+
   var keys = TypingKey.all.map(key => Key.typing(key))
   for number in 1..=12 { keys.push(:function(number)) }
   keys + NamedKey.all.map(key => Key.named(key))
@@ -137,22 +139,30 @@ pub fn Modifiers.has_any(self, other: Modifiers) -> Bool {
     or (@meta and other.meta)
 }
 
+fn all_modifiers() -> List<Modifiers> {
+  claim every modifiers: Modifiers { result.has(modifiers) }
+
+  var all: List<Modifiers> = [Modifiers {}]
+  all += all.map(held => Modifiers { ..held, ctrl: true })
+  all += all.map(held => Modifiers { ..held, alt: true })
+  all += all.map(held => Modifiers { ..held, shift: true })
+  all + all.map(held => Modifiers { ..held, meta: true })
+}
+
 // A real key combination: one key, pressed while exactly these modifiers are held.
 pub data Chord { modifiers: Modifiers, key: Key }
 
 pub fn all_chords() -> List<Chord> {
-  var chords = List<Chord>()
-  for key in all_keys() {
-    for bits in 0..16 {
-      modifiers = Modifiers {
-        ctrl: bits % 2 == 1,
-        alt: bits / 2 % 2 == 1,
-        shift: bits / 4 % 2 == 1,
-        meta: bits / 8 == 1,
-      }
+  claim every chord: Chord { result.has(chord) }
 
-      chords.push(Chord { modifiers, key })
+  keys = all_keys()
+  var chords = List<Chord>()
+  for at, key in keys {
+    invariant every chord: Chord {
+      if keys[..at].has(chord.key) { chords.has(chord) }
     }
+
+    chords += all_modifiers().map(modifiers => Chord { modifiers, key })
   }
 
   chords

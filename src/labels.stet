@@ -44,12 +44,33 @@ fn word(text: Str, is_held: Bool) -> Str {
 
 // Returns two chords that the layout's words make a reader take for each other, if there are any.
 pub fn find_lookalikes(keyboard: Keyboard) -> (Chord, Chord)? {
-  if keyboard.layout.words.is_empty() { return none }
+  claim if result is none { has_distinct_labels(keyboard) }
+  claim if result is some((a, b)) {
+    a != b and as_read(keyboard, a) is not none and as_read(keyboard, a) == as_read(keyboard, b)
+  }
+
+  if keyboard.layout.words.is_empty() {
+    prove every a: Chord {
+      every b: Chord {
+        if label(keyboard, a) is not none and label(keyboard, a) == label(keyboard, b) { a == b }
+      }
+    } by {
+      a_usual_label_names_one_chord(keyboard, a, b)
+    }
+
+    return none
+  }
 
   var seen = Map<List<Char>, Chord>()
-  for chord in keys.all_chords() {
+  chords = keys.all_chords()
+  for at, chord in chords {
+    invariant every reading, earlier in seen { as_read(keyboard, earlier) == reading }
+    invariant every done in chords[..at] {
+      if as_read(keyboard, done) is some(reading) { seen.get(reading) == done }
+    }
+
     reading = as_read(keyboard, chord) else continue
-    if seen.get(reading) is some(earlier) { return (earlier, chord) }
+    if seen.get(reading) is some(earlier) and earlier != chord { return (earlier, chord) }
     seen[reading] = chord
   }
 
@@ -63,7 +84,17 @@ pub fn as_read(keyboard: Keyboard, chord: Chord) -> List<Char>? {
 }
 
 // A label leaves no doubt about which keys to press.
-pub proof fn a_label_names_one_chord(keyboard: Keyboard, a: Chord, b: Chord) {
+pub spec fn has_distinct_labels(keyboard: Keyboard) -> Bool {
+  every a: Chord {
+    every b: Chord {
+      if label(keyboard, a) is not none and label(keyboard, a) == label(keyboard, b) { a == b }
+    }
+  }
+}
+
+// Without words, that needs no check.
+pub proof fn a_usual_label_names_one_chord(keyboard: Keyboard, a: Chord, b: Chord) {
+  require keyboard.layout.words.is_empty()
   require label(keyboard, a) is not none and label(keyboard, a) == label(keyboard, b)
 
   claim a == b
@@ -77,12 +108,27 @@ pub proof fn a_label_names_one_chord(keyboard: Keyboard, a: Chord, b: Chord) {
   }
 }
 
-// Whatever a layout types, these keys can be used, and have the names that their system gives them.
+// Whatever a layout types, these keys can be used. They have their signs on a Mac, and elsewhere
+// the layout's words or else their usual names.
 pub proof fn editing_keys_have_their_systems_names(keyboard: Keyboard, modifiers: Modifiers) {
   spec is_mac = keyboard.system.family is :mac
-  claim is_called(keyboard, modifiers, :backspace, if is_mac { "⌫" } else { "Backspace" })
-  claim is_called(keyboard, modifiers, :delete, if is_mac { "⌦" } else { "Del" })
-  claim is_called(keyboard, modifiers, :enter, if is_mac { "↩" } else { "Enter" })
+  spec backspace = if is_mac { "⌫" } else { word_or(keyboard, "Backspace", "Backspace") }
+  spec delete = if is_mac { "⌦" } else { word_or(keyboard, "Delete", "Del") }
+  spec enter = if is_mac { "↩" } else { word_or(keyboard, "Enter", "Enter") }
+  claim is_called(keyboard, modifiers, :backspace, backspace)
+  claim is_called(keyboard, modifiers, :delete, delete)
+  claim is_called(keyboard, modifiers, :enter, enter)
+}
+
+// So do the other named keys, on a Mac too, apart from the Insert that it lacks.
+pub proof fn other_keys_take_their_words(keyboard: Keyboard, modifiers: Modifiers, key: NamedKey) {
+  require keyboard.system.family is not :mac or key is not :backspace | :delete | :enter | :insert
+
+  claim is_called(keyboard, modifiers, key, word_or(keyboard, key.code, key.label))
+}
+
+spec fn word_or(keyboard: Keyboard, code: Str, usual: Str) -> Str {
+  if keyboard.layout.words.get(code) is some(own) { own } else { usual }
 }
 
 spec fn is_called(keyboard: Keyboard, modifiers: Modifiers, key: NamedKey, name: Str) -> Bool {
@@ -109,6 +155,8 @@ spec fn is_bare(family: Family, name: Str) -> Bool {
 }
 
 proof fn names_are_bare(keyboard: Keyboard, key: Key) {
+  require keyboard.layout.words.is_empty()
+
   claim if keyboard.key_name(key) is some(name) { is_bare(keyboard.system.family, name) }
 }
 
@@ -120,6 +168,7 @@ proof fn splits_one_way(family: Family, a: Modifiers, first: Str, b: Modifiers, 
 }
 
 proof fn a_name_has_one_key(keyboard: Keyboard, a: Key, b: Key) {
+  require keyboard.layout.words.is_empty()
   require keyboard.key_name(a) is not none and keyboard.key_name(a) == keyboard.key_name(b)
 
   claim a == b

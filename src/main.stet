@@ -7,6 +7,7 @@ import ./exports
 import ./keeping { Request }
 import ./keyboards { Keyboard }
 import ./keymaps { Keymap }
+import ./labels
 import ./old_keymaps { OldKeymap }
 import ./outline { Invalid, Source }
 import ./picture
@@ -104,6 +105,7 @@ fn print_report(text: Str) {
 
 // Returns false if a command was left without a shortcut.
 fn run(options: Options) -> Bool {
+  claim before planner.plan(keyboard, _, _, _) { labels.has_distinct_labels(keyboard) }
   claim if succeeds {
     every planner.plan(_, _, _) returned plan {
       if result { plan.is_complete() }
