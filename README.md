@@ -11,8 +11,8 @@ together.
 Part of the report:
 
     windows/de: 30 as preferred, 8 moved
-      export                           Ctrl+Alt+W       Ctrl+Alt+E types a character
-      brush-smaller brush-larger       Ü +              there's no easy key for [ ]
+      export                           Strg+Alt+W             Strg+Alt+E types a character
+      brush-smaller brush-larger       Ü +                    there's no easy key for [ ]
 
 Each folder, such as tmp/maps/windows/de, gets three files:
 - `keymap.json` has each command's `key` (a W3C `KeyboardEvent.code`), the exact `modifiers` to
@@ -59,6 +59,19 @@ A changed or lost shortcut doesn't itself change the exit code. It's a mistake i
 described keyboard has an old keymap, if one is unreadable, malformed or for another keyboard, or if
 `--renew` names no described command or comes without `--keep`.
 
+A system or layout that's renamed starts afresh. To carry its keymaps over, rename its folders in a
+copy of the old output, and change `"system"` or `"layout"` in each of their keymap.json files. If `de`
+is now `german`:
+
+    cp -R tmp/1.0 tmp/renamed
+    for folder in tmp/renamed/*/de; do
+      sed -i.bak 's/"layout": "de"/"layout": "german"/' "$folder/keymap.json"
+      mv "$folder" "${folder%/de}/german"
+    done
+    tmp/main example/*.keys --keep tmp/renamed --out tmp/1.1
+
+Each keyboard that was carried over has a "since last time" part in the report.
+
 ## Describing things
 Split a description among as many files as you like. Indented lines belong to the heading above, and
 a line that begins with `#` is a comment. Lines end with LF or CR LF. Names use a-z, 0-9, `-`, `_`
@@ -88,6 +101,8 @@ and dots.
       altgr @ -- € -- -- -- -- -- -- -- -- ~
       keys  a s d f g h j k l ö ä #
       keys  < y x c v b n m , . -
+      call  Ctrl Strg
+      call  Delete Entf
 
 | Line | Meaning |
 |-|-|
@@ -104,6 +119,7 @@ and dots.
 | `layout NAME BOARD TITLE` | BOARD is `ansi`, `iso`, `abnt` or `jis`. |
 | · `keys`, `shift`, `altgr` | Four `keys` rows from the digits down, each with what it types with Shift and AltGr if you like. `(^)` is a dead key, and `--` is nothing. |
 | · `on SYSTEM...` | Only these systems have the layout. |
+| · `call KEY WORD` | What the layout calls `Ctrl`, `Alt`, `Shift`, `Meta` or one of the fifteen keys from `Escape` to `ArrowRight` below. WORD is one word, in any script, and a key has at most one line. |
 
 The modifiers are `Ctrl`, `Alt`, `Shift`, `Meta` (Windows, Super or Command) and `Primary`, which is
 Command on a Mac and Ctrl elsewhere. Besides characters, the keys are `F1` to `F12`, `Escape`, `Tab`,
@@ -113,6 +129,12 @@ another preference there.
 
 A Mac's labels call Backspace ⌫, Delete ⌦ and Enter ↩. An accent or a vowel sign is written bare in a
 description, and shown on a dotted circle, as in Ctrl+◌ื.
+
+A layout's words replace the usual ones in its menu, report and picture, so Ctrl+Del becomes Strg+Entf.
+A Mac keeps its signs (⌃ ⌥ ⇧ ⌘ ⌫ ⌦ ↩) and reports its missing Insert as Insert, but its other keys take
+their words. Descriptions and keymap.json always use the English names. Words change no shortcut, and
+with `--keep` the old labels use today's. It's a mistake if they'd give two key combinations the same
+label, as `call Ctrl Shift` or `call Delete E` would.
 
 ## How a clash is settled
 Every command has its turn at one step before any goes on to the next. Within a step, the command
@@ -135,20 +157,22 @@ descriptions and old keymaps have been read, and end before the files and the re
 | Reserved keys | No command gets a chord that holds reserved modifiers, a reserved position, or a key that has a reserved letter alone, with Shift or with AltGr. Its capital counts too, but with Shift only if Shift was reserved. A chord only counts as reserved if a reservation concerns it. | Just when a reserved character's US position is reserved too. |
 | Letter or position | A position stays on its key. A letter is looked for on a key that types it, and on one that isn't dead, invisible or a twin if there is one. A missing letter from A to Z is at its US position, unless that key has another, so no two of them ask for the same chord. | Which of several such keys is chosen. |
 | Pairs | Partners all get a shortcut or none does. They set out from one preference, all as written or all at their US positions. A fallback changes them in the same way: it drops no modifier, and they keep their difference in modifiers and their distance. | The tables of where keys are, and what they type in the US. |
-| Labels | A command has a label just when it has a shortcut, and no other chord on that keyboard has that label. It names a typing key by its character, or by its capital, with at most a dotted circle before it, and no other key's name differs just by case. Backspace, Delete and Enter are ⌫, ⌦ and ↩ on a Mac, and Backspace, Del and Enter elsewhere, whatever the layout types. | The words for modifiers, and for other keys such as PageUp. Which characters count as invisible, and which get the circle. |
+| Labels | A command has a label just when it has a shortcut, and no other chord on that keyboard has that label. Where a layout has words, that's checked as the description is read, and the check is proved to miss nothing. A label names a typing key by its character, or by its capital, with at most a dotted circle before it, and no other typing key's name differs just by case. Backspace, Delete and Enter are ⌫, ⌦ and ↩ on a Mac, and elsewhere the layout's words or else Backspace, Del and Enter, whatever the layout types. The other keys from Escape to ArrowRight have the layout's word if there is one, apart from a Mac's Insert. | The words for modifiers, and the usual ones for other keys such as PageUp. That words are refused if labels differ just by case or invisible characters. Which characters count as invisible, and which get the circle. |
+| A layout's words | They change neither which chord a preference asks for, nor which chords may be given out. | That the whole keymap.json is the same without them. That they're on that layout alone, and the same in its menu, report and picture. |
 | Shortcuts can be pressed | A shortcut's key is never blank or dead, nor dead with Shift if Shift is held. It never holds what acts as AltGr on a key that has an `altgr` character. On a Mac, it's never Insert. | That a layout has just the keys of its board. |
 | Free preferences are given | A command only misses a preference if it gets a better one or keeps its old shortcut, if the keyboard rules it out or partners would share a chord, or if a command that can be active with it kept one of its chords, or won it by a higher preference or by an equal one that's described earlier. | The order of the fallbacks, and that one is found whenever there is one. |
 | Learned shortcuts stay | A described command has exactly its old shortcut unless it has no preference here, it or a partner is renewed, a partner had none, no preference or fallback leads the partners there, or one of their old shortcuts is unusable, is shared between them, or was kept by a command that can be active with them. | Which of two clashing commands is kept. That a kept pair's fallback is one that the planner would try. That keeping a run's own output writes the same files. |
 | You're told | A command that asked for a shortcut and has none gets a row in the report, and the exit code isn't 0. Every command whose shortcut differs from the old keymap's gets a row too, even if it's no longer described. | Printing the rows, their reasons and the counts, and that the code is 1. |
 
-Reading descriptions, writing the JSON and drawing the picture are only tested, apart from a proof
-that no two keys or sets of modifiers have the same names in keymap.json. No rule rests on a check
-of the finished keymap at run time.
+Reading descriptions, writing the JSON and drawing the picture are only tested, apart from the check
+of a layout's words and a proof that no two keys or sets of modifiers have the same names in
+keymap.json. No rule rests on a check of the finished keymap at run time.
 
 test/rules.py runs the built program on random descriptions of up to about 1,900 commands, with every
 kind of key and reservation, on the example's layouts and on odd ones for all four boards. It checks
 the rules again from the files and the report alone, and compares every keymap with the one from a
 plain planner in test/model.py. test/releases.py does the same with `--keep`, after random edits to
-the descriptions and the old keymaps. test/example.py checks that none of Option's dead keys is given
-out on the example's Mac layouts. Replacing a kept folder is tested with simulated crashes and disk
-failures, and with two runs at once.
+the descriptions and the old keymaps. test/words.py gives layouts awkward words, and checks which are
+refused and that the rest change no keymap. test/example.py checks that none of Option's dead keys is
+given out on the example's Mac layouts. Replacing a kept folder is tested with simulated crashes and
+disk failures, and with two runs at once.

@@ -943,3 +943,16 @@ test "a mistake in a call line, or its word in a shortcut, ends the tool with 2"
     }
   })
 }
+
+test "a renamed layout starts afresh, unless its keymap is carried over" with scenarios {
+  with_tool(() => {
+    expect run_command("paint fr us --out maps").exit_code == 0
+    write_file("us", english.replace("layout us", "layout en"))
+    expect not run_command("paint fr us --keep maps").stdout.contains("en since last time")
+
+    keymap = read_file("maps/windows/us/keymap.json") else panic("it was just written")
+    write_file("maps/windows/en/keymap.json", keymap.replace(`"layout": "us"`, `"layout": "en"`))
+    expect run_command("paint fr us --keep maps").stdout
+      .ends_with("windows/en since last time: 3 same, 0 changed, 0 new, 0 lost\n")
+  })
+}
