@@ -148,25 +148,90 @@ With `--keep`, commands get their old shortcuts back before step 1. Those whose 
 unchanged, and their partners' too, go first.
 
 ## What's proved, and what's tested
-The proofs hold for any commands, modes, systems, layouts and old keymaps. They begin once the
-descriptions and old keymaps have been read, and end before the files and the report are written out.
+The proofs are about the plan for one keyboard. They hold for any commands, modes, system, layout and
+old keymap, but take the description's word for what's reserved and what each key types.
 
-| Rule | Proved | Only tested |
-|-|-|-|
-| No clashes | Whichever modes are on, a keystroke triggers at most one command. Two commands only count as clashing if their modes can be on together. | |
-| Reserved keys | No command gets a chord that holds reserved modifiers, a reserved position, or a key that has a reserved letter alone, with Shift or with AltGr. Its capital counts too, but with Shift only if Shift was reserved. A chord only counts as reserved if a reservation concerns it. | Just when a reserved character's US position is reserved too. |
-| Letter or position | A position stays on its key. A letter is looked for on a key that types it, and on one that isn't dead, invisible or a twin if there is one. A missing letter from A to Z is at its US position, unless that key has another, so no two of them ask for the same chord. | Which of several such keys is chosen. |
-| Pairs | Partners all get a shortcut or none does. They set out from one preference, all as written or all at their US positions. A fallback changes them in the same way: it drops no modifier, and they keep their difference in modifiers and their distance. | The tables of where keys are, and what they type in the US. |
-| Labels | A command has a label just when it has a shortcut, and no other chord on that keyboard has that label. Where a layout has words, that's checked as the description is read, and the check is proved to miss nothing. A label names a typing key by its character, or by its capital, with at most a dotted circle before it, and no other typing key's name differs just by case. Backspace, Delete and Enter are ⌫, ⌦ and ↩ on a Mac, and elsewhere the layout's words or else Backspace, Del and Enter, whatever the layout types. The other keys from Escape to ArrowRight have the layout's word if there is one, apart from a Mac's Insert. | The words for modifiers, and the usual ones for other keys such as PageUp. That words are refused if labels differ just by case or invisible characters. Which characters count as invisible, and which get the circle. |
-| A layout's words | They change neither which chord a preference asks for, nor which chords may be given out. | That the whole keymap.json is the same without them. That they're on that layout alone, and the same in its menu, report and picture. |
-| Shortcuts can be pressed | A shortcut's key is never blank or dead, nor dead with Shift if Shift is held. It never holds what acts as AltGr on a key that has an `altgr` character. On a Mac, it's never Insert. | That a layout has just the keys of its board. |
-| Free preferences are given | A command only misses a preference if it gets a better one or keeps its old shortcut, if the keyboard rules it out or partners would share a chord, or if a command that can be active with it kept one of its chords, or won it by a higher preference or by an equal one that's described earlier. | The order of the fallbacks, and that one is found whenever there is one. |
-| Learned shortcuts stay | A described command has exactly its old shortcut unless it has no preference here, it or a partner is renewed, a partner had none, no preference or fallback leads the partners there, or one of their old shortcuts is unusable, is shared between them, or was kept by a command that can be active with them. | Which of two clashing commands is kept. That a kept pair's fallback is one that the planner would try. That keeping a run's own output writes the same files. |
-| You're told | A command that asked for a shortcut and has none gets a row in the report, and the exit code isn't 0. Every command whose shortcut differs from the old keymap's gets a row too, even if it's no longer described. | Printing the rows, their reasons and the counts, and that the code is 1. |
+The work around that plan is only tested, for every rule below: reading the descriptions and old
+keymaps, planning each keyboard with the right ones, and writing the files, the picture and the report.
+So are the tables of where keys are and what they type in the US, and which characters are invisible.
 
-Reading descriptions, writing the JSON and drawing the picture are only tested, apart from the check
-of a layout's words and a proof that no two keys or sets of modifiers have the same names in
-keymap.json. No rule rests on a check of the finished keymap at run time.
+Here a *combination* is a key with its modifiers. A key's *twin* is another key that would have the
+same name in a label.
+
+**No clashes**
+- Proved: whichever modes are on, a keystroke triggers at most one command. Two commands only count as
+  clashing if they can be active together.
+
+**Reserved keys are never taken**
+- Proved: no command gets reserved modifiers, a reserved position or a reserved letter. The letter is
+  covered on every key that has it, alone, with Shift or with AltGr. So is its capital, though Meta+Q
+  doesn't reserve Meta+Shift+Q. Nothing else counts as reserved, except perhaps the letter's US position.
+- Only tested: when that US position is reserved too.
+
+**A preference follows its letter or its position**
+- Proved: a position asks for the same key on every layout. A letter asks for a key that types it, and
+  avoids a dead key, an invisible one or a twin if it can. A letter from A to Z that the layout lacks
+  asks for its US position, unless that key has another of them. So two of those letters, with the same
+  modifiers, never ask for the same combination.
+- Only tested: which key is chosen if several type the letter.
+
+**Partners move together**
+- Proved: they all get a shortcut, or none does. They start from the same preference, all as written or
+  all at their US positions. A fallback drops no modifier, and keeps the distance between their keys
+  and the difference in their modifiers.
+
+**A label names the keys that trigger its command**
+- Proved: a command has a label exactly when it has a shortcut, and no other combination on that
+  keyboard has the same label. A layout's words are checked for this on every run, and the check is
+  proved to miss no identical labels.
+- Proved: a key that types a character is named by it or by its capital, perhaps on a dotted circle,
+  and no two such names differ only by case.
+- Proved: a Mac calls Backspace, Delete and Enter ⌫, ⌦ and ↩. Elsewhere they have the layout's words,
+  or else Backspace, Del and Enter. The other keys from Escape to ArrowRight take the layout's words
+  too, apart from a Mac's Insert.
+- Only tested: that a label names the right modifiers, the usual names of keys such as F1 and PageUp,
+  and which characters get the circle.
+- Only tested: that harmless words are accepted, and that words are refused if two labels would differ
+  only by case or by invisible characters.
+
+**A layout's words change no shortcut**
+- Proved: they change neither the combination that a preference asks for, nor which ones may be given
+  out.
+- Only tested: that the whole keymap.json is the same without them, that they appear on that layout
+  alone, and that they're the same in its menu, report and picture.
+
+**Every shortcut can be pressed**
+- Proved: its key is never blank or dead, nor dead with Shift if Shift is held. It never holds what acts
+  as AltGr on a key that has an `altgr` character. On a Mac, it's never Insert.
+- Only tested: that a layout has just the keys of its board.
+
+**A free preference is given**
+- Proved: a command only misses a preference for one of these reasons.
+  - It got a better one, or kept its old shortcut.
+  - The preference can't be used on this keyboard, or would give two partners the same combination.
+  - A command that can be active with it got there first: by keeping an old shortcut, by a higher
+    preference, or by an equal one that's described earlier.
+- Only tested: the order of the fallbacks, and that one is found whenever there is one.
+
+**Learned shortcuts stay**
+- Proved: with `--keep`, a command that's still described has exactly its old shortcut, unless one of
+  these applies.
+  - It has no preference here, or it or a partner is renewed.
+  - A partner had no shortcut, or the partners' old ones are neither a preference nor a fallback of one.
+  - Its old shortcut, or a partner's, can't be used now, is shared between partners, or was kept by a
+    command that can be active with it.
+- Only tested: which of two clashing commands is kept, that partners only keep a fallback that the
+  planner would try, and that keeping a run's own output writes the same files.
+
+**You're told**
+- Proved: if a command asked for a shortcut and has none, a row is made for the report, and the exit
+  code isn't 0. A row is also made for every command whose shortcut differs from the old keymap's, even
+  if it's no longer described.
+- Only tested: that the rows are printed, that they name every partner and give the right shortcuts and
+  reasons, the counts above them, and that the exit code is 1.
+
+It's also proved that no two keys, or sets of modifiers, have the same names in keymap.json. No rule
+rests on a check of the finished keymap at run time.
 
 test/rules.py runs the built program on random descriptions of up to about 1,900 commands, with every
 kind of key and reservation, on the example's layouts and on odd ones for all four boards. It checks
