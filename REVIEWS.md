@@ -80,3 +80,91 @@ at the end of example/layouts.keys, and look at windows/ru/keyboard.svg.
 - **Should a run name the folders that it leaves behind?** Remove the layout `ru`, reserve Ctrl+N on
   GNOME, and run with the same `--keep` and `--out`. gnome/ru stays, as NOTES.md says, and still gives
   out Ctrl+N. The report doesn't mention it, so it could be shipped with the rest.
+
+## 2027-01-09, second review, at 468bd81
+I looked where the first review didn't, and found three more bugs: one in writing the files, one in
+the picture, and one slow case. I found no wrong plan and no panic. The code hasn't changed since the
+first review, so its bugs are still open.
+
+What I tried:
+- Links in the `--out` folder, copies of a release made of hard or symbolic links, a file where a
+  folder should be and the reverse, and a lock that another program holds for 15 s.
+- 18 odd names for systems, layouts and commands, 18 odd paths, repeated and empty options, and
+  descriptions with other encodings, line endings and spaces.
+- 22 old keymaps with fields that are missing, null or repeated, deep nesting, or control characters.
+- Up to 100 modes with 3,000 commands, and 1,300 keyboards written and then kept in place (2.5 s each).
+- Pictures with long headings, 13 sets of modes and a JIS board, drawn with librsvg and DejaVu Sans.
+  I saw none in a browser.
+- The gaps that NOTES.md names for dead keys, keys that type two characters, and kept shortcuts.
+
+### Bugs
+**1. If one keyboard's folder is a link to another's, it overwrites that keyboard's files.** Say that
+Austria has shared the German files through a link, and now gets its own layout, in at.keys:
+
+    layout at iso Austrian
+      on windows
+      keys (^) 1 2 3 4 5 6 7 8 9 0 ß (´)
+      keys q w e r t z u i o p ü +
+      keys a s d f g h j k l ö ä #
+      keys < y x c v b n m , . -
+
+Then run:
+
+    tmp/main example/*.keys --out tmp/maps
+    cp -R tmp/maps tmp/1.0
+    ln -s de tmp/maps/windows/at
+    tmp/main example/*.keys at.keys --keep tmp/1.0 --out tmp/maps
+
+- Right: windows/de has the German files, or else the run fails and says why. Rule 8 says that the
+  report tells of every changed shortcut, and rule 12 that a layout's words are in its menu.
+- Seen: it exits with 0, and reports "windows/de since last time: 38 same, 0 changed". But all three
+  files in windows/de are Austria's. Export has gone from Strg+Alt+W to Ctrl+Alt+E, which types € in
+  German, and the menu has lost its German words. A later `--keep tmp/maps` exits with 2, since the
+  keymap is "for windows/at". Without `--keep` the files are overwritten too, and so is a whole
+  system's, with a link such as `gnome -> windows`.
+
+**2. A long heading is printed over the picture's legend.** In the example, give `de` the title
+`German (Switzerland, Macintosh, no dead keys)` and `gnome` the title `Ubuntu 24.04 LTS (GNOME)`, and
+look at gnome/de/keyboard.svg.
+
+- Right: both can be read. NOTES.md says "The picture shortens long titles", and the legend is what
+  explains the marks on the keys.
+- Seen: the heading is printed whole, at full size, and "⌃ Strg · ⌥" is lost in the letters of
+  "GNOME)". It happens without words too, with XKB's `Hungarian (QWERTZ, 102-key, comma, no dead keys)`
+  on that system. A narrower font needs a longer heading to show it.
+
+**3. Exclusions that are written a pair to a line take minutes.** That's how they'd come from a table
+of which tools go together. Run what this prints with example/systems.keys and example/layouts.keys.
+
+    import itertools, random
+    r, tools = random.Random(1), [f"tool-{i}" for i in range(100)]
+    print("modes", *tools)
+    for pair in itertools.combinations(tools, 2):
+        print("exclusive", *pair)
+    for i in range(2000):
+        print(f"command c{i} Command {i}\n  in", *r.sample(tools, r.randint(1, 10)))
+        print("  letter", r.choice(["", "Shift+", "Primary+"]) + r.choice("ABCDEFGHIJKLMNOPQRSTUVWXYZ"))
+
+- Right: a few seconds. With one `exclusive` line for all the tools, which means the same, it takes
+  0.5 s and prints the same report.
+- Seen: 168 s. It takes a large description, though: 80 tools and 1,500 commands take 54 s, 50 and
+  1,000 take 11 s, and 30 and 500 take 1 s.
+
+### For the owner to decide
+- **Should `--keep` keep a bare letter for a command that's now active while typing?** In the example,
+  remove `in canvas` from brush-tool, and change its preference to `letter Primary+Shift+B`. It keeps
+  plain B, now in every mode, so typing a b picks the brush. Rule 8 asks for that. The report counts it
+  among "38 same", and only says "kept, though its first preference is free".
+- **Should a key that types two characters be usable?** NOTES.md says to write `--` for it, as for
+  Arabic's lam-alef, which is where the US has B. Then `letter Primary+B` moves to the US N key, with
+  the reason "Ctrl+KeyB is missing", though the key is there.
+- **Does a character on Shift of a dead key have an "easy key"?** BÉPO has `!` there. The program
+  refuses that key, but skips README.md's step 2, the US position. So `letter Primary+!` gets the
+  neighbor, Ctrl+Shift+È, though the US position is free.
+- **Should each set of modes have its own color?** On a key, only the color says when a command
+  applies, and there are eight. Add two tools to the example, with a command each, and the second's
+  command is drawn in the color of "Everywhere". The list is right, but it cuts two long sets to the
+  same heading, "In brush or eraser or pencil or airbrus…".
+- **Should `--out` follow a link to another folder?** With `maps/macos -> ../platform/mac`, it writes
+  Windows's files, prints no report, and exits with 3 and "access is denied", after a paragraph that
+  tells the user to edit package.stet. The first review asks the same of `--keep`.
