@@ -1,4 +1,5 @@
 // These tests run the real main on a simulated machine.
+import file_details
 import json
 import server/scenarios {
   CommandResult, check_concurrent, read_file, run_command, start_command, write_file,
@@ -414,6 +415,23 @@ test "output that can't be written ends the tool with 3" with scenarios {
   with_tool(() => {
     write_file("maps", "a file")
     expect run_command("paint fr --out maps").exit_code == 3
+  })
+}
+
+test "a link in place of a keyboard's or a system's folder is a mistake" with scenarios {
+  with_tool(() => {
+    expect run_command("paint fr --out maps").exit_code == 0
+    before = read_file("maps/windows/fr/keymap.json")
+
+    file_details.make_symlink("fr", "maps/windows/us")
+    expect run_command("paint fr us --out maps")
+      == mistake("maps/windows/us: it's a link, but has to be a folder of its own")
+
+    file_details.make_symlink("windows", "maps/gnome")
+    expect run_command("paint fr gnome --out maps")
+      == mistake("maps/gnome: it's a link, but has to be a folder of its own")
+
+    expect read_file("maps/windows/fr/keymap.json") == before
   })
 }
 
