@@ -28,6 +28,7 @@
     again.
 11. A layout's words change no shortcut: keymap.json is the same with them or without.
 12. A layout's words appear on that layout alone, and are the same in its menu, report and picture.
+13. A run never writes one keyboard's files into another's folder.
 
 ## Other rules that a user would notice
 - Any two modes can be on together, unless an `exclusive` line names both. A forgotten line then
@@ -93,6 +94,7 @@
   dead keys. On the first two, those are the keys that type `` ` ``, e, u, i and n.
 - A run that's cut short may leave a folder with files missing, but never with files from two runs,
   apart from a hidden unfinished one. It never leaves a keyboard without the keymap.json that it had.
+- If a described folder in `--out` becomes a link during a run, the run stops there and exits with 3.
 - Runs whose `--keep` folder is also their `--out` folder take turns. Each prints a keyboard's part of
   the report before it replaces that keymap, and stops if it can't, so no change goes untold.
 - Folders of systems and layouts that are no longer described stay in the output, with their old

@@ -23,6 +23,9 @@ Each folder, such as tmp/maps/windows/de, gets three files:
 It exits with 1 if a command was left without a shortcut (the files are still written), with 2 for a
 mistake in the input (nothing is written), and with 3 if it couldn't write.
 
+Inside the `--out` folder, a link in place of a described system's or keyboard's folder is a mistake,
+wherever it leads. The `--out` folder itself may be a link.
+
 ## From one release to the next
 Save each release's output, and name it with `--keep` when you make the next. Commands then keep the
 shortcuts that people have learned, even if their preferences have changed, and new ones fit around

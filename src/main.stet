@@ -1,5 +1,6 @@
 // shortcut-maps FILE... [--out FOLDER] [--keep FOLDER [--renew NAME]...]
 import cli
+import file_details
 import io
 import system
 import ./description
@@ -68,21 +69,42 @@ fn read_old_keymaps(keep: cli.File?, keyboards: [Keyboard]) -> Map<Text, OldKeym
   found
 }
 
+// A folder that's a link could be another keyboard's.
+fn refuse_links(out: cli.File, keyboards: [Keyboard]) {
+  for keyboard in keyboards {
+    refuse_link("{out.path()}/{keyboard.system.id}", "{out.text()}/{keyboard.system.id}")
+    refuse_link(folder_of(out.path(), keyboard), "{out.text()}/{keyboard.id()}")
+  }
+}
+
+fn refuse_link(folder: Path, name: Str) {
+  found = file_details.metadata(folder, follow: false) catch e {
+    fail Failure.write_failed(e.unquoted())
+  }
+
+  if found?.kind == :link {
+    fail Failure.bad_input("{name}: it's a link, but has to be a folder of its own")
+  }
+}
+
 fn write_files(out: Path, keymap: Keymap) {
-  folder = folder_of(out, keymap.keyboard)
   files = [("menu.json", exports.menu_json(keymap)), ("keyboard.svg", picture.svg(keymap))]
+
+  // An io.Folder follows no link, not even one that's made during the run.
+  top = io.Folder.open_or_create(out)
+  top.make_folders(keymap.keyboard.id())
+  folder = top.subfolder(keymap.keyboard.id())
 
   // One run's labels must never be left beside another's keymap. So runs take turns, and the old
   // labels go first, in case this one is cut short.
-  io.make_folders(folder)
-  _lock = io.lock("{folder}/")
-  for (name, _) in files { io.remove("{folder}/{name}") }
+  _lock = folder.lock()
+  for (name, _) in files { folder.remove(name) }
 
   // The keymap is replaced in one step, since --keep would take a missing one for a new keyboard.
   // Unlike a save, a rename also replaces a link or a file that's read-only.
-  io.save("{folder}/.keymap.json.new", exports.keymap_json(keymap))
-  io.rename("{folder}/.keymap.json.new", "{folder}/keymap.json")
-  for (name, contents) in files { io.save("{folder}/{name}", contents) }
+  folder.save(".keymap.json.new", exports.keymap_json(keymap))
+  folder.rename(".keymap.json.new", "keymap.json")
+  for (name, contents) in files { folder.save(name, contents) }
 }
 
 // Returns a lock if the run will replace the keymaps that it keeps from. Such runs take turns, so
@@ -119,6 +141,7 @@ fn run(options: Options) -> Bool {
 
   keyboards = described.keyboards()
   in_place_lock = lock_if_in_place(options)
+  if options.out is some(out) { refuse_links(out, keyboards) }
   earlier = read_old_keymaps(options.keep, keyboards)
   var summary = "", is_complete = true
   for keyboard in keyboards {
