@@ -962,6 +962,88 @@ test "a mistake in a call line, or its word in a shortcut, ends the tool with 2"
   })
 }
 
+test "a word is refused if it only differs from another label in how its accents are written"
+    with scenarios {
+  with_tool(() => {
+    write_file("fr", french + "\n  call Home e\u{301}")
+    expect run_command("paint fr")
+      == mistake("fr:10: with this word, é and Home would have the same label on windows/fr")
+
+    write_file("fr", french + "\n  call Home D\u{e9}but\n  call End DE\u{301}BUT")
+    expect run_command("paint fr")
+      == mistake("fr:11: with this word, Home and End would have the same label on windows/fr")
+  })
+}
+
+test "a word with a separate accent is printed as written" with scenarios {
+  with_tool(() => {
+    write_file("fr", french + "\n  call Home De\u{301}but\n  call End e\u{302}")
+    write_file(
+      "ends",
+      """
+        command top Top
+          letter Primary+Home
+        command first First
+          letter Primary+Home
+        command bottom Bottom
+          letter End
+        command last Last
+          letter End
+        """,
+    )
+    expect run_command("ends fr") == CommandResult {
+      stdout: """
+        windows/fr: 2 as preferred, 2 moved
+          first  Ctrl+Shift+De\u{301}but  Ctrl+De\u{301}but is taken by top
+          last   Shift+e\u{302}           e\u{302} is taken by bottom
+
+        """,
+    }
+  })
+}
+
+test "keys that type a semicolon and a Greek question mark are twins" with scenarios {
+  with_tool(() => {
+    write_file("us", english.replace("keys q", "keys \u{37e}").replace("shift Q", "shift --"))
+    write_file(
+      "marks",
+      "command ask Ask\n  position Primary+Q\ncommand guides Guides\n  position Primary+;",
+    )
+    expect run_command("marks windows us") == CommandResult {
+      stdout: """
+        windows/us: 0 as preferred, 2 moved
+          ask     Ctrl+W  Ctrl+KeyQ looks like another key
+          guides  Ctrl+L  Ctrl+Semicolon looks like another key
+
+        """,
+    }
+  })
+}
+
+test "a Cyrillic letter that only looks like a Latin one is another label" with scenarios {
+  with_tool(() => {
+    write_file("us", english + "\n  call Delete \u{415}")
+    write_file(
+      "edit",
+      """
+        command clear Clear
+          letter Primary+Delete
+        command export Export
+          letter Primary+E
+        command purge Purge
+          letter Primary+Delete
+        """,
+    )
+    expect run_command("edit windows us") == CommandResult {
+      stdout: """
+        windows/us: 2 as preferred, 1 moved
+          purge  Ctrl+Shift+\u{415}  Ctrl+\u{415} is taken by clear
+
+        """,
+    }
+  })
+}
+
 test "a renamed layout starts afresh, unless its keymap is carried over" with scenarios {
   with_tool(() => {
     expect run_command("paint fr us --out maps").exit_code == 0
