@@ -44,7 +44,10 @@ fn word(text: Str, is_held: Bool) -> Str {
 
 // Returns two chords that the layout's words make a reader take for each other, if there are any.
 pub fn find_lookalikes(keyboard: Keyboard) -> (Chord, Chord)? {
-  claim if result is none { has_distinct_labels(keyboard) }
+  claim if result is none {
+    has_distinct_labels(keyboard) and has_distinct_words(keyboard)
+  }
+
   claim if result is some((a, b)) {
     a != b and as_read(keyboard, a) is not none and as_read(keyboard, a) == as_read(keyboard, b)
   }
@@ -92,7 +95,18 @@ pub spec fn has_distinct_labels(keyboard: Keyboard) -> Bool {
   }
 }
 
-// Without words, that needs no check.
+// Nor do a layout's words make two labels that only differ in how their accents are written.
+pub spec fn has_distinct_words(keyboard: Keyboard) -> Bool {
+  keyboard.layout.words.is_empty() or every a: Chord {
+    every b: Chord {
+      if label(keyboard, a) is some(one) and label(keyboard, b) is some(other) {
+        a == b or unicode.nfd(one) != unicode.nfd(other)
+      }
+    }
+  }
+}
+
+// Without words, labels are distinct with no check.
 pub proof fn a_usual_label_names_one_chord(keyboard: Keyboard, a: Chord, b: Chord) {
   require keyboard.layout.words.is_empty()
   require label(keyboard, a) is not none and label(keyboard, a) == label(keyboard, b)

@@ -81,3 +81,51 @@ test "of all the characters that a key may type, just the marks and AM come afte
       }
   }
 }
+
+// Returns the characters that have the same decomposition, for each that's shared or is a change.
+fn spellings() -> Map<Text, List<Char>> {
+  var found = Map<Text, List<Char>>()
+  for code in 0..=0x10ffff {
+    character = Char.of(u32(code)) else continue
+    decomposed = unicode.nfd("{character}")
+    if decomposed != "{character}" and not character.is_space() {
+      itself = if decomposed.char_count() == 1 { decomposed.char_list() } else { [] }
+      found.get_or_insert(decomposed, itself).push(character)
+    }
+  }
+
+  found
+}
+
+fn typing(first: Char, second: Char) -> Keyboard {
+  var layout = Layout { id: "two", title: "Two" }
+  layout.keycaps[:key_a] = Keycap { plain: :symbol(first) }
+  layout.keycaps[:key_s] = Keycap { plain: :symbol(second) }
+  keyboard(:windows, layout)
+}
+
+test "two keys are twins if Unicode calls their characters equivalent, in either case" {
+  for _, characters in spellings() {
+    for one in characters {
+      for other in characters.flat_map(each => [each, unicode.lower_char(each)]) {
+        tried = typing(one, other)
+        expect label(tried, chord("A")) is none and label(tried, chord("S")) is none
+      }
+    }
+  }
+}
+
+test "a word is taken for any key whose character it spells, and for no other" {
+  for decomposed, characters in spellings() {
+    for character in characters {
+      var tried = typing(character, '\u{2603}')
+      circle = layouts.shown(character).trim_suffix("{character}")
+      for word in [decomposed, unicode.nfc(decomposed), unicode.lower_simple(decomposed)] {
+        tried.layout.words["Home"] = circle + word
+        expect as_read(tried, chord("Ctrl+Home")) == as_read(tried, chord("Ctrl+A"))
+        tried.layout.words["Home"] = circle + word + "\u{20d7}"
+        expect as_read(tried, chord("Ctrl+Home")) != as_read(tried, chord("Ctrl+A"))
+      }
+    }
+  }
+}

@@ -37,7 +37,8 @@ def draw_layout(rng, board, keys, words=OWN_WORDS):
     """Returns a US layout with some keys exchanged, others that are dead, blank, invisible or twins, and some of the words."""
     rows = board_rows(board)
     caps = {code: [US_PLAIN.get(code, "¥"), US_SHIFTED.get(code, "--"), "--"] for row in rows for code in row}
-    characters = [key.lower() for key in keys if len(key) == 1] + list("öéяÜ€^⌘⇧⌫⌦↩")
+    # The last three are other ways to write ;, ` and U+0301.
+    characters = [key.lower() for key in keys if len(key) == 1] + list("öéяÜ€^⌘⇧⌫⌦↩\u037e\u1fef\u0341")
     characters += rng.sample(INVISIBLE, 2) + rng.sample(MARKS, 2)
     for _ in range(8):
         one, other = rng.sample(list(caps), 2)

@@ -6,7 +6,7 @@ import re
 from collections import namedtuple
 from functools import cache
 from string import ascii_letters
-from unicodedata import category
+from unicodedata import category, normalize
 
 Shortcut = namedtuple("Shortcut", "follow held key")
 System = namedtuple("System", "family shortcuts modifiers")  # The last two are what it reserves.
@@ -92,6 +92,11 @@ def shown(word):
     return "\u25cc" * needs_circle(character) + character
 
 
+def as_read(text):
+    """Returns what's left of a label without its case, its invisible characters and the way its accents are written."""
+    return normalize("NFD", text.lower().translate(dict.fromkeys(map(ord, INVISIBLE))))
+
+
 class Keyboard:
     def __init__(self, system, layout):
         self.family, self.layout = system.family, layout
@@ -106,8 +111,8 @@ class Keyboard:
         # What a label calls each key. Dead keys, invisible ones and twins are left out.
         printed = {code: layout.shift[code] if layout.shift.get(code, "").lower() == typed else typed
                    for code, typed in layout.keys.items() if not is_dead(typed) and typed not in INVISIBLE}
-        letters = [typed.lower() for typed in layout.keys.values()] + list(self.fixed_names.values())
-        self.names = {code: shown(name) for code, name in printed.items() if letters.count(layout.keys[code].lower()) == 1}
+        letters = [as_read(typed) for typed in layout.keys.values()] + list(self.fixed_names.values())
+        self.names = {code: shown(name) for code, name in printed.items() if letters.count(as_read(layout.keys[code])) == 1}
 
         # The layout's words come last, since they make no twins. A Mac keeps its signs.
         self.calls = {key: word for key, word in layout.calls.items()

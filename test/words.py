@@ -5,18 +5,22 @@ from itertools import combinations
 from pathlib import Path
 
 from descriptions import draw_description, draw_keys, draw_layout
-from model import INVISIBLE, MODIFIERS, Keyboard, read_layouts
+from model import MODIFIERS, Keyboard, as_read, read_layouts
 from rules import BOARDS
 
 AWKWARD = ["Ctrl", "shift", "Alt", "Win", "Super", "Ctrl+Alt", "Alt+Shift", "Ctrl+A", "Shift+F1", "Alt+", "Ctrl++", "+", "++",
            "E", "ü", "Я", "F1", "F13", "End", "E\u200dnd", "Del", "Delete", "Insert", "Enter", "⌫", "↩", "⌘", "⌘Q", "⇧⌘", "⌘⇧Q",
            "Wort", "WORT", "Wort+Wort", "Wort+A", "◌\u0301", "\u0301"]
+# The words in each of these only differ in how they're written, apart from the last two.
+SPELLINGS = [["\u00e9", "e\u0301", "E\u200d\u0301"], ["\u1ec7", "e\u0323\u0302", "e\u0302\u0323", "\u00ca\u0323", "e\u0302\u034f\u0323"],
+             ["\ud55c", "\u1112\u1161\u11ab", "\ud558\u11ab"], ["\u212bs", "\u00e5s", "A\u030aS"], ["Ctrl+\u037e", "Ctrl+;"],
+             ["a\u0301\u0300", "a\u0300\u0301", "aa"], ["\ufb01n", "fin", "f\u0456n"]]
 ALL_HELD = [frozenset(held) for count in range(5) for held in combinations(MODIFIERS, count)]
 
 
 def has_lookalikes(keyboard):
     labels = [keyboard.label((held, code)) for held in ALL_HELD for code in keyboard.names]
-    return len({label.lower().translate(dict.fromkeys(map(ord, INVISIBLE))) for label in labels}) < len(labels)
+    return len({as_read(label) for label in labels}) < len(labels)
 
 
 def run_program(described, layouts, out):
@@ -26,7 +30,7 @@ def run_program(described, layouts, out):
     return ran, {path.relative_to(out): path.read_bytes() for path in Path(out).glob("*/*/*")}
 
 
-def run(seed):
+def run(seed, draw_words):
     """Returns whether the words were refused."""
     print("seed", seed)
     rng = random.Random(seed)
@@ -34,7 +38,7 @@ def run(seed):
     described = draw_description(rng, 25, 5, keys)
     board, other_board = rng.sample(BOARDS, 2)
     systems = rng.sample(list(described.systems), rng.randint(1, 3))
-    layouts = draw_layout(rng, board, keys, rng.sample(AWKWARD, 5)) + f"  on {' '.join(systems)}\n"
+    layouts = draw_layout(rng, board, keys, draw_words(rng)) + f"  on {' '.join(systems)}\n"
     layouts += draw_layout(rng, other_board, keys, [])
     ran, files = run_program(described, layouts, f"maps-{seed}")
 
@@ -53,5 +57,7 @@ def run(seed):
     return False
 
 
-refused = [run(seed) for seed in range(200)]
+refused = [run(seed, lambda rng: rng.sample(AWKWARD, 5)) for seed in range(200)]
 assert 40 < sum(refused) < 160
+refused = [run(seed, lambda rng: rng.sample(rng.choice(SPELLINGS), 2)) for seed in range(200, 300)]
+assert 10 < sum(refused) < 90
