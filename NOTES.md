@@ -14,7 +14,7 @@
 3. Paired commands move together: both get the same preference, changed in the same way, or neither
    gets a shortcut.
 4. A menu label names exactly the keys that trigger its command on my system and layout, and no two
-   key combinations there have the same label.
+   key combinations there have the same label, however its accents are written.
 5. Every shortcut can be pressed on my keyboard, without a dead key or AltGr.
 6. No command loses a preferred shortcut that was free, unless `--keep` keeps its old one, and I'm
    told of any that's left without one.
@@ -60,16 +60,19 @@
 - Ctrl+Alt on Windows, and Option on a Mac, act as AltGr. They aren't used on a key that has an
   `altgr` character, with or without Shift.
 - A key that types a space or an invisible character, such as a joiner, isn't used.
-- Two keys are twins if their names in a label would be the same, apart from case. Neither is used.
+- Two keys are twins if their names in a label would be the same, apart from case, or canonically
+  equivalent. Neither is used.
 - A dead key is no twin. Ctrl+^ means the key that types ^ at once, though the picture shows ^ on both.
 - A Mac calls Backspace ⌫, Delete ⌦ and Enter ↩, in its menu, report and picture. There a key that
   types one of those signs alone counts as a twin and isn't used, but the real key still is.
 - On a Mac, Insert is a missing key, with any modifiers, and isn't in the picture. A description may
   still name it anywhere. A preference that has it has no fallback there, but the command's others do.
-- Words are refused only if two key combinations would get the same label, apart from case and
-  invisible characters, on a system that has the layout. So two keys may swap names, and a word may
-  have a plus sign, as `Bild+` does. A word may also be what's on a dead key or a twin, which no label
-  names, and a modifier may share one with a key that isn't a modifier, since that always comes last.
+- Words are refused only if two key combinations would get the same label, apart from case, invisible
+  characters and how accents are written, on a system that has the layout. So two keys may swap names,
+  and a word may have a plus sign, as `Bild+` does. A word may also be what's on a dead key or a twin,
+  which no label names, and a modifier may share one with a key that isn't a modifier, since that
+  always comes last.
+- The small letter of İ is i, so a dot above an i doesn't make another label.
 - Any space, even a no-break one, makes a word into several, and invisible characters alone are no word.
 - A character in Unicode's category M, or the Thai or Lao sign AM, comes after a dotted circle (◌) in
   labels, in the report's reasons and at every level of a key in the picture. Descriptions write it

@@ -139,6 +139,10 @@ their words. Descriptions and keymap.json always use the English names. Words ch
 with `--keep` the old labels use today's. It's a mistake if they'd give two key combinations the same
 label, as `call Ctrl Shift` or `call Delete E` would.
 
+Labels that Unicode calls canonically equivalent are the same, such as é and e with U+0301, or `;` and
+U+037E. Letters that only look alike, such as Latin E and Cyrillic Е, differ. A word that's accepted is
+printed as written.
+
 ## How a clash is settled
 Every command has its turn at one step before any goes on to the next. Within a step, the command
 that's described first goes first.
@@ -186,7 +190,9 @@ same name in a label.
 **A label names the keys that trigger its command**
 - Proved: a command has a label exactly when it has a shortcut, and no other combination on that
   keyboard has the same label. A layout's words are checked for this on every run, and the check is
-  proved to miss no identical labels.
+  proved to miss no labels that are identical or canonically equivalent.
+- Only tested: that no two labels are canonically equivalent on a layout without words, since keys
+  that type equivalent characters are twins.
 - Proved: a key that types a character is named by it or by its capital, perhaps on a dotted circle,
   and no two such names differ only by case.
 - Proved: a Mac calls Backspace, Delete and Enter ⌫, ⌦ and ↩. Elsewhere they have the layout's words,

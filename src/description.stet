@@ -34,7 +34,9 @@ fn is_on(layout: Layout, system: System) -> Bool {
 
 pub fn parse(sources: [Source]) -> Description {
   claim if succeeds {
-    every keyboard in result.keyboards() { labels.has_distinct_labels(keyboard) and labels.has_distinct_words(keyboard) }
+    every keyboard in result.keyboards() {
+      labels.has_distinct_labels(keyboard) and labels.has_distinct_words(keyboard)
+    }
   }
 
   blocks = sources.flat_map(source => outline.blocks(source))

@@ -69,7 +69,11 @@ pub fn find_lookalikes(keyboard: Keyboard) -> (Chord, Chord)? {
   for at, chord in chords {
     invariant every reading, earlier in seen { as_read(keyboard, earlier) == reading }
     invariant every done in chords[..at] {
-      if as_read(keyboard, done) is some(reading) { seen.get(reading) == done }
+      if label(keyboard, done) is some(text) {
+        unicode.nfd(text) returns _
+          and folded(unicode.nfd(text)) returns _
+          and seen.get(folded(unicode.nfd(text))) == done
+      }
     }
 
     reading = as_read(keyboard, chord) else continue
@@ -80,10 +84,30 @@ pub fn find_lookalikes(keyboard: Keyboard) -> (Chord, Chord)? {
   none
 }
 
-// Returns what a reader makes of a chord's label, who minds neither case nor what can't be seen.
+// Returns what a reader makes of a chord's label, who minds neither case, nor what can't be seen,
+// nor how an accent is written.
 pub fn as_read(keyboard: Keyboard, chord: Chord) -> List<Char>? {
-  text = try label(keyboard, chord)
-  text.char_list().filter(layouts.can_be_seen).map(unicode.lower_char)
+  folded(unicode.nfd(try label(keyboard, chord)))
+}
+
+fn folded(decomposed: Str) -> List<Char> {
+  var visible = ""
+  for character in decomposed.chars {
+    if layouts.can_be_seen(character) { visible.push_char(character) }
+  }
+
+  // Accents that an invisible character kept apart have to be put in order again.
+  if visible.size < decomposed.size { visible = unicode.nfd(visible) }
+  var letters = List<Char>(), is_on_i = false
+  for character in visible.chars {
+    small = unicode.lower_char(character)
+    is_on_i = small == 'i' or (is_on_i and layouts.is_mark(small))
+
+    // The small letter of İ is a plain i, however its dot is written.
+    if not (is_on_i and small == '\u{307}') { letters.push(small) }
+  }
+
+  letters
 }
 
 // A label leaves no doubt about which keys to press.

@@ -129,3 +129,23 @@ test "a word is taken for any key whose character it spells, and for no other" {
     }
   }
 }
+
+test "keys that would be read alike are twins, so only a word can make two labels alike" {
+  set_time_limit(120s)
+  var first_read_as = Map<List<Char>, Char>()
+  for code in 0..0x30000 {
+    character = Char.of(u32(code)) else continue
+    if not layouts.can_be_seen(character) { continue }
+    reading = folded(unicode.nfd(layouts.shown(character)))
+    first = first_read_as.get_or_insert(reading, character)
+    if first != character { expect label(typing(first, character), chord("A")) is none }
+  }
+}
+
+test "a Turkish dotted I is read as i, however it's written, but a dotless one isn't" {
+  for word in ["i", "I", "\u{130}", "I\u{307}", "i\u{307}"] {
+    expect folded(unicode.nfd(word + "\u{323}z\u{307}")) == "i\u{323}z\u{307}".char_list()
+  }
+
+  expect folded("\u{131}") != folded("i")
+}

@@ -69,11 +69,36 @@ pub fn Keycap.name(self) -> Char? {
   if @is_cased() { @shifted.character() } else { character }
 }
 
-// Whether a reader would take one key's name for the other's, as with z and Z.
+// Whether a reader would take one key's name for the other's, as with z and Z, or ; and U+037E.
 fn Keycap.is_twin_of(self, other: Keycap) -> Bool {
   @name() is some(mine)
     and other.name() is some(theirs)
-    and unicode.lower_char(mine) == unicode.lower_char(theirs)
+    and usual_form(unicode.lower_char(mine)) == usual_form(unicode.lower_char(theirs))
+}
+
+// Keys' names are compared so often that normalizing them each time would triple a run's time.
+const usual_forms = find_usual_forms()
+
+fn usual_form(character: Char) -> Char { usual_forms.get(character) else character }
+
+// Returns each character that Unicode calls equivalent to another, with the one that it prefers.
+fn find_usual_forms() -> Map<Char, Char> {
+  candidates = unicode.property_ranges("Changes_When_NFKC_Casefolded") else panic("it's a property")
+  var found = Map<Char, Char>()
+  for range in candidates.chunks(2) {
+    for code in range[0]..=range[1] {
+      character = Char.of(u32(code)) else continue
+      if unicode.nfc("{character}").char_list() is [usual] and usual != character {
+        found[character] = usual
+      }
+    }
+  }
+
+  found
+}
+
+pub fn is_mark(character: Char) -> Bool {
+  unicode.category(character) is :nonspacing_mark | :spacing_mark | :enclosing_mark
 }
 
 // Some layouts have a key for a joiner or a no-break space.
@@ -86,9 +111,8 @@ pub fn can_be_seen(character: Char) -> Bool {
 pub fn shown(character: Char) -> Text {
   claim result == "{character}" or result == "◌{character}"
 
-  is_mark = unicode.category(character) is :nonspacing_mark | :spacing_mark | :enclosing_mark
   is_am = character is '\u{0e33}' | '\u{0eb3}'  // This Thai and Lao letter begins with a mark.
-  if is_mark or is_am { "◌{character}" } else { "{character}" }
+  if is_mark(character) or is_am { "◌{character}" } else { "{character}" }
 }
 
 pub data Layout {
@@ -243,7 +267,7 @@ pub fn Layout.key_name(self, family: Family, key: Key) -> Text? {
           other != typing
             and @keycap(other).name() is some(theirs)
             and @keycap(typing).name() is some(mine)
-            and unicode.lower_char(theirs) == unicode.lower_char(mine)
+            and usual_form(unicode.lower_char(theirs)) == usual_form(unicode.lower_char(mine))
         })
   }
 
