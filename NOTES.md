@@ -29,6 +29,7 @@
 11. A layout's words change no shortcut: keymap.json is the same with them or without.
 12. A layout's words appear on that layout alone, and are the same in its menu, report and picture.
 13. A run never writes one keyboard's files into another's folder.
+14. The picture shows every label whole, with its keys in order.
 
 ## Other rules that a user would notice
 - Any two modes can be on together, unless an `exclusive` line names both. A forgotten line then
@@ -104,3 +105,5 @@
   keymaps, since the folder may hold other things.
 - The picture shortens long titles and lists of modes, and a key shows at most four lines. Its list
   has every shortcut. A layout's word is never shortened, but is printed smaller if it doesn't fit.
+- In the picture, a word or a title reads in the direction of its first letter, and direction marks
+  keep it in its place. The heading and the lines on a key go from left to right, as labels do.

@@ -32,8 +32,8 @@ const inks: [Str; 8] = [
 data Entry { title: Text, chord: Chord, label: Text, scope: Scope, ink: Text }
 
 pub fn svg(keymap: Keymap) -> Text {
-  keyboard = keymap.keyboard
-  shown = entries(keymap)
+  keyboard = with_isolated_words(keymap.keyboard)
+  shown = entries(keymap, keyboard)
   drawn_keys = geometry.spots(keyboard.layout.board, keyboard.system.family)
     .map(spot => draw_key(keyboard, spot, shown))
   columns = in_columns(list_lines(shown))
@@ -47,12 +47,13 @@ pub fn svg(keymap: Keymap) -> Text {
 
   page_height = list_top + (columns.map(column => column.size).max() else 0) * list_line_height + 10
   title = "{keyboard.layout.title} on {keyboard.system.title}"
+  heading = "{isolated(keyboard.layout.title)} on {isolated(keyboard.system.title)}"
   marks_legend = legend(keyboard)
   page: Html = """
     <svg xmlns="http://www.w3.org/2000/svg" viewBox="0 0 {page_width} {page_height}" font-family="sans-serif">
     <title>{title}</title>
     <rect width="{page_width}" height="{page_height}" fill="#fff"/>
-    <text x="{margin + 4}" y="56" font-size="28" font-weight="bold" fill="#1c2430">{title}</text>
+    <text x="{margin + 4}" y="56" font-size="28" font-weight="bold" fill="#1c2430">{heading}</text>
     <text x="{page_width - margin - 4}" y="56" font-size="{size_to_fit(marks_legend, 14, legend_room)}" text-anchor="end" fill="#56606e">{marks_legend}</text>
     {drawn_keys}{list}</svg>
 
@@ -60,18 +61,43 @@ pub fn svg(keymap: Keymap) -> Text {
   page.xml()
 }
 
-fn entries(keymap: Keymap) -> List<Entry> {
+// Has a text read in the direction of its first letter, and stay where it's put. Otherwise
+// right-to-left words change places with each other, and with the signs between them.
+//
+// It's an embedding between two left-to-right marks. U+2068 and U+2069 should do the same, but
+// librsvg's FriBidi 1.0.8 lets one such word move the signs in the next.
+fn isolated(text: Str) -> Text {
+  if not text.chars.any(is_right_to_left) { return text }
+  is_leftward =
+    text.char_list().first_where(unicode.is_letter) is some(first) and is_right_to_left(first)
+  embedding = if is_leftward { '\u{202b}' } else { '\u{202a}' }
+  "\u{200e}{embedding}{text}\u{202c}\u{200e}"
+}
+
+// Unicode keeps these blocks for the scripts that are written from right to left.
+fn is_right_to_left(character: Char) -> Bool {
+  character is '\u{590}'..='\u{8ff}' | '\u{fb1d}'..='\u{fdff}' | '\u{fe70}'..='\u{fefe}'
+    or character is '\u{10800}'..='\u{10fff}' | '\u{1e800}'..='\u{1efff}'
+}
+
+fn with_isolated_words(take keyboard: Keyboard) -> Keyboard {
+  for _, edit word in keyboard.layout.words { word = isolated(word) }
+  keyboard
+}
+
+// `keyboard` is the keymap's, with its words isolated.
+fn entries(keymap: Keymap, keyboard: Keyboard) -> List<Entry> {
   var scopes: List<Scope> = [:everywhere], found = List<Entry>()
-  for at, placement in keymap.placements {
+  for placement in keymap.placements {
     scope = placement.group.scope
     for index, chord in placement.chords {
       scopes.push_unique(scope)
       color = scopes.find(scope) else panic("the scope was just added")
-      label = keymap.label(at, index) else panic("a command that has a chord has a label")
+      name = keymap.keyboard.key_name(chord.key) else panic("a key that's given out has a name")
       found.push(Entry {
         title: placement.group.commands[index].title,
         chord,
-        label,
+        label: labels.prefix(keyboard, chord.modifiers) + isolated(name),
         scope,
         ink: inks[color % inks.size],
       })
@@ -122,10 +148,9 @@ fn draw_key(keyboard: Keyboard, spot: Spot, shown: [Entry]) -> Html {
   y = keyboard_top + spot.y * row_height + 2
   width = spot.wide * quarter_width - 4
   var lines = List<Html>()
-  for at, (text, ink) in key_lines(family, here) {
-    cut = unicode.truncate(text, width / 6 + 1)
+  for at, (text, ink) in key_lines(family, here, width / 6 + 1) {
     lines.push("""
-      <text x="{x + 5}" y="{y + 38 + 13 * at}" font-size="10" fill="{ink}">{cut}</text>
+      <text x="{x + 5}" y="{y + 38 + 13 * at}" font-size="10" fill="{ink}">{text}</text>
       """)
   }
 
@@ -164,13 +189,20 @@ fn printed_on(keycap: Keycap) -> (Text, Text) {
   main = keycap.name() else keycap.plain.character()
   (
     if main is some(character) { layouts.shown(character) } else { "" },
-    others.filter_map(other => other.character()).map(layouts.shown).join(" "),
+    others
+      .filter_map(other => other.character())
+      .map(character => isolated(layouts.shown(character)))
+      .join(" "),
   )
 }
 
 // Returns each line's text and color. What doesn't fit on the key is still in the list.
-fn key_lines(family: Family, here: [Entry]) -> List<(Text, Text)> {
-  var lines = here.map(entry => (marks(family, entry.chord.modifiers) + entry.title, entry.ink))
+fn key_lines(family: Family, here: [Entry], room: Int) -> List<(Text, Text)> {
+  var lines = here.map(entry => {
+    held = marks(family, entry.chord.modifiers)
+    (held + isolated(unicode.truncate(entry.title, room - held.char_count())), entry.ink)
+  })
+
   if lines.size > lines_per_key {
     lines.truncate(lines_per_key - 1)
     lines.push(("and {here.size - lines.size} more", inks[0]))
@@ -219,7 +251,7 @@ fn draw_list_line(line: ListLine, x: Int, y: Int) -> Html {
 
       """
     :item(entry) => """
-      <text x="{x + 10}" y="{y}" font-size="13" fill="{entry.ink}">{unicode.truncate(entry.title, 42 - min(unicode.display_width(entry.label), label_room))}</text>
+      <text x="{x + 10}" y="{y}" font-size="13" fill="{entry.ink}">{isolated(unicode.truncate(entry.title, 42 - min(unicode.display_width(entry.label), label_room)))}</text>
       <text x="{x + 320}" y="{y}" font-size="{size_to_fit(entry.label, 13, label_room)}" text-anchor="end" fill="{entry.ink}">{entry.label}</text>
       <rect x="{x + 10}" y="{y + 5}" width="310" height="1" fill="#d9dde3"/>
 

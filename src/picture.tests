@@ -76,6 +76,13 @@ test "a layout's words are on the keys, in the legend and in the list" {
   expect on_mac == drawn(:mac, commands).replace("Space", "Espace")
 }
 
+test "a right-to-left word or title is isolated from what's beside it" {
+  picture = drawn(:windows, [("עזרה", "Ctrl+Shift+F1")], calling(french(), ["Ctrl אב", "Shift גד"]))
+  marked = picture.replace("\u{200e}\u{202b}", "[").replace("\u{202c}\u{200e}", "]")
+  expect marked.contains(">⌃ [אב] · ⌥ Alt · ⇧ [גד] · ❖ Win<")
+  expect marked.contains(">[אב]+[גד]+F1<") and key_named(marked, "F1").contains(">⌃⇧[עזרה]<")
+}
+
 test "a long title is shortened, but never its marks or its label" {
   picture = drawn(:linux, [("W".repeat(60), "Ctrl+Alt+Shift+Meta+Backspace")])
   expect key_named(picture, "Backspace").contains(">⌃⌥⇧❖WWW")
