@@ -1,5 +1,5 @@
 #!/usr/bin/env python3
-"""Checks how the pictures' text is drawn."""
+"""Checks the order in which the pictures' text is drawn."""
 import os, random, subprocess
 from pathlib import Path
 from xml.etree import ElementTree
@@ -95,6 +95,7 @@ def check_order(seed):
         assert side_by_side(*parts) in drawn, parts
 
 
-check_hebrew()
-for seed in range(100):
-    check_order(seed)
+if __name__ == "__main__":
+    check_hebrew()
+    for seed in range(100):
+        check_order(seed)
