@@ -1,12 +1,18 @@
 #!/usr/bin/env python3
 """Checks that no text in a picture leaves its key, its column or the page, or overlaps other text, in DejaVu Sans."""
+import random
 from itertools import combinations
 from pathlib import Path
+from unicodedata import category
 
-from drawing import Box, box_of
+from drawing import UNSEEN, Box, box_of, measure
+from model import MODIFIERS, NAMED_KEYS, Keyboard, System, board_rows, read_layouts
 from pictures import run
 
 EXAMPLE = {path.stem: path.read_text("utf-8") for path in (Path(__file__).parent.parent / "example").glob("*.keys")}
+# Wide and narrow letters, pairs that are kerned apart, letters that join or take accents, and some that the font lacks.
+ALPHABETS = ["abcdefghijklmnopqrstuvwxyz", "WMm@%", "il.'", "AA-JoT", "ЖШЩЮыждф", "ǄǱ‱⟶ᙱ", "אבגשם\u05b8\u05bc", "سصضطكلامهي\u064e", "ກຂຄງ\u0eb3\u0eb4",
+             "ẨỄặdo\u0301\u030c\u031b\u0323", "A\u0301\u0302\u0308", "o\u0489\u20dd", "改行キー한😀𝓦", "กขค\u0e34कि"]
 
 
 def check_within(room, texts):
@@ -38,7 +44,7 @@ def check_fit(picture):
 
 
 def texts_of(picture):
-    return [text.text for text in picture.findall(".//{*}text")]
+    return {text.text.translate(UNSEEN) for text in picture.findall(".//{*}text") if text.text}
 
 
 def check_example_with(name, keyboard, whole, *edits):
@@ -46,11 +52,68 @@ def check_example_with(name, keyboard, whole, *edits):
     for before, after in edits:
         description = description.replace(before, after)
     _, pictures = run(description, name)
-    assert set(whole) <= set(texts_of(pictures[keyboard]))
+    assert set(whole) <= texts_of(pictures[keyboard])
     for picture in pictures.values():
         check_fit(picture)
 
 
+def check_example():
+    """It needs nothing shortened or printed smaller."""
+    _, pictures = run("".join(EXAMPLE.values()), "example")
+    for picture in pictures.values():
+        check_fit(picture)
+        assert all(text.endswith(("Open…", "Save As…", "Export…", "Curves…")) for text in texts_of(picture) if "…" in text)
+        assert [text.get("font-size") for text in picture.findall("{*}text")[:2]] == ["28", "14"]
+        assert all(text.get("font-size") == ("14" if text.get("font-weight") else "13") for text in picture.findall("{*}text")[2:])
+        for _, name, others, *lines in picture.findall("{*}g"):
+            assert name.get("font-size") in ("13", "17") and others.get("font-size") == "13"
+            assert all(line.get("font-size") == "10" for line in lines)
+
+
+def check_random(seed):
+    """Every text that a description can put in the picture has a random length and alphabet."""
+    print("seed", seed)
+    rng = random.Random(seed)
+
+    def word():
+        return "".join(rng.choices(rng.choice(ALPHABETS), k=1 + int(rng.expovariate(1 / rng.choice([3, 10, 60])))))
+
+    family, board = rng.choice(["windows", "mac", "linux"]), rng.choice(["ansi", "iso", "abnt", "jis"])
+    system_title, layout_title = word(), f"{word()} {word()}"
+    modes = [letter * rng.randint(1, 50) for letter in "mwi0"]
+    lines = [f"modes {' '.join(modes)}", f"exclusive {' '.join(modes)}", f"system s {family} {system_title}", f"layout l {board} {layout_title}"]
+    lines += [f"  {level} " + " ".join(word()[0] for _ in row) for row in board_rows(board) for level in ("keys", "shift", "altgr")]
+    lines += [f"  call {key} {word()}{number:02}" for number, key in enumerate([*MODIFIERS, *NAMED_KEYS]) if rng.random() < 0.7]
+    keyboard = Keyboard(System(family, [], []), read_layouts("\n".join(lines))["l"])
+    whole = {f"{layout_title} on {system_title}", *keyboard.fixed_names.values()}
+    codes = rng.sample(sorted(keyboard.fixed_names), 12) + rng.sample(sum(board_rows(board), []), 4)
+    chords = {(frozenset(rng.sample(MODIFIERS, rng.randint(0, 4))), rng.choice(codes)): None for _ in range(60)}
+    for number, (held, code) in enumerate(filter(keyboard.is_usable, chords)):
+        lines += [f"command c{number} {word()} {word()}", "  position " + "+".join([*held, code])]
+        lines += [f"  in {mode}" for mode in rng.sample(modes, rng.randint(0, 2))]
+        whole.add(keyboard.label((held, code)))
+
+    _, pictures = run("\n".join(lines), f"random-{seed}")
+    assert whole <= texts_of(pictures["s/l"]), whole - texts_of(pictures["s/l"])
+    check_fit(pictures["s/l"])
+
+
+def check_every_character():
+    """Each character of the font fills a word, in bold on its key and in regular in the list."""
+    characters = [character for character in map(chr, range(0x20000))
+                  if category(character)[0] not in "CZ" and measure(character).is_in_font]
+    lines = ["system s linux S"] + [f"command {key.lower()} {'Title ' * 9}\n  position {key}" for key in NAMED_KEYS]
+    for start in range(0, len(characters), len(NAMED_KEYS)):
+        lines += [f"layout l{start} ansi L"] + ["  keys" + " --" * len(row) for row in board_rows("ansi")]
+        lines += [f"  call {key} {number:02}{character * 100}" for number, (key, character) in enumerate(zip(NAMED_KEYS, characters[start:]))]
+    for picture in run("\n".join(lines), "every")[1].values():
+        check_fit(picture)
+
+
+check_example()
+for seed in range(150):
+    check_random(seed)
+check_every_character()
 check_example_with("words", "windows/ru", ["Предыдущая", "СЛЕДУЮЩАЯ"],
                    ("ansi Russian", "ansi Russian\n  call PageUp Предыдущая\n  call PageDown СЛЕДУЮЩАЯ"))
 check_example_with("title", "windows/de", ["Strg+Umschalt+Rücktaste"],
