@@ -104,6 +104,10 @@
 - Folders of systems and layouts that are no longer described stay in the output, with their old
   keymaps, since the folder may hold other things.
 - The picture shortens long titles and lists of modes, and a key shows at most four lines. Its list
-  has every shortcut. A layout's word is never shortened, but is printed smaller if it doesn't fit.
+  has every shortcut. A long label leaves its title about ten letters, and a long legend leaves the
+  heading half of their line.
+- Text with more than two accents on a letter is printed smaller. On a key, so is a line that has two,
+  or one that Unicode can't join to its letter. Text with an enclosing mark, or with a vowel sign that
+  has no letter, gets a space at each end.
 - In the picture, a word or a title reads in the direction of its first letter, and direction marks
   keep it in its place. The heading and the lines on a key go from left to right, as labels do.

@@ -26,6 +26,12 @@ mistake in the input (nothing is written), and with 3 if it couldn't write.
 Inside the `--out` folder, a link in place of a described system's or keyboard's folder is a mistake,
 wherever it leads. The `--out` folder itself may be a link.
 
+The picture is laid out for DejaVu Sans, where no text leaves its key, its column or the page, or
+overlaps other text. Words, labels and the heading stay whole, and are printed smaller if need be.
+Commands' titles and lists of modes may be shortened. The picture only asks for a sans-serif font, and
+other fonts may differ, as may characters that DejaVu Sans lacks. In any script, the legend and each
+label go from left to right, and each word reads in its own direction.
+
 ## From one release to the next
 Save each release's output, and name it with `--keep` when you make the next. Commands then keep the
 shortcuts that people have learned, even if their preferences have changed, and new ones fit around

@@ -1,6 +1,7 @@
 // A printable SVG sheet: the keyboard with its commands on the keys, and then a list of them all.
 import markup
 import unicode
+import ./font
 import ./geometry { Spot }
 import ./keyboards { Keyboard }
 import ./keymaps { Keymap }
@@ -20,9 +21,9 @@ const list_columns = 4
 const list_line_height = 21
 const lines_per_key = 4
 
-// These are in characters at full size. The longest label without a layout's words just fits.
-const legend_room = 80
-const label_room = 30
+const list_width = 310
+const gap = 10               // It parts two texts on one line.
+const least_title_room = 90  // A long label leaves this much of its line to the title.
 
 // Each scope has a color. They're all dark enough to print in gray.
 const inks: [Str; 8] = [
@@ -47,37 +48,54 @@ pub fn svg(keymap: Keymap) -> Text {
 
   page_height = list_top + (columns.map(column => column.size).max() else 0) * list_line_height + 10
   title = "{keyboard.layout.title} on {keyboard.system.title}"
-  heading = "{isolated(keyboard.layout.title)} on {isolated(keyboard.system.title)}"
-  marks_legend = legend(keyboard)
   page: Html = """
     <svg xmlns="http://www.w3.org/2000/svg" viewBox="0 0 {page_width} {page_height}" font-family="sans-serif">
     <title>{title}</title>
     <rect width="{page_width}" height="{page_height}" fill="#fff"/>
-    <text x="{margin + 4}" y="56" font-size="28" font-weight="bold" fill="#1c2430">{heading}</text>
-    <text x="{page_width - margin - 4}" y="56" font-size="{size_to_fit(marks_legend, 14, legend_room)}" text-anchor="end" fill="#56606e">{marks_legend}</text>
+    {draw_heading(keyboard)}
     {drawn_keys}{list}</svg>
 
     """
   page.xml()
 }
 
+// The legend may have half of the line, or more if the heading leaves it.
+fn draw_heading(keyboard: Keyboard) -> Html {
+  heading = "{isolated(keyboard.layout.title)} on {isolated(keyboard.system.title)}"
+  marks_legend = legend(keyboard)
+  room = page_width - 2 * (margin + 4) - 3 * gap
+  legend_room = max(room / 2, room - font.room_for(heading, :bold, 28))
+  heading_room = room - min(legend_room, font.room_for(marks_legend, :regular, 14))
+  """
+    <text x="{margin + 4}" y="56" font-size="{font.size_to_fit(heading, :bold, 28, heading_room)}" font-weight="bold" fill="#1c2430">{heading}</text>
+    <text x="{page_width - margin - 4}" y="56" font-size="{font.size_to_fit(marks_legend, :regular, 14, legend_room)}" text-anchor="end" fill="#56606e">{marks_legend}</text>
+    """
+}
+
 // Has a text read in the direction of its first letter, and stay where it's put. Otherwise
-// right-to-left words change places with each other, and with the signs between them.
+// right-to-left words change places with each other, and with the signs between them. It's also
+// padded, if its ink would reach its neighbors.
 //
 // It's an embedding between two left-to-right marks. U+2068 and U+2069 should do the same, but
 // librsvg's FriBidi 1.0.8 lets one such word move the signs in the next.
 fn isolated(text: Str) -> Text {
-  if not text.chars.any(is_right_to_left) { return text }
+  if not text.chars.any(is_right_to_left) { return font.padded(text) }
   is_leftward =
     text.char_list().first_where(unicode.is_letter) is some(first) and is_right_to_left(first)
   embedding = if is_leftward { '\u{202b}' } else { '\u{202a}' }
-  "\u{200e}{embedding}{text}\u{202c}\u{200e}"
+  "\u{200e}{embedding}{font.padded(text)}\u{202c}\u{200e}"
 }
 
 // Unicode keeps these blocks for the scripts that are written from right to left.
 fn is_right_to_left(character: Char) -> Bool {
   character is '\u{590}'..='\u{8ff}' | '\u{fb1d}'..='\u{fdff}' | '\u{fe70}'..='\u{fefe}'
     or character is '\u{10800}'..='\u{10fff}' | '\u{1e800}'..='\u{1efff}'
+}
+
+// A Hebrew or Arabic vowel may be drawn to the right of what it should sit on, as on a dotted
+// circle after a Latin letter. So a text that has one ends this much sooner.
+fn overhang(text: Str) -> Int {
+  if text.chars.any(each => is_right_to_left(each) and layouts.is_mark(each)) { 10 } else { 0 }
 }
 
 fn with_isolated_words(take keyboard: Keyboard) -> Keyboard {
@@ -148,9 +166,11 @@ fn draw_key(keyboard: Keyboard, spot: Spot, shown: [Entry]) -> Html {
   y = keyboard_top + spot.y * row_height + 2
   width = spot.wide * quarter_width - 4
   var lines = List<Html>()
-  for at, (text, ink) in key_lines(family, here, width / 6 + 1) {
+  line_room = width - 7
+  for at, (text, ink) in key_lines(family, here, line_room) {
+    line_size = font.size_to_fit(text, :regular, if font.is_tall(text) { 9 } else { 10 }, line_room)
     lines.push("""
-      <text x="{x + 5}" y="{y + 38 + 13 * at}" font-size="10" fill="{ink}">{text}</text>
+      <text x="{x + 5}" y="{y + 38 + 13 * at}" font-size="{line_size}" fill="{ink}">{text}</text>
       """)
   }
 
@@ -162,20 +182,19 @@ fn draw_key(keyboard: Keyboard, spot: Spot, shown: [Entry]) -> Html {
     "#eef0f3"
   }
 
-  size = if spot.face is :key(:typing(_)) { 17 } else { size_to_fit(name, 13, width / 9) }
+  // A key that types has one character for a name, and the others share its line.
+  name_room = width - 12
+  size =
+    font.size_to_fit(name, :bold, if spot.face is :key(:typing(_)) { 17 } else { 13 }, name_room)
+  others_room = name_room
+    - if others.is_empty() { 0 } else { font.room_for(name, :bold, 17) + gap + overhang(others) }
   """
     <g><rect x="{x}" y="{y}" width="{width}" height="{spot.tall * row_height - 4}" rx="7" fill="{fill}" stroke="#8b94a1"/>
     <text x="{x + 6}" y="{y + 20}" font-size="{size}" font-weight="bold" fill="#1c2430">{name}</text>
-    <text x="{x + width - 6}" y="{y + 19}" font-size="13" text-anchor="end" fill="#6b7482">{others}</text>
+    <text x="{x + width - 6 - overhang(others)}" y="{y + 19}" font-size="{font.size_to_fit(others, :regular, 13, others_room)}" text-anchor="end" fill="#6b7482">{others}</text>
     {lines}</g>
 
     """
-}
-
-// A layout's words are never shortened, so text that's too long for its room gets a smaller font.
-fn size_to_fit(text: Str, full_size: Int, room: Int) -> Int {
-  needed = unicode.display_width(text)
-  if needed <= room { full_size } else { max(full_size * room / needed, 1) }
 }
 
 // Returns a key's main legend, and those that it has with Shift and AltGr.
@@ -200,7 +219,8 @@ fn printed_on(keycap: Keycap) -> (Text, Text) {
 fn key_lines(family: Family, here: [Entry], room: Int) -> List<(Text, Text)> {
   var lines = here.map(entry => {
     held = marks(family, entry.chord.modifiers)
-    (held + isolated(unicode.truncate(entry.title, room - held.char_count())), entry.ink)
+    title = font.shortened(entry.title, :regular, 10, room - font.room_for(held, :regular, 10))
+    (held + isolated(title), entry.ink)
   })
 
   if lines.size > lines_per_key {
@@ -247,14 +267,23 @@ fn scope_title(scope: Scope) -> Text {
 fn draw_list_line(line: ListLine, x: Int, y: Int) -> Html {
   match line {
     :heading(entry) => """
-      <text x="{x}" y="{y}" font-size="14" font-weight="bold" fill="{entry.ink}">{unicode.truncate(scope_title(entry.scope), 40)}</text>
+      <text x="{x}" y="{y}" font-size="14" font-weight="bold" fill="{entry.ink}">{font.shortened(scope_title(entry.scope), :bold, 14, 10 + list_width)}</text>
 
       """
-    :item(entry) => """
-      <text x="{x + 10}" y="{y}" font-size="13" fill="{entry.ink}">{isolated(unicode.truncate(entry.title, 42 - min(unicode.display_width(entry.label), label_room)))}</text>
-      <text x="{x + 320}" y="{y}" font-size="{size_to_fit(entry.label, 13, label_room)}" text-anchor="end" fill="{entry.ink}">{entry.label}</text>
-      <rect x="{x + 10}" y="{y + 5}" width="310" height="1" fill="#d9dde3"/>
-
-      """
+    :item(entry) => draw_list_item(entry, x + 10, y)
   }
+}
+
+fn draw_list_item(entry: Entry, x: Int, y: Int) -> Html {
+  label_end = list_width - overhang(entry.label)
+  room = label_end - gap
+  label_room = room - min(font.room_for(entry.title, :regular, 13), least_title_room)
+  title_room = room - min(font.room_for(entry.label, :regular, 13), label_room)
+  title = isolated(font.shortened(entry.title, :regular, 13, title_room))
+  """
+    <text x="{x}" y="{y}" font-size="{font.size_to_fit(title, :regular, 13, title_room)}" fill="{entry.ink}">{title}</text>
+    <text x="{x + label_end}" y="{y}" font-size="{font.size_to_fit(entry.label, :regular, 13, label_room)}" text-anchor="end" fill="{entry.ink}">{entry.label}</text>
+    <rect x="{x}" y="{y + 5}" width="{list_width}" height="1" fill="#d9dde3"/>
+
+    """
 }

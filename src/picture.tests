@@ -90,9 +90,9 @@ test "a long title is shortened, but never its marks or its label" {
 }
 
 // Returns the font size of the first element that has just this text.
-fn size_of(picture: Str, text: Str) -> Int? {
+fn size_of(picture: Str, text: Str) -> F64? {
   element = try picture.split_text("<text").first_where(each => each.contains(">{text}</text>"))
-  (try element.cut_text(`font-size="`).1).cut('"').0.to_int()
+  (try element.cut_text(`font-size="`).1).cut('"').0.to_float()
 }
 
 test "a long word is printed whole but smaller, and leaves room for the title" {
@@ -104,13 +104,13 @@ test "a long word is printed whole but smaller, and leaves room for the title" {
   ]
   commands = [("Merge Visible Layers", "Ctrl+Alt+PageDown"), ("Top", "Home"), ("Far", "Meta+F1")]
   picture = drawn(:linux, commands, calling(french(), words))
-  expect size_of(picture, "Anfang") == 13 and size_of(picture, "Bild-nach-unten") == 8
-  expect size_of(picture, "Steuerungstaste+Alt+Bild-nach-unten") == 11
-  expect size_of(picture, "⌃ Steuerungstaste · ⌥ Alt · ⇧ Shift · ❖ {"W".repeat(999)}") == 1
-  expect picture.contains(">Merge Visib…<") and picture.contains(">Far<")
+  expect size_of(picture, "Anfang") == 13.0 and size_of(picture, "Bild-nach-unten") == 8.8
+  expect size_of(picture, "Steuerungstaste+Alt+Bild-nach-unten") == 10.7
+  expect size_of(picture, "⌃ Steuerungstaste · ⌥ Alt · ⇧ Shift · ❖ {"W".repeat(999)}") == 1.2
+  expect picture.contains(">Merge Visi…<") and picture.contains(">Far<")
 
   longest = "Ctrl+Alt+Shift+Super+Backspace"
-  expect size_of(drawn(:linux, [("Clear", longest.replace("Super", "Meta"))]), longest) == 13
+  expect size_of(drawn(:linux, [("Clear", longest.replace("Super", "Meta"))]), longest) == 13.0
 }
 
 test "a crowded key says how many more it has, and the list has them all" {
@@ -127,4 +127,11 @@ test "titles and legends can't break the markup" {
 
 test "a keyboard with no commands has no list" {
   expect not drawn(each(Family.all), []).contains("Everywhere")
+}
+
+test "a title that can't be seen, or a key's widest characters, still leave room for the rest" {
+  var odd = calling(french(), ["Home {"W".repeat(99)}"])
+  odd.keycaps[:key_a] = Keycap { plain: :symbol('\u{1d160}'), shifted: :symbol('\u{5b8}') }
+  picture = drawn(:linux, [("\u{200d}", "Home")], odd)
+  expect picture.count(">{"W".repeat(99)}<") == 2 and picture.contains("◌\u{5b8}")
 }

@@ -24,8 +24,9 @@ OWN_WORDS = ["Strg", "Umschalt", "Échap", "Bild↑", "Bild+", "Ввод", "改�
 
 
 def title(name):
-    """It's short enough to fit on a key, and has to be escaped."""
-    return f"<{name[1:]}&"
+    """It's short enough to fit on a key after four marks, and has to be escaped."""
+    number, at = name[1:].split("-")
+    return f"<{int(number):x}{at}&"
 
 
 def draw_keys(rng):

@@ -44,7 +44,7 @@ def check_fit(picture):
 
 
 def texts_of(picture):
-    return {text.text.translate(UNSEEN) for text in picture.findall(".//{*}text") if text.text}
+    return {text.text.translate(UNSEEN).replace("\u2003", "") for text in picture.findall(".//{*}text") if text.text}
 
 
 def check_example_with(name, keyboard, whole, *edits):
