@@ -1044,6 +1044,45 @@ test "a Cyrillic letter that only looks like a Latin one is another label" with 
   })
 }
 
+test "modes that are exclusive in pairs only exclude their own partners" with scenarios {
+  with_tool(() => {
+    write_file(
+      "pairs",
+      """
+        modes brush eraser mask select
+        exclusive brush eraser
+        exclusive eraser mask
+        exclusive select brush
+        exclusive mask select
+        command soften Soften
+          in brush
+          letter H
+        command harden Harden
+          in eraser
+          letter H
+        command hide Hide
+          in mask
+          letter H
+        command hollow Hollow
+          in select
+          letter H
+        command heal Heal
+          in brush select
+          letter H
+        """,
+    )
+    expect run_command("pairs windows us") == CommandResult {
+      stdout: """
+        windows/us: 2 as preferred, 3 moved
+          hide    Shift+H  H is taken by soften
+          hollow  Shift+H  H is taken by harden
+          heal    Alt+H    H is taken by soften
+
+        """,
+    }
+  })
+}
+
 test "a renamed layout starts afresh, unless its keymap is carried over" with scenarios {
   with_tool(() => {
     expect run_command("paint fr us --out maps").exit_code == 0
