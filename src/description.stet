@@ -5,13 +5,12 @@ import ./keyboards { Keyboard }
 import ./keys { Chord }
 import ./labels
 import ./layouts { Board, Layout, Level }
-import ./modes { Exclusions }
 import ./outline { Block, Invalid, Line, Source }
 import ./shortcuts { Follow }
 import ./systems { Family, Reservation, System }
 
 pub data Description {
-  exclusions: Exclusions = Exclusions {},
+  exclusive_sets: List<Set<Text>> = [],  // There's one for each `exclusive` line.
   systems: List<System> = [],
   layouts: List<Layout> = [],
   groups: List<Group> = [],
@@ -54,7 +53,7 @@ pub fn parse(sources: [Source]) -> Description {
   for block in blocks {
     match block.heading.keyword {
       "modes" | "system" => {}
-      "exclusive" => described.exclusions.sets.push(parse_exclusive(one_line(block), names))
+      "exclusive" => described.exclusive_sets.push(parse_exclusive(one_line(block), names))
       "layout" => described.layouts.push(parse_layout(block, edit names))
       "command" => described.groups.push(parse_group(block, edit names))
       else => fail unexpected(block.heading, "modes, exclusive, system, layout or command")

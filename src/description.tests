@@ -45,7 +45,7 @@ fn complaint(text: Str) -> Text {
 
 test "commands are read, and may refer to names that come later" {
   described = read(commands)
-  expect described.exclusions.sets == [Set.of(["brush", "eraser"])]
+  expect described.exclusive_sets == [Set.of(["brush", "eraser"])]
   expect described.groups == [
     Group {
       commands: [
@@ -69,7 +69,7 @@ test "a command is active in the modes of all its in lines" {
 
 test "every modes and exclusive line counts, and each exclusive line is a set of its own" {
   described = read("modes a b\nexclusive a b\nmodes c\nexclusive b c")
-  expect described.exclusions.sets == [Set.of(["a", "b"]), Set.of(["b", "c"])]
+  expect described.exclusive_sets == [Set.of(["a", "b"]), Set.of(["b", "c"])]
 }
 
 test "a layout is on the systems of all its on lines, and a preference on all that it names" {

@@ -15,7 +15,7 @@ test "both files name every modifier that's held, and each command has its own k
     preferences: [Preference { shortcuts: [position("{held}PageUp"), position("{held}F2")] }],
   }
 
-  keymap = planner.plan(keyboard(:linux, us()), Exclusions {}, [pair]).keymap
+  keymap = planner.plan(keyboard(:linux, us()), Exclusions(), [pair]).keymap
   modifiers = held.split('+').filter(name => name != "").map(name => "{name}")
   expect json.decode<KeymapFile>(keymap_json(keymap)).bindings == [
     Binding { command: "up", key: "PageUp", modifiers, modes: ["brush", "eraser"] },

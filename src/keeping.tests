@@ -33,7 +33,7 @@ fn having(lines: [Str]) -> Request {
 }
 
 fn replan(all: [Group], request: Request) -> Plan {
-  exclusions = Exclusions { sets: [Set.of(["brush", "pen", "text"])] }
+  exclusions = Exclusions([Set.of(["brush", "pen", "text"])])
   planner.plan(samples.keyboard(:linux, us(), [letter("Ctrl+Q")]), exclusions, all, request)
 }
 
@@ -98,6 +98,6 @@ test "partners aren't kept where no fallback leads" {
 
 test "partners with no easy keys are kept on a fallback from their US positions" {
   board = samples.keyboard(:linux, french())
-  plan = planner.plan(board, Exclusions {}, [wanting("a b", ["[ ]"])], having(["a O", "b P"]))
+  plan = planner.plan(board, Exclusions(), [wanting("a b", ["[ ]"])], having(["a O", "b P"]))
   expect given(plan) == chord_list("O P")
 }

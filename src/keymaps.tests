@@ -7,15 +7,11 @@ fn group(ids: Str, take scope: Scope) -> Group {
 }
 
 fn empty_keymap() -> Keymap {
-  Keymap.new(
-    keyboard(:mac, us(), [letter("Meta+Q")]),
-    Exclusions { sets: [Set.of(["brush", "text"])] },
-    [
-      group("soften", :in_modes(["brush"])),
-      group("bold", :in_modes(["text"])),
-      group("smaller larger", :everywhere),
-    ],
-  )
+  Keymap.new(keyboard(:mac, us(), [letter("Meta+Q")]), Exclusions([Set.of(["brush", "text"])]), [
+    group("soften", :in_modes(["brush"])),
+    group("bold", :in_modes(["text"])),
+    group("smaller larger", :everywhere),
+  ])
 }
 
 test "commands that are never active together may share a chord" {

@@ -9,6 +9,7 @@ import ./keeping { Request }
 import ./keyboards { Keyboard }
 import ./keymaps { Keymap }
 import ./labels
+import ./modes { Exclusions }
 import ./old_keymaps { OldKeymap }
 import ./outline { Invalid, Source }
 import ./picture
@@ -146,11 +147,12 @@ fn run(options: Options) -> Bool {
   in_place_lock = lock_if_in_place(options)
   if options.out is some(out) { refuse_links(out, keyboards) }
   earlier = read_old_keymaps(options.keep, keyboards)
+  exclusions = Exclusions(described.exclusive_sets)
   var summary = "", is_complete = true
   for keyboard in keyboards {
     learned = earlier.get(keyboard.id())
     request = Request { learned: learned else OldKeymap {}, renewed: Set.of(options.renew) }
-    plan = planner.plan(keyboard, described.exclusions, described.groups, request)
+    plan = planner.plan(keyboard, exclusions, described.groups, request)
     summary.add(report.text(plan))
     if learned is some(last_time) { summary.add(report.since_last_time(plan, last_time)) }
 

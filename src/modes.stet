@@ -10,11 +10,74 @@ pub fn Scope.mode_names(self) -> List<Text> {
   }
 }
 
-// At most one mode of each set is on at a time. Any other modes may be on together.
-pub data Exclusions { sets: List<Set<Text>> = [] }
+// There may be a line for every pair of modes, which is too many to search. So short sets are kept
+// as their pairs. A longer one would have too many of those, and is kept whole.
+const max_short_set = 64
+
+// At most one mode of each pair or set is on at a time. Any other modes may be on together.
+pub type Exclusions {
+  pairs: Frozen<Map<Text, Set<Text>>>,  // Each mode has those that share a short set with it.
+  long_sets: List<Set<Text>>,
+}
+  claim every a: Text {
+    every b: Text { is_paired(@pairs, a, b) == is_paired(@pairs, b, a) }
+  }
+
+pub fn Exclusions.new(sets: [Set<Text>] = []) -> Exclusions {
+  // Two modes are kept apart just if one of the sets has both.
+  claim every a: Text {
+    every b: Text {
+      result.separates(a, b) == (a != b and share_a_set(sets, a, b))
+    }
+  }
+
+  var pairs = Map<Text, Set<Text>>(), long_sets = List<Set<Text>>()
+  for at, set in sets {
+    invariant every a: Text {
+      every b: Text { is_paired(pairs, a, b) == is_paired(pairs, b, a) }
+    }
+
+    invariant every a: Text {
+      every b: Text {
+        (is_paired(pairs, a, b) or share_a_set(long_sets, a, b)) == share_a_set(sets[..at], a, b)
+      }
+    }
+
+    if set.size > max_short_set { long_sets.push(set) } else { add_pairs(edit pairs, set) }
+  }
+
+  Exclusions { pairs: Frozen.of(pairs), long_sets }
+}
+
+spec fn share_a_set(sets: [Set<Text>], a: Text, b: Text) -> Bool {
+  any set in sets { set.has(a) and set.has(b) }
+}
+
+fn add_pairs(edit pairs: Map<Text, Set<Text>>, set: Set<Text>) {
+  claim every a: Text {
+    every b: Text {
+      is_paired(pairs, a, b) == (is_paired(old pairs, a, b) or (set.has(a) and set.has(b)))
+    }
+  }
+
+  for mode in set {
+    invariant every a: Text {
+      every b: Text {
+        is_paired(pairs, a, b)
+          == (is_paired(old pairs, a, b) or (set.has(a) and not _rest.has(a) and set.has(b)))
+      }
+    }
+
+    pairs.get_or_insert(mode, Set()).add_all(set)
+  }
+}
+
+fn is_paired(pairs: Map<Text, Set<Text>>, a: Text, b: Text) -> Bool {
+  pairs.get(a) is some(excluded) and excluded.has(b)
+}
 
 fn Exclusions.separates(self, a: Text, b: Text) -> Bool {
-  a != b and @sets.any(set => set.has(a) and set.has(b))
+  a != b and (is_paired(@pairs, a, b) or @long_sets.any(set => set.has(a) and set.has(b)))
 }
 
 pub fn Exclusions.can_overlap(self, a: Scope, b: Scope) -> Bool {
@@ -40,12 +103,8 @@ pub proof fn an_overlap_can_happen(exclusions: Exclusions, a: List<Text>, b: Lis
 
 // Whether the paint program can have exactly these modes on.
 pub spec fn Exclusions.allows(self, on: [Text]) -> Bool {
-  every set in @sets {
-    every a in set {
-      every b in set {
-        if on.has(a) and on.has(b) { a == b }
-      }
-    }
+  every a in on {
+    every b in on { not @separates(a, b) }
   }
 }
 

@@ -1,5 +1,5 @@
 fn tools() -> Exclusions {
-  Exclusions { sets: [Set.of(["brush", "eraser", "text"]), Set.of(["text", "mask"])] }
+  Exclusions([Set.of(["brush", "eraser", "text"]), Set.of(["text", "mask"])])
 }
 
 fn scope(modes: Str) -> Scope { :in_modes(modes.words().map(mode => "{mode}")) }
@@ -20,18 +20,18 @@ test "a command that applies everywhere overlaps all others" {
   expect tools().can_overlap(:everywhere, :everywhere)
 }
 
-type Mode = Int where 0 <= it < 24
-type LineLength = Int where 2 <= it <= 24
+type Mode = Int where 0 <= it < 71
+type LineLength = Int where 2 <= it <= 71
 
 // A line has every few modes, counting around from its first.
 test "two modes overlap unless a line of any length has both" (lines: [(Mode, Mode, LineLength)]) {
   sets = lines.map(((first, step, length)) => {
-    Set.of(List.filled_by(length, at => "{(first + at * step) % 24}"))
+    Set.of(List.filled_by(length, at => "{(first + at * step) % 71}"))
   })
 
-  exclusions = Exclusions { sets }
-  for a in 0..24 {
-    for b in 0..24 {
+  exclusions = Exclusions(sets)
+  for a in 0..71 {
+    for b in 0..71 {
       is_parted = a != b and sets.any(set => set.has("{a}") and set.has("{b}"))
       expect exclusions.can_overlap(scope("{a}"), scope("{b}")) == not is_parted
     }

@@ -11,7 +11,7 @@ fn drawn(family: Family, commands: [(Str, Str)], layout: Layout = french()) -> T
     preferences: [Preference { shortcuts: [letter(shortcut)] }],
   })
 
-  svg(planner.plan(keyboard(family, layout), Exclusions {}, all).keymap)
+  svg(planner.plan(keyboard(family, layout), Exclusions(), all).keymap)
 }
 
 fn key_named(picture: Str, name: Str) -> Text {

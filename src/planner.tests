@@ -24,10 +24,9 @@ fn wanting(preferences: [Preference], take scope: Scope = :everywhere) -> Group 
 
 // Returns each group's labels.
 fn outcome(board: Keyboard, all: [Group]) -> List<Text> {
-  plan(board, Exclusions { sets: [Set.of(["brush", "text"])] }, all).keymap.placements
-    .map(placement => {
-      placement.chords.map(given => labels.label(board, given) else "?").join(" ")
-    })
+  plan(board, Exclusions([Set.of(["brush", "text"])]), all).keymap.placements.map(placement => {
+    placement.chords.map(given => labels.label(board, given) else "?").join(" ")
+  })
 }
 
 test "the earlier command wins a clash, and the later gets its next preference" {
@@ -68,7 +67,7 @@ test "a letter that the layout lacks doesn't take the key of a letter that it ha
 
   // The key is still its first fallback, and the report says so.
   expect outcome(board, [redo]) == ["Ctrl+V"]
-  expect plan(board, Exclusions {}, [redo]).setbacks.map(setback => setback.obstacle)
+  expect plan(board, Exclusions(), [redo]).setbacks.map(setback => setback.obstacle)
     == [:unreachable]
 }
 
@@ -129,21 +128,21 @@ test "a preference for another system is passed over" {
 
 test "a command that asks for nothing gets nothing, and that's no setback" {
   about = Group { commands: [Command { id: "about", title: "About" }] }
-  made = plan(keyboard(:linux, us()), Exclusions {}, [about])
+  made = plan(keyboard(:linux, us()), Exclusions(), [about])
   expect made.is_complete() and made.setbacks.is_empty() and not made.keymap.is_placed(0)
 }
 
 test "every key is used with every modifier before a command goes without" {
   // A US keyboard has 47 typing keys, and Ctrl, Alt and Shift can be held in 8 ways.
   made =
-    plan(keyboard(:linux, us()), Exclusions {}, List.filled(47 * 8 + 1, wanting([by_letter("`")])))
+    plan(keyboard(:linux, us()), Exclusions(), List.filled(47 * 8 + 1, wanting([by_letter("`")])))
   expect made.keymap.placements.count(placement => placement.chords.is_empty()) == 1
   expect not made.is_complete()
 }
 
 test "a setback says what was in the way of the first preference" {
   all = [wanting([by_letter("B")]), wanting([by_letter("B")]), wanting([by_letter("ö")])]
-  made = plan(keyboard(:linux, us()), Exclusions {}, all)
+  made = plan(keyboard(:linux, us()), Exclusions(), all)
   expect made.setbacks.map(setback => (setback.at, setback.obstacle))
     == [(1, :taken(chord("B"), 0)), (2, :unreachable)]
   expect made.keymap.is_placed(1) and not made.keymap.is_placed(2)

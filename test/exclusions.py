@@ -40,7 +40,7 @@ def split_up(rng, tools, size):
 
 rng, tools = random.Random(2), named(100)
 expected = report(tools, [tools])
-for size in [2, 3, 8, 16, 18, 50]:
+for size in [2, 3, 8, 16, 18, 50, 70]:
     assert report(tools, split_up(rng, tools, size)) == expected, size
 
 # Some tools can be on together: each of the first ten with a partner, or a part of all the pairs.
