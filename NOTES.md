@@ -1,11 +1,7 @@
 # Notes
 
 ## Open questions
-- What should happen if a layout's words give two key combinations the same label, as `call Ctrl Shift`,
-  `call Delete E` or `call Home Ctrl+A` would? The ticket allows any word, but rules 4 and 11 leave
-  no way to use these. For now they're a mistake in the description.
-- Should a Mac use the words for modifiers where it spells them out? For now its legend still says
-  "⇧ Shift", and its report "already needs Shift", since those keys keep their signs.
+None.
 
 ## Rules that must always hold
 1. One keystroke never triggers two commands: commands that can be active together never share a
@@ -43,7 +39,8 @@
 - Partners' old shortcuts are a possible fallback if the steps that settle a clash lead to them on
   today's layout, whether or not they're free. So adding Win, or moving to a key that the board now
   lacks, isn't one.
-- A keyboard also has no old keymap if a link there leads nowhere, or its folder is a plain file.
+- A keyboard also has no old keymap if its folder is a plain file, or if a link there leads nowhere
+  but stays inside the kept folder.
 - An old shortcut only counts as taken if another command has kept it.
 - An old keymap needs every field that the program writes, and any others are ignored. The order of
   its modifiers and modes doesn't matter, and nor do repeats. `Primary` is an unknown modifier there.
@@ -66,6 +63,8 @@
 - A dead key is no twin. Ctrl+^ means the key that types ^ at once, though the picture shows ^ on both.
 - A Mac calls Backspace ⌫, Delete ⌦ and Enter ↩, in its menu, report and picture. There a key that
   types one of those signs alone counts as a twin and isn't used, but the real key still is.
+- Where a Mac spells a modifier out, it doesn't use the layout's word. Its legend says "⇧ Shift", and
+  its report "already needs Shift".
 - On a Mac, Insert is a missing key, with any modifiers, and isn't in the picture. A description may
   still name it anywhere. A preference that has it has no fallback there, but the command's others do.
 - Words are refused only if two key combinations would get the same label, apart from case, invisible

@@ -160,6 +160,14 @@ that's described first goes first.
 With `--keep`, commands get their old shortcuts back before step 1. Those whose set of modes is
 unchanged, and their partners' too, go first.
 
+## Limits
+- `--keep` refuses a link that points out of its folder, even one that leads nowhere.
+- A description can't contain a direction mark, such as U+200E. Write `--` for a key that types one.
+- A key types one character, so Arabic's lam-alef key is usable if it's written ﻻ (U+FEFB).
+- A kept bare letter stays when its command gains modes, until it's renewed. So check that it isn't
+  now active while text is being typed.
+- The picture's colors repeat after eight sets of modes.
+
 ## What's proved, and what's tested
 The proofs are about the plan for one keyboard. They hold for any commands, modes, system, layout and
 old keymap, but take the description's word for what's reserved and what each key types.
@@ -173,7 +181,8 @@ same name in a label.
 
 **No clashes**
 - Proved: whichever modes are on, a keystroke triggers at most one command. Two commands only count as
-  clashing if they can be active together.
+  clashing if they can be active together. Two modes exclude each other just if an `exclusive` line
+  names both.
 
 **Reserved keys are never taken**
 - Proved: no command gets reserved modifiers, a reserved position or a reserved letter. The letter is
@@ -245,6 +254,13 @@ same name in a label.
 - Only tested: that the rows are printed, that they name every partner and give the right shortcuts and
   reasons, the counts above them, and that the exit code is 1.
 
+**A keyboard's files stay in its own folder**
+- Only tested: that a link in place of a described folder is refused before anything is printed or
+  written, and that no other link, nor one that's made during the run, leads a file astray.
+
+**The picture shows every label whole, with its keys in order**
+- Only tested, with the libraries that librsvg draws text with, and not in a browser.
+
 It's also proved that no two keys, or sets of modifiers, have the same names in keymap.json. No rule
 rests on a check of the finished keymap at run time.
 
@@ -256,3 +272,8 @@ the descriptions and the old keymaps. test/words.py gives layouts awkward words,
 refused and that the rest change no keymap. test/example.py checks that none of Option's dead keys is
 given out on the example's Mac layouts. Replacing a kept folder is tested with simulated crashes and
 disk failures, and with two runs at once.
+
+test/links.py puts links all over the `--out` folder. test/exclusions.py times 2,000 commands, with
+their exclusions written in lines of many lengths. test/pictures.py checks the order in which random
+scripts are drawn, and test/fitting.py measures random pictures and every character of DejaVu Sans.
+Those two are skipped on a machine that lacks FriBidi, Pango or that font.
