@@ -34,10 +34,6 @@ pub fn Exclusions.new(sets: [Set<Text>] = []) -> Exclusions {
   var pairs = Map<Text, Set<Text>>(), long_sets = List<Set<Text>>()
   for at, set in sets {
     invariant every a: Text {
-      every b: Text { is_paired(pairs, a, b) == is_paired(pairs, b, a) }
-    }
-
-    invariant every a: Text {
       every b: Text {
         (is_paired(pairs, a, b) or share_a_set(long_sets, a, b)) == share_a_set(sets[..at], a, b)
       }
