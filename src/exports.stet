@@ -53,10 +53,5 @@ fn modifier_names(chord: Chord) -> List<Text> {
   claim result.has("Ctrl") == chord.modifiers.ctrl and result.has("Alt") == chord.modifiers.alt
   claim result.has("Shift") == chord.modifiers.shift and result.has("Meta") == chord.modifiers.meta
 
-  var names = List<Text>()
-  if chord.modifiers.ctrl { names.push("Ctrl") }
-  if chord.modifiers.alt { names.push("Alt") }
-  if chord.modifiers.shift { names.push("Shift") }
-  if chord.modifiers.meta { names.push("Meta") }
-  names
+  chord.modifiers.list().map(modifier => "{modifier.code}")
 }

@@ -102,7 +102,8 @@ pub proof fn a_code_names_one_key(a: Key, b: Key) {
 
 pub fn Key.from_code(code: Str) -> Key? { all_keys().first_where(key => key.code() == code) }
 
-// The modifier keys, in the order of a label. `code` is what a description calls each.
+// The modifier keys, in the order of a label. `code` is what a description and keymap.json call
+// each. Meta is the Windows, Super or Command key.
 pub table Modifier | code: Str {
   ctrl             | "Ctrl"
   alt              | "Alt"
@@ -110,13 +111,40 @@ pub table Modifier | code: Str {
   meta             | "Meta"
 }
 
-// Meta is the Windows, Super or Command key.
+pub fn Modifier.from_code(code: Str) -> Modifier? {
+  Modifier.all.first_where(modifier => modifier.code == code)
+}
+
+// A set of modifiers.
 pub data Modifiers {
   ctrl: Bool = false,
   alt: Bool = false,
   shift: Bool = false,
   meta: Bool = false,
 }
+
+pub fn Modifiers.has(self, modifier: Modifier) -> Bool {
+  match modifier {
+    :ctrl => @ctrl
+    :alt => @alt
+    :shift => @shift
+    :meta => @meta
+  }
+}
+
+pub fn Modifiers.add(edit self, modifier: Modifier) {
+  claim every each: Modifier { @has(each) == (each == modifier or (old self).has(each)) }
+
+  match modifier {
+    :ctrl => @ctrl = true
+    :alt => @alt = true
+    :shift => @shift = true
+    :meta => @meta = true
+  }
+}
+
+// Returns its members in the order of a label.
+pub fn Modifiers.list(self) -> List<Modifier> { Modifier.all.filter(modifier => @has(modifier)) }
 
 pub fn Modifiers.plus(self, other: Modifiers) -> Modifiers {
   claim result.ctrl == (@ctrl or other.ctrl) and result.alt == (@alt or other.alt)

@@ -3,7 +3,7 @@ import json
 import ./exports { Binding, KeymapFile }
 import ./groups { Group }
 import ./keyboards { Keyboard }
-import ./keys { Chord, Key, Modifiers }
+import ./keys { Chord, Key, Modifier, Modifiers }
 import ./shortcuts { Mistake }
 
 // `modes` is empty for a command that applied everywhere.
@@ -64,13 +64,9 @@ pub fn parse(text: Str, keyboard: Keyboard) -> OldKeymap {
 fn parse_chord(binding: Binding) -> Chord {
   var modifiers = Modifiers {}
   for name in binding.modifiers {
-    match name {
-      "Ctrl" => modifiers.ctrl = true
-      "Alt" => modifiers.alt = true
-      "Shift" => modifiers.shift = true
-      "Meta" => modifiers.meta = true
-      else => fail Mistake { message: "'{binding.command}' has the unknown modifier '{name}'" }
-    }
+    modifier = Modifier.from_code(name)
+      else fail Mistake { message: "'{binding.command}' has the unknown modifier '{name}'" }
+    modifiers.add(modifier)
   }
 
   key = Key.from_code(binding.key)

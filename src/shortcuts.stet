@@ -1,6 +1,6 @@
 // Shortcuts as contributors write them, before a system and a layout turn them into chords.
 import unicode
-import ./keys { Key, Modifiers }
+import ./keys { Key, Modifier, Modifiers }
 
 pub type Follow = letter | position
 
@@ -17,13 +17,12 @@ pub data Mistake { message: Text }
 pub fn parse_held(text: Str) -> Held {
   var held = Held {}
   for name in text.split('+') {
-    match name {
-      "Primary" => held.primary = true
-      "Ctrl" => held.modifiers.ctrl = true
-      "Alt" => held.modifiers.alt = true
-      "Shift" => held.modifiers.shift = true
-      "Meta" => held.modifiers.meta = true
-      else => fail Mistake { message: "'{name}' isn't Primary, Ctrl, Alt, Shift or Meta" }
+    if name == "Primary" {
+      held.primary = true
+    } else {
+      modifier = Modifier.from_code(name)
+        else fail Mistake { message: "'{name}' isn't Primary, Ctrl, Alt, Shift or Meta" }
+      held.modifiers.add(modifier)
     }
   }
 
