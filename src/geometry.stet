@@ -1,6 +1,6 @@
 // Where keys are in the picture. It's a compact keyboard, with the navigation keys in its top and
 // bottom rows, so that each key has room for its commands on one sheet.
-import ./keys { Key, Modifiers, NamedKey }
+import ./keys { Key, Modifier, NamedKey }
 import ./layouts { Board }
 import ./systems { Family }
 
@@ -8,7 +8,7 @@ import ./systems { Family }
 pub const width = 60
 pub const height = 6
 
-pub type Face = key(Key) | modifier(Modifiers) | caps_lock
+pub type Face = key(Key) | modifier(Modifier) | caps_lock
 pub data Spot { face: Face, x: Int, y: Int, wide: Int = 4, tall: Int = 1 }
 
 pub fn spots(board: Board, family: Family) -> List<Spot> {
@@ -34,7 +34,6 @@ fn beside_typing_keys(board: Board) -> List<Spot> {
   backspace_x = if layouts.has_key(board, :intl_yen) { 56 } else { 52 }
   left_shift_end = if layouts.has_key(board, :intl_backslash) { 5 } else { 9 }
   right_shift_x = if layouts.has_key(board, :intl_ro) { 53 } else { 49 }
-  shift = Face.modifier(Modifiers { shift: true })
   [
     Spot { ..named(:backspace, backspace_x, 1), wide: width - backspace_x },
     Spot { ..named(:tab, 0, 2), wide: 6 },
@@ -44,17 +43,19 @@ fn beside_typing_keys(board: Board) -> List<Spot> {
     } else {
       Spot { ..named(:enter, 55, 2), wide: 5, tall: 2 }
     },
-    Spot { face: shift, x: 0, y: 4, wide: left_shift_end },
-    Spot { face: shift, x: right_shift_x, y: 4, wide: width - right_shift_x },
+    Spot { face: :modifier(:shift), x: 0, y: 4, wide: left_shift_end },
+    Spot { face: :modifier(:shift), x: right_shift_x, y: 4, wide: width - right_shift_x },
   ]
 }
 
 fn bottom_row(family: Family) -> List<Spot> {
   var row: List<Spot> = [Spot { ..named(:space, 12, 5), wide: 16 }]
-  ctrl = Modifiers { ctrl: true }
-  alt = Modifiers { alt: true }
-  meta = Modifiers { meta: true }
-  modifiers = if family is :mac { [ctrl, alt, meta] } else { [ctrl, meta, alt] }
+  modifiers: [Modifier; 3] = if family is :mac {
+    [:ctrl, :alt, :meta]
+  } else {
+    [:ctrl, :meta, :alt]
+  }
+
   for at, modifier in modifiers {
     row.push(Spot { face: :modifier(modifier), x: 4 * at, y: 5 })
   }

@@ -24,9 +24,9 @@ test "keys stay inside the keyboard, and don't overlap" {
 test "the modifiers beside the space bar are in their system's order" {
   family = each(Family.all)
   drawn = spots(:ansi, family).filter(spot => spot.y == height - 1).sorted_by(spot => spot.x)
-  ctrl = Face.modifier(Modifiers { ctrl: true })
-  alt = Face.modifier(Modifiers { alt: true })
-  meta = Face.modifier(Modifiers { meta: true })
+  ctrl = Face.modifier(:ctrl)
+  alt = Face.modifier(:alt)
+  meta = Face.modifier(:meta)
   expect drawn[..3].map(spot => spot.face)
     == if family is :mac { [ctrl, alt, meta] } else { [ctrl, meta, alt] }
 }

@@ -10,6 +10,11 @@ pub fn Keyboard.id(self) -> Text { "{@system.id}/{@layout.id}" }
 
 pub fn Keyboard.key_name(self, key: Key) -> Text? { @layout.key_name(@system.family, key) }
 
+// Returns what a label calls a modifier.
+pub fn Keyboard.modifier_name(self, modifier: Modifier) -> Text {
+  @word_for(modifier) else systems.usual_name(@system.family, modifier)
+}
+
 // Returns the layout's own word for a modifier, if it has one. A Mac keeps its signs.
 pub fn Keyboard.word_for(self, modifier: Modifier) -> Text? {
   if @system.family is :mac { return none }

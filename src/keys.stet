@@ -102,13 +102,13 @@ pub proof fn a_code_names_one_key(a: Key, b: Key) {
 
 pub fn Key.from_code(code: Str) -> Key? { all_keys().first_where(key => key.code() == code) }
 
-// The modifier keys, in the order of a label. `code` is what a description and keymap.json call
-// each. Meta is the Windows, Super or Command key.
-pub table Modifier | code: Str {
-  ctrl             | "Ctrl"
-  alt              | "Alt"
-  shift            | "Shift"
-  meta             | "Meta"
+// The modifier keys, in the order of a label. Meta is the Windows, Super or Command key. `code` is
+// what a description and keymap.json call each, and a Mac has the last two.
+pub table Modifier | code: Str | sign: Str | mac_name: Str {
+  ctrl             | "Ctrl"    | "⌃"       | "Control"
+  alt              | "Alt"     | "⌥"       | "Option"
+  shift            | "Shift"   | "⇧"       | "Shift"
+  meta             | "Meta"    | "⌘"       | "Command"
 }
 
 pub fn Modifier.from_code(code: Str) -> Modifier? {

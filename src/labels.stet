@@ -18,28 +18,17 @@ pub fn label(keyboard: Keyboard, chord: Chord) -> Text? {
 }
 
 pub fn prefix(keyboard: Keyboard, modifiers: Modifiers) -> Text {
-  ctrl = written(keyboard, :ctrl)
-  alt = written(keyboard, :alt)
-  shift = written(keyboard, :shift)
-  meta = written(keyboard, :meta)
-  those_held([ctrl[..], alt[..], shift[..], meta[..]], modifiers)
+  prefix_by(keyboard.system.family, modifiers, modifier => keyboard.modifier_name(modifier))
 }
 
-fn written(keyboard: Keyboard, modifier: Modifier) -> Text {
-  own = keyboard.word_for(modifier) else return keyboard.system.family.words[Int(modifier)]
-  own + "+"
-}
+// Returns the part of a label before its key, with the names that `name_of` gives the modifiers.
+pub fn prefix_by(family: Family, modifiers: Modifiers, name_of: fn(Modifier) -> Text) -> Text {
+  var text = ""
+  for modifier in Modifier.all {
+    if modifiers.has(modifier) { text += name_of(modifier) + family.separator }
+  }
 
-// The words are for Ctrl, Alt, Shift and Meta.
-pub fn those_held(words: [Str; 4], modifiers: Modifiers) -> Text {
-  word(words[0], modifiers.ctrl)
-    + word(words[1], modifiers.alt)
-    + word(words[2], modifiers.shift)
-    + word(words[3], modifiers.meta)
-}
-
-fn word(text: Str, is_held: Bool) -> Str {
-  if is_held { text } else { "" }
+  text
 }
 
 // Returns two chords that the layout's words make a reader take for each other, if there are any.
@@ -137,11 +126,10 @@ pub proof fn a_usual_label_names_one_chord(keyboard: Keyboard, a: Chord, b: Chor
 
   claim a == b
 
-  family = keyboard.system.family
   if keyboard.key_name(a.key) is some(first) and keyboard.key_name(b.key) is some(second) {
     names_are_bare(keyboard, a.key)
     names_are_bare(keyboard, b.key)  // The next step needs this of both names.
-    splits_one_way(family, a.modifiers, first, b.modifiers, second)
+    splits_one_way(keyboard, a.modifiers, first, b.modifiers, second)
     a_name_has_one_key(keyboard, a.key, b.key)
   }
 }
@@ -187,8 +175,9 @@ pub proof fn names_differ_by_more_than_case(keyboard: Keyboard, a: TypingKey, b:
 
 // Whether a key's name can't be mistaken for a modifier and then another name.
 spec fn is_bare(family: Family, name: Str) -> Bool {
-  name.size > 0 and every at in 0..4 {
-    not (name.starts_with(family.words[at]) and name.size > family.words[at].size)
+  name.size > 0 and every modifier: Modifier {
+    start = systems.usual_name(family, modifier) + family.separator
+    not (name.starts_with(start) and name.size > start.size)
   }
 }
 
@@ -198,9 +187,10 @@ proof fn names_are_bare(keyboard: Keyboard, key: Key) {
   claim if keyboard.key_name(key) is some(name) { is_bare(keyboard.system.family, name) }
 }
 
-proof fn splits_one_way(family: Family, a: Modifiers, first: Str, b: Modifiers, second: Str) {
-  require is_bare(family, first) and is_bare(family, second)
-  require those_held(family.words, a) + first == those_held(family.words, b) + second
+proof fn splits_one_way(keyboard: Keyboard, a: Modifiers, first: Str, b: Modifiers, second: Str) {
+  require keyboard.layout.words.is_empty()
+  require is_bare(keyboard.system.family, first) and is_bare(keyboard.system.family, second)
+  require prefix(keyboard, a) + first == prefix(keyboard, b) + second
 
   claim a == b and first == second
 }

@@ -5,7 +5,7 @@ import ./font
 import ./geometry { Spot }
 import ./keyboards { Keyboard }
 import ./keymaps { Keymap }
-import ./keys { Chord, Key, Modifiers }
+import ./keys { Chord, Key, Modifier, Modifiers }
 import ./labels
 import ./layouts { Keycap, Legend }
 import ./modes { Scope }
@@ -125,28 +125,30 @@ fn entries(keymap: Keymap, keyboard: Keyboard) -> List<Entry> {
   found
 }
 
-// Keys are too small for the modifiers' names, so every system borrows the Mac's marks.
-fn marks(family: Family, modifiers: Modifiers) -> Text {
-  text = labels.those_held(Family.mac.words, modifiers)
-  if family is :mac { text } else { text.replace("⌘", "❖") }
+// Keys are too small for the modifiers' names, so every system has signs for them, as a Mac does.
+table sign(family: Family, modifier: Modifier) -> Str {
+  :windows or :linux | :meta => "❖"
+  _                  | _     => modifier.sign
 }
 
-fn modifier_name(keyboard: Keyboard, modifier: Modifiers) -> Text {
-  family = keyboard.system.family
-  if family is :mac { return marks(family, modifier) }
-  "{marks(family, modifier)} {labels.prefix(keyboard, modifier).trim_suffix("+")}"
+fn signs(family: Family, modifiers: Modifiers) -> Text {
+  modifiers.list().map(modifier => sign(family, modifier)).join("")
+}
+
+// Returns what's printed on a modifier's own key.
+fn modifier_caption(keyboard: Keyboard, modifier: Modifier) -> Text {
+  if keyboard.system.family is :mac { modifier.sign } else { explained(keyboard, modifier) }
 }
 
 fn legend(keyboard: Keyboard) -> Text {
-  if keyboard.system.family is :mac { return "⌃ Control · ⌥ Option · ⇧ Shift · ⌘ Command" }
-  [
-    Modifiers { ctrl: true },
-    Modifiers { alt: true },
-    Modifiers { shift: true },
-    Modifiers { meta: true },
-  ]
-    .map(modifier => modifier_name(keyboard, modifier))
-    .join(" · ")
+  Modifier.all.map(modifier => explained(keyboard, modifier)).join(" · ")
+}
+
+// Returns a modifier's sign, and then its name.
+fn explained(keyboard: Keyboard, modifier: Modifier) -> Text {
+  family = keyboard.system.family
+  name: Text = if family is :mac { modifier.mac_name } else { keyboard.modifier_name(modifier) }
+  "{sign(family, modifier)} {name}"
 }
 
 fn draw_key(keyboard: Keyboard, spot: Spot, shown: [Entry]) -> Html {
@@ -155,13 +157,13 @@ fn draw_key(keyboard: Keyboard, spot: Spot, shown: [Entry]) -> Html {
     :key(:typing(key)) => printed_on(keyboard.layout.keycap(key))
     :key(key) =>
       (keyboard.key_name(key) else panic("only a typing key is drawn without a name"), "")
-    :modifier(modifier) => (modifier_name(keyboard, modifier), "")
+    :modifier(modifier) => (modifier_caption(keyboard, modifier), "")
     :caps_lock => ("Caps Lock", "")
   }
 
   here = shown
     .filter(entry => spot.face == :key(entry.chord.key))
-    .sorted_by(entry => marks(family, entry.chord.modifiers).size)
+    .sorted_by(entry => signs(family, entry.chord.modifiers).size)
   x = margin + spot.x * quarter_width + 2
   y = keyboard_top + spot.y * row_height + 2
   width = spot.wide * quarter_width - 4
@@ -218,7 +220,7 @@ fn printed_on(keycap: Keycap) -> (Text, Text) {
 // Returns each line's text and color. What doesn't fit on the key is still in the list.
 fn key_lines(family: Family, here: [Entry], room: Int) -> List<(Text, Text)> {
   var lines = here.map(entry => {
-    held = marks(family, entry.chord.modifiers)
+    held = signs(family, entry.chord.modifiers)
     title = font.shortened(entry.title, :regular, 10, room - font.room_for(held, :regular, 10))
     (held + isolated(title), entry.ink)
   })

@@ -1,13 +1,20 @@
 // Operating systems: their modifier keys, and the combinations that they keep for themselves.
-import ./keys { Modifiers, NamedKey }
+import ./keys { Modifier, Modifiers, NamedKey }
 import ./shortcuts { Held, Shortcut }
 
-// `alt_gr` is the modifiers that act as AltGr, and `words` is how a label writes Ctrl, Alt, Shift
-// and Meta.
-pub table Family | primary: Modifiers       | alt_gr: Modifiers?                  | words: [Str; 4] {
-  windows        | Modifiers { ctrl: true } | Modifiers { ctrl: true, alt: true } | ["Ctrl+", "Alt+", "Shift+", "Win+"]
-  mac            | Modifiers { meta: true } | Modifiers { alt: true }             | ["⌃", "⌥", "⇧", "⌘"]
-  linux          | Modifiers { ctrl: true } | none                                | ["Ctrl+", "Alt+", "Shift+", "Super+"]
+// `alt_gr` is the modifiers that act as AltGr, and `separator` follows each modifier in a label.
+pub table Family | primary: Modifiers       | alt_gr: Modifiers?                  | separator: Str {
+  windows        | Modifiers { ctrl: true } | Modifiers { ctrl: true, alt: true } | "+"
+  mac            | Modifiers { meta: true } | Modifiers { alt: true }             | ""
+  linux          | Modifiers { ctrl: true } | none                                | "+"
+}
+
+// What a label calls a modifier, unless the layout has a word for it.
+pub table usual_name(family: Family, modifier: Modifier) -> Str {
+  :mac     | _     => modifier.sign
+  :windows | :meta => "Win"
+  :linux   | :meta => "Super"
+  _        | _     => modifier.code
 }
 
 pub fn Family.modifiers(self, held: Held) -> Modifiers {
