@@ -1,7 +1,7 @@
 // Keyboard layouts: which keys a keyboard has, and what each of them types.
 import unicode
 import ./keys { Chord, Key, Modifier, Modifiers, NamedKey, TypingKey }
-import ./shortcuts { Mistake }
+import ./mistakes { Mistake }
 import ./systems { Family }
 
 // The physical shapes of keyboard: American, European, Brazilian and Japanese.

@@ -4,7 +4,7 @@ import ./exports { Binding, KeymapFile }
 import ./groups { Group }
 import ./keyboards { Keyboard }
 import ./keys { Chord, Key, Modifier, Modifiers }
-import ./shortcuts { Mistake }
+import ./mistakes { Mistake }
 
 // `modes` is empty for a command that applied everywhere.
 pub data OldShortcut { chord: Chord, modes: Set<Text> = Set() }

@@ -1,5 +1,5 @@
 // The shape of a description file: headings at the margin, each with indented lines below it.
-import ./shortcuts { Mistake }
+import ./mistakes { Mistake }
 
 pub data Source { name: Text, text: Text }
 

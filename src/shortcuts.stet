@@ -1,6 +1,7 @@
 // Shortcuts as contributors write them, before a system and a layout turn them into chords.
 import unicode
 import ./keys { Key, Modifier, Modifiers }
+import ./mistakes { Mistake }
 
 pub type Follow = letter | position
 
@@ -10,9 +11,6 @@ pub type Target = letter(Char) | position(Key)
 // Primary stands for the system's usual shortcut modifier.
 pub data Held { modifiers: Modifiers = Modifiers {}, primary: Bool = false }
 pub data Shortcut { held: Held, target: Target }
-
-// A mistake in a description or an old keymap. The reader of the file adds where it is.
-pub data Mistake { message: Text }
 
 pub fn parse_held(text: Str) -> Held {
   var held = Held {}
