@@ -1,7 +1,7 @@
 // How much room text takes in DejaVu Sans, which is wider than most sans-serif fonts. A picture is
 // drawn later, by another program, so these are upper bounds. Sizes and room are in its units.
 import unicode
-import ./layouts
+import ./characters
 
 pub type Weight = regular | bold
 
@@ -42,7 +42,7 @@ fn width_as_written(text: Str, weight: Weight) -> Int {
   var total = 0, is_first = true
   for character in text.chars {
     // An accent that has nothing to sit on is given a dotted circle.
-    if is_first and layouts.is_mark(character) { total += character_width('◌', weight) }
+    if is_first and characters.is_mark(character) { total += character_width('◌', weight) }
     total += character_width(character, weight)
     is_first = character is '\u{202a}' | '\u{202b}'
   }
@@ -55,13 +55,13 @@ fn height(text: Str) -> Int { line_height + max(most_accents(text) - 2, 0) * acc
 
 // Whether it may reach further up or down than É and ç do.
 pub fn is_tall(text: Str) -> Bool {
-  most_accents(text) > 1 or unicode.nfc(text).chars.any(layouts.is_mark)
+  most_accents(text) > 1 or unicode.nfc(text).chars.any(characters.is_mark)
 }
 
 fn most_accents(text: Str) -> Int {
   var most = 0, pile = 0
   for character in unicode.nfd(text).chars {
-    pile = if layouts.is_mark(character) { pile + 1 } else { 0 }
+    pile = if characters.is_mark(character) { pile + 1 } else { 0 }
     most = max(most, pile)
   }
 
@@ -79,7 +79,7 @@ pub fn padded(text: Str) -> Text {
 // One script's vowel sign isn't placed on anything but that script's letters. Lao's AM has one too.
 fn needs_own_letter(character: Char) -> Bool {
   character == '\u{eb3}'
-    or (layouts.is_mark(character) and unicode.script(character) is not :inherited)
+    or (characters.is_mark(character) and unicode.script(character) is not :inherited)
 }
 
 // These marks strike a letter through, enclose it or join it to the next.

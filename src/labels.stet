@@ -1,8 +1,8 @@
 // The text that names a chord in a menu, such as Ctrl+Shift+Z or ⇧⌘Z.
 import unicode
+import ./characters
 import ./keyboards { Keyboard }
 import ./keys { Chord, Key, Modifier, Modifiers, NamedKey, TypingKey }
-import ./layouts
 import ./systems { Family }
 
 // Returns none if the key has no name on this layout.
@@ -59,9 +59,7 @@ pub fn find_lookalikes(keyboard: Keyboard) -> (Chord, Chord)? {
     invariant every reading, earlier in seen { as_read(keyboard, earlier) == reading }
     invariant every done in chords[..at] {
       if label(keyboard, done) is some(text) {
-        unicode.nfd(text) returns _
-          and folded(unicode.nfd(text)) returns _
-          and seen.get(folded(unicode.nfd(text))) == done
+        characters.reading(text) returns _ and seen.get(characters.reading(text)) == done
       }
     }
 
@@ -73,30 +71,9 @@ pub fn find_lookalikes(keyboard: Keyboard) -> (Chord, Chord)? {
   none
 }
 
-// Returns what a reader makes of a chord's label, who minds neither case, nor what can't be seen,
-// nor how an accent is written.
+// Returns what a reader makes of a chord's label.
 pub fn as_read(keyboard: Keyboard, chord: Chord) -> List<Char>? {
-  folded(unicode.nfd(try label(keyboard, chord)))
-}
-
-fn folded(decomposed: Str) -> List<Char> {
-  var visible = ""
-  for character in decomposed.chars {
-    if layouts.can_be_seen(character) { visible.push_char(character) }
-  }
-
-  // Accents that an invisible character kept apart have to be put in order again.
-  if visible.size < decomposed.size { visible = unicode.nfd(visible) }
-  var letters = List<Char>(), is_on_i = false
-  for character in visible.chars {
-    small = unicode.lower_char(character)
-    is_on_i = small == 'i' or (is_on_i and layouts.is_mark(small))
-
-    // The small letter of İ is a plain i, however its dot is written.
-    if not (is_on_i and small == '\u{307}') { letters.push(small) }
-  }
-
-  letters
+  characters.reading(try label(keyboard, chord))
 }
 
 // A label leaves no doubt about which keys to press.

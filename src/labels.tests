@@ -105,9 +105,9 @@ fn typing(first: Char, second: Char) -> Keyboard {
 }
 
 test "two keys are twins if Unicode calls their characters equivalent, in either case" {
-  for _, characters in spellings() {
-    for one in characters {
-      for other in characters.flat_map(each => [each, unicode.lower_char(each)]) {
+  for _, equivalents in spellings() {
+    for one in equivalents {
+      for other in equivalents.flat_map(each => [each, unicode.lower_char(each)]) {
         tried = typing(one, other)
         expect label(tried, chord("A")) is none and label(tried, chord("S")) is none
       }
@@ -116,10 +116,10 @@ test "two keys are twins if Unicode calls their characters equivalent, in either
 }
 
 test "a word is taken for any key whose character it spells, and for no other" {
-  for decomposed, characters in spellings() {
-    for character in characters {
+  for decomposed, equivalents in spellings() {
+    for character in equivalents {
       var tried = typing(character, '\u{2603}')
-      circle = layouts.shown(character).trim_suffix("{character}")
+      circle = characters.shown(character).trim_suffix("{character}")
       for word in [decomposed, unicode.nfc(decomposed), unicode.lower_simple(decomposed)] {
         tried.layout.words["Home"] = circle + word
         expect as_read(tried, chord("Ctrl+Home")) == as_read(tried, chord("Ctrl+A"))
@@ -135,17 +135,9 @@ test "keys that would be read alike are twins, so only a word can make two label
   var first_read_as = Map<List<Char>, Char>()
   for code in 0..0x30000 {
     character = Char.of(u32(code)) else continue
-    if not layouts.can_be_seen(character) { continue }
-    reading = folded(unicode.nfd(layouts.shown(character)))
+    if not characters.can_be_seen(character) { continue }
+    reading = characters.reading(characters.shown(character))
     first = first_read_as.get_or_insert(reading, character)
     if first != character { expect label(typing(first, character), chord("A")) is none }
   }
-}
-
-test "a Turkish dotted I is read as i, however it's written, but a dotless one isn't" {
-  for word in ["i", "I", "\u{130}", "I\u{307}", "i\u{307}"] {
-    expect folded(unicode.nfd(word + "\u{323}z\u{307}")) == "i\u{323}z\u{307}".char_list()
-  }
-
-  expect folded("\u{131}") != folded("i")
 }

@@ -1,5 +1,6 @@
 // Keyboard layouts: which keys a keyboard has, and what each of them types.
 import unicode
+import ./characters { can_be_seen, shown, usual_form }
 import ./keys { Chord, Key, Modifier, Modifiers, NamedKey, TypingKey }
 import ./mistakes { Mistake }
 import ./systems { Family }
@@ -69,50 +70,9 @@ pub fn Keycap.name(self) -> Char? {
   if @is_cased() { @shifted.character() } else { character }
 }
 
-// Whether a reader would take one key's name for the other's, as with z and Z, or ; and U+037E.
+// Two keys are twins if a reader would take one's name for the other's.
 fn Keycap.is_twin_of(self, other: Keycap) -> Bool {
-  @name() is some(mine)
-    and other.name() is some(theirs)
-    and usual_form(unicode.lower_char(mine)) == usual_form(unicode.lower_char(theirs))
-}
-
-// Keys' names are compared so often that normalizing them each time would triple a run's time.
-const usual_forms = find_usual_forms()
-
-fn usual_form(character: Char) -> Char { usual_forms.get(character) else character }
-
-// Returns each character that Unicode calls equivalent to another, with the one that it prefers.
-fn find_usual_forms() -> Map<Char, Char> {
-  candidates = unicode.property_ranges("Changes_When_NFKC_Casefolded") else panic("it's a property")
-  var found = Map<Char, Char>()
-  for range in candidates.chunks(2) {
-    for code in range[0]..=range[1] {
-      character = Char.of(u32(code)) else continue
-      if unicode.nfc("{character}").char_list() is [usual] and usual != character {
-        found[character] = usual
-      }
-    }
-  }
-
-  found
-}
-
-pub fn is_mark(character: Char) -> Bool {
-  unicode.category(character) is :nonspacing_mark | :spacing_mark | :enclosing_mark
-}
-
-// Some layouts have a key for a joiner or a no-break space.
-pub fn can_be_seen(character: Char) -> Bool {
-  not character.is_space() and not unicode.is_default_ignorable(character)
-}
-
-// Returns a character as a reader should see it. An accent or a vowel sign gets a dotted circle to
-// sit on, or it would land on whatever comes before it.
-pub fn shown(character: Char) -> Text {
-  claim result == "{character}" or result == "◌{character}"
-
-  is_am = character is '\u{0e33}' | '\u{0eb3}'  // This Thai and Lao letter begins with a mark.
-  if is_mark(character) or is_am { "◌{character}" } else { "{character}" }
+  @name() is some(mine) and other.name() is some(theirs) and characters.read_alike(mine, theirs)
 }
 
 pub data Layout {
@@ -168,8 +128,7 @@ pub fn Layout.set_word(edit self, code: Str, word: Str) {
     fail Mistake { message: "this layout already has a word for {code}" }
   }
 
-  characters = word.char_list()
-  if characters.any(character => character.is_space()) or not characters.any(can_be_seen) {
+  if word.chars.any(character => character.is_space()) or not word.chars.any(can_be_seen) {
     fail Mistake { message: "expected one word for {code}, which can be seen and has no spaces" }
   }
 

@@ -1,6 +1,7 @@
 // A printable SVG sheet: the keyboard with its commands on the keys, and then a list of them all.
 import markup
 import unicode
+import ./characters
 import ./font
 import ./geometry { Spot }
 import ./keyboards { Keyboard }
@@ -95,7 +96,7 @@ fn is_right_to_left(character: Char) -> Bool {
 // A Hebrew or Arabic vowel may be drawn to the right of what it should sit on, as on a dotted
 // circle after a Latin letter. So a text that has one ends this much sooner.
 fn overhang(text: Str) -> Int {
-  if text.chars.any(each => is_right_to_left(each) and layouts.is_mark(each)) { 10 } else { 0 }
+  if text.chars.any(each => is_right_to_left(each) and characters.is_mark(each)) { 10 } else { 0 }
 }
 
 fn with_isolated_words(take keyboard: Keyboard) -> Keyboard {
@@ -209,10 +210,10 @@ fn printed_on(keycap: Keycap) -> (Text, Text) {
 
   main = keycap.name() else keycap.plain.character()
   (
-    if main is some(character) { layouts.shown(character) } else { "" },
+    if main is some(character) { characters.shown(character) } else { "" },
     others
       .filter_map(other => other.character())
-      .map(character => isolated(layouts.shown(character)))
+      .map(character => isolated(characters.shown(character)))
       .join(" "),
   )
 }

@@ -1,12 +1,12 @@
 // Tells contributors which commands missed their first preference or have changed, and why.
 import unicode
 import ./changes { Change }
+import ./characters
 import ./groups { Group, Preference }
 import ./keyboards { Keyboard }
 import ./keymaps { Keymap, Obstacle }
 import ./keys { Chord }
 import ./labels
-import ./layouts
 import ./old_keymaps { OldKeymap }
 import ./planner { Plan, Setback }
 
@@ -123,7 +123,7 @@ fn why_unreachable(keyboard: Keyboard, preference: Preference) -> Text {
   var awkward = List<Text>()
   for shortcut in preference.shortcuts {
     if shortcut.target is :letter(letter) and keyboard.resolve(shortcut) is none {
-      shown = layouts.shown(letter)
+      shown = characters.shown(letter)
       if keyboard.chord_for(letter) is not none {
         return "{shown} already needs {keyboard.word_for(:shift) else "Shift"}"
       }
