@@ -33,9 +33,7 @@ fn is_on(layout: Layout, system: System) -> Bool {
 
 pub fn parse(sources: [Source]) -> Description {
   claim if succeeds {
-    every keyboard in result.keyboards() {
-      labels.has_distinct_labels(keyboard) and labels.has_distinct_words(keyboard)
-    }
+    every keyboard in result.keyboards() { labels.has_distinct_labels(keyboard) }
   }
 
   blocks = sources.flat_map(source => outline.blocks(source))
@@ -80,6 +78,7 @@ fn blame_word(blocks: [Block], keyboard: Keyboard, a: Chord, b: Chord) -> Invali
     block.heading.keyword == "layout" and block.heading.words[0] == keyboard.layout.id
   }) else panic("a layout is read from a block")
 
+  // Some word is to blame, since keys that would be read alike are twins, and have no label.
   line = block.body.filter(line => line.keyword == "call").last_where(line => {
     var without = copy keyboard
     without.layout.words.retain((code, _) => code != line.words[0])

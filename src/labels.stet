@@ -33,10 +33,7 @@ pub fn prefix_by(family: Family, modifiers: Modifiers, name_of: fn(Modifier) -> 
 
 // Returns two chords that the layout's words make a reader take for each other, if there are any.
 pub fn find_lookalikes(keyboard: Keyboard) -> (Chord, Chord)? {
-  claim if result is none {
-    has_distinct_labels(keyboard) and has_distinct_words(keyboard)
-  }
-
+  claim if result is none { has_distinct_labels(keyboard) }
   claim if result is some((a, b)) {
     a != b and as_read(keyboard, a) is not none and as_read(keyboard, a) == as_read(keyboard, b)
   }
@@ -76,21 +73,14 @@ pub fn as_read(keyboard: Keyboard, chord: Chord) -> List<Char>? {
   characters.reading(try label(keyboard, chord))
 }
 
-// A label leaves no doubt about which keys to press.
+// A label leaves no doubt about which keys to press. No two are identical, and on a layout that has
+// words, no two differ only in how their accents are written.
 pub spec fn has_distinct_labels(keyboard: Keyboard) -> Bool {
   every a: Chord {
     every b: Chord {
-      if label(keyboard, a) is not none and label(keyboard, a) == label(keyboard, b) { a == b }
-    }
-  }
-}
-
-// Nor do a layout's words make two labels that only differ in how their accents are written.
-pub spec fn has_distinct_words(keyboard: Keyboard) -> Bool {
-  keyboard.layout.words.is_empty() or every a: Chord {
-    every b: Chord {
-      if label(keyboard, a) is some(one) and label(keyboard, b) is some(other) {
-        a == b or unicode.nfd(one) != unicode.nfd(other)
+      if a != b and label(keyboard, a) is some(one) and label(keyboard, b) is some(other) {
+        one != other
+          and (keyboard.layout.words.is_empty() or unicode.nfd(one) != unicode.nfd(other))
       }
     }
   }

@@ -128,10 +128,7 @@ fn print_report(text: Str) {
 
 // Returns false if a command was left without a shortcut.
 fn run(options: Options) -> Bool {
-  claim before planner.plan(keyboard, _, _, _) {
-    labels.has_distinct_labels(keyboard) and labels.has_distinct_words(keyboard)
-  }
-
+  claim before planner.plan(keyboard, _, _, _) { labels.has_distinct_labels(keyboard) }
   claim if succeeds {
     every planner.plan(_, _, _) returned plan {
       if result { plan.is_complete() }
