@@ -2,6 +2,7 @@
 // drawn later, by another program, so these are upper bounds. Sizes and room are in its units.
 import unicode
 import ./characters
+import ./direction
 
 pub type Weight = regular | bold
 
@@ -44,7 +45,7 @@ fn width_as_written(text: Str, weight: Weight) -> Int {
     // An accent that has nothing to sit on is given a dotted circle.
     if is_first and characters.is_mark(character) { total += character_width('◌', weight) }
     total += character_width(character, weight)
-    is_first = character is '\u{202a}' | '\u{202b}'
+    is_first = direction.starts_embedding(character)
   }
 
   total
@@ -66,26 +67,6 @@ fn most_accents(text: Str) -> Int {
   }
 
   most
-}
-
-// Puts a wide space at each end of a text whose ink may reach well past its ends. A dotted circle
-// is wide enough for any mark.
-pub fn padded(text: Str) -> Text {
-  may_overhang = text.chars.any(is_wide_mark)
-    or text.words().any(word => word.char_list().first() is some(first) and needs_own_letter(first))
-  if may_overhang and not text.starts_with("◌") { "\u{2003}{text}\u{2003}" } else { text }
-}
-
-// One script's vowel sign isn't placed on anything but that script's letters. Lao's AM has one too.
-fn needs_own_letter(character: Char) -> Bool {
-  character == '\u{eb3}'
-    or (characters.is_mark(character) and unicode.script(character) is not :inherited)
-}
-
-// These marks strike a letter through, enclose it or join it to the next.
-fn is_wide_mark(character: Char) -> Bool {
-  character is '\u{334}'..='\u{338}' | '\u{35c}'..='\u{362}' | '\u{487}'..='\u{489}'
-    | '\u{20d0}'..='\u{20f0}'
 }
 
 // It's never 0, so even text that can't be seen has room to be fitted to.

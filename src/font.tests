@@ -20,10 +20,3 @@ test "text is only shortened if it has to be, and never between a letter and its
   expect shortened("WWWWWWWWWW", :regular, 10, 85) == "WWWWWWW…"
   expect shortened("W\u{301}".repeat(10), :regular, 10, 85) == "W\u{301}".repeat(7) + "…"
 }
-
-test "only a mark that reaches past its letter is given padding" {
-  plain = each("Début", "De\u{301}but", "ຄຳ", "שָׁלוֹם", "◌\u{20dd}")
-  expect padded(plain) == plain
-  wide = each("i\u{20dd}", "a \u{eb4}", "\u{eb3}")
-  expect padded(wide) == "\u{2003}{wide}\u{2003}"
-}

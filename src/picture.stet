@@ -1,6 +1,5 @@
 // A printable SVG sheet: the keyboard with its commands on the keys, and then a list of them all.
 import markup
-import unicode
 import ./characters
 import ./font
 import ./geometry { Spot }
@@ -9,6 +8,7 @@ import ./keymaps { Keymap }
 import ./keys { Chord, Key, Modifier, Modifiers }
 import ./labels
 import ./layouts { Keycap, Legend }
+import ./lettering { right_overhang, set_apart }
 import ./modes { Scope }
 import ./systems { Family }
 
@@ -34,8 +34,8 @@ const inks: [Str; 8] = [
 data Entry { title: Text, chord: Chord, label: Text, scope: Scope, ink: Text }
 
 pub fn svg(keymap: Keymap) -> Text {
-  keyboard = with_isolated_words(keymap.keyboard)
-  shown = entries(keymap, keyboard)
+  keyboard = keymap.keyboard
+  shown = entries(keymap)
   drawn_keys = geometry.spots(keyboard.layout.board, keyboard.system.family)
     .map(spot => draw_key(keyboard, spot, shown))
   columns = in_columns(list_lines(shown))
@@ -62,7 +62,7 @@ pub fn svg(keymap: Keymap) -> Text {
 
 // The legend may have half of the line, or more if the heading leaves it.
 fn draw_heading(keyboard: Keyboard) -> Html {
-  heading = "{isolated(keyboard.layout.title)} on {isolated(keyboard.system.title)}"
+  heading = "{set_apart(keyboard.layout.title)} on {set_apart(keyboard.system.title)}"
   marks_legend = legend(keyboard)
   room = page_width - 2 * (margin + 4) - 3 * gap
   legend_room = max(room / 2, room - font.room_for(heading, :bold, 28))
@@ -73,50 +73,17 @@ fn draw_heading(keyboard: Keyboard) -> Html {
     """
 }
 
-// Has a text read in the direction of its first letter, and stay where it's put. Otherwise
-// right-to-left words change places with each other, and with the signs between them. It's also
-// padded, if its ink would reach its neighbors.
-//
-// It's an embedding between two left-to-right marks. U+2068 and U+2069 should do the same, but
-// librsvg's FriBidi 1.0.8 lets one such word move the signs in the next.
-fn isolated(text: Str) -> Text {
-  if not text.chars.any(is_right_to_left) { return font.padded(text) }
-  is_leftward =
-    text.char_list().first_where(unicode.is_letter) is some(first) and is_right_to_left(first)
-  embedding = if is_leftward { '\u{202b}' } else { '\u{202a}' }
-  "\u{200e}{embedding}{font.padded(text)}\u{202c}\u{200e}"
-}
-
-// Unicode keeps these blocks for the scripts that are written from right to left.
-fn is_right_to_left(character: Char) -> Bool {
-  character is '\u{590}'..='\u{8ff}' | '\u{fb1d}'..='\u{fdff}' | '\u{fe70}'..='\u{fefe}'
-    or character is '\u{10800}'..='\u{10fff}' | '\u{1e800}'..='\u{1efff}'
-}
-
-// A Hebrew or Arabic vowel may be drawn to the right of what it should sit on, as on a dotted
-// circle after a Latin letter. So a text that has one ends this much sooner.
-fn overhang(text: Str) -> Int {
-  if text.chars.any(each => is_right_to_left(each) and characters.is_mark(each)) { 10 } else { 0 }
-}
-
-fn with_isolated_words(take keyboard: Keyboard) -> Keyboard {
-  for _, edit word in keyboard.layout.words { word = isolated(word) }
-  keyboard
-}
-
-// `keyboard` is the keymap's, with its words isolated.
-fn entries(keymap: Keymap, keyboard: Keyboard) -> List<Entry> {
+fn entries(keymap: Keymap) -> List<Entry> {
   var scopes: List<Scope> = [:everywhere], found = List<Entry>()
   for placement in keymap.placements {
     scope = placement.group.scope
     for index, chord in placement.chords {
       scopes.push_unique(scope)
       color = scopes.find(scope) else panic("the scope was just added")
-      name = keymap.keyboard.key_name(chord.key) else panic("a key that's given out has a name")
       found.push(Entry {
         title: placement.group.commands[index].title,
         chord,
-        label: labels.prefix(keyboard, chord.modifiers) + isolated(name),
+        label: label(keymap.keyboard, chord),
         scope,
         ink: inks[color % inks.size],
       })
@@ -124,6 +91,15 @@ fn entries(keymap: Keymap, keyboard: Keyboard) -> List<Entry> {
   }
 
   found
+}
+
+// Returns the menu's label, with each of its names set apart.
+fn label(keyboard: Keyboard, chord: Chord) -> Text {
+  prefix = labels.prefix_by(keyboard.system.family, chord.modifiers, modifier => {
+    set_apart(keyboard.modifier_name(modifier))
+  })
+
+  prefix + set_apart(keyboard.key_name(chord.key) else panic("a key that's given out has a name"))
 }
 
 // Keys are too small for the modifiers' names, so every system has signs for them, as a Mac does.
@@ -149,7 +125,7 @@ fn legend(keyboard: Keyboard) -> Text {
 fn explained(keyboard: Keyboard, modifier: Modifier) -> Text {
   family = keyboard.system.family
   name: Text = if family is :mac { modifier.mac_name } else { keyboard.modifier_name(modifier) }
-  "{sign(family, modifier)} {name}"
+  "{sign(family, modifier)} {set_apart(name)}"
 }
 
 fn draw_key(keyboard: Keyboard, spot: Spot, shown: [Entry]) -> Html {
@@ -157,7 +133,7 @@ fn draw_key(keyboard: Keyboard, spot: Spot, shown: [Entry]) -> Html {
   (name, others) = match spot.face {
     :key(:typing(key)) => printed_on(keyboard.layout.keycap(key))
     :key(key) =>
-      (keyboard.key_name(key) else panic("only a typing key is drawn without a name"), "")
+      (set_apart(keyboard.key_name(key) else panic("only a typing key lacks a name")), "")
     :modifier(modifier) => (modifier_caption(keyboard, modifier), "")
     :caps_lock => ("Caps Lock", "")
   }
@@ -190,11 +166,16 @@ fn draw_key(keyboard: Keyboard, spot: Spot, shown: [Entry]) -> Html {
   size =
     font.size_to_fit(name, :bold, if spot.face is :key(:typing(_)) { 17 } else { 13 }, name_room)
   others_room = name_room
-    - if others.is_empty() { 0 } else { font.room_for(name, :bold, 17) + gap + overhang(others) }
+    - if others.is_empty() {
+      0
+    } else {
+      font.room_for(name, :bold, 17) + gap + right_overhang(others)
+    }
+
   """
     <g><rect x="{x}" y="{y}" width="{width}" height="{spot.tall * row_height - 4}" rx="7" fill="{fill}" stroke="#8b94a1"/>
     <text x="{x + 6}" y="{y + 20}" font-size="{size}" font-weight="bold" fill="#1c2430">{name}</text>
-    <text x="{x + width - 6 - overhang(others)}" y="{y + 19}" font-size="{font.size_to_fit(others, :regular, 13, others_room)}" text-anchor="end" fill="#6b7482">{others}</text>
+    <text x="{x + width - 6 - right_overhang(others)}" y="{y + 19}" font-size="{font.size_to_fit(others, :regular, 13, others_room)}" text-anchor="end" fill="#6b7482">{others}</text>
     {lines}</g>
 
     """
@@ -213,7 +194,7 @@ fn printed_on(keycap: Keycap) -> (Text, Text) {
     if main is some(character) { characters.shown(character) } else { "" },
     others
       .filter_map(other => other.character())
-      .map(character => isolated(characters.shown(character)))
+      .map(character => set_apart(characters.shown(character)))
       .join(" "),
   )
 }
@@ -223,7 +204,7 @@ fn key_lines(family: Family, here: [Entry], room: Int) -> List<(Text, Text)> {
   var lines = here.map(entry => {
     held = signs(family, entry.chord.modifiers)
     title = font.shortened(entry.title, :regular, 10, room - font.room_for(held, :regular, 10))
-    (held + isolated(title), entry.ink)
+    (held + set_apart(title), entry.ink)
   })
 
   if lines.size > lines_per_key {
@@ -278,11 +259,11 @@ fn draw_list_line(line: ListLine, x: Int, y: Int) -> Html {
 }
 
 fn draw_list_item(entry: Entry, x: Int, y: Int) -> Html {
-  label_end = list_width - overhang(entry.label)
+  label_end = list_width - right_overhang(entry.label)
   room = label_end - gap
   label_room = room - min(font.room_for(entry.title, :regular, 13), least_title_room)
   title_room = room - min(font.room_for(entry.label, :regular, 13), label_room)
-  title = isolated(font.shortened(entry.title, :regular, 13, title_room))
+  title = set_apart(font.shortened(entry.title, :regular, 13, title_room))
   """
     <text x="{x}" y="{y}" font-size="{font.size_to_fit(title, :regular, 13, title_room)}" fill="{entry.ink}">{title}</text>
     <text x="{x + label_end}" y="{y}" font-size="{font.size_to_fit(entry.label, :regular, 13, label_room)}" text-anchor="end" fill="{entry.ink}">{entry.label}</text>

@@ -76,7 +76,7 @@ test "a layout's words are on the keys, in the legend and in the list" {
   expect on_mac == drawn(:mac, commands).replace("Space", "Espace")
 }
 
-test "a right-to-left word or title is isolated from what's beside it" {
+test "a right-to-left word or title is set apart from what's beside it" {
   picture = drawn(:windows, [("עזרה", "Ctrl+Shift+F1")], calling(french(), ["Ctrl אב", "Shift גד"]))
   marked = picture.replace("\u{200e}\u{202b}", "[").replace("\u{202c}\u{200e}", "]")
   expect marked.contains(">⌃ [אב] · ⌥ Alt · ⇧ [גד] · ❖ Win<")
