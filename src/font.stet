@@ -5,6 +5,7 @@ import ./characters
 import ./direction
 
 pub type Weight = regular | bold
+pub data Style { size: Int, weight: Weight = :regular } where size > 0
 
 // Widths and heights are in hundredths of the font's size.
 const widths_table: Str = embed "font_widths.txt"
@@ -70,16 +71,14 @@ fn most_accents(text: Str) -> Int {
 }
 
 // It's never 0, so even text that can't be seen has room to be fitted to.
-pub fn room_for(text: Str, weight: Weight, size: Int) -> Int {
-  width(text, weight) * size / 100 + 1
-}
+pub fn Style.room_for(self, text: Str) -> Int { width(text, @weight) * @size / 100 + 1 }
 
 // Returns the full size if the whole text fits, or else a smaller one at which it does.
-pub fn size_to_fit(text: Str, weight: Weight, full_size: Int, room: Int) -> F64 {
-  require full_size > 0 and room > 0
+pub fn Style.size_to_fit(self, text: Str, room: Int) -> F64 {
+  require room > 0
 
-  by_width = F64(100 * room) / F64(width(text, weight))
-  by_height = F64(full_size * line_height) / F64(height(text))
+  by_width = F64(100 * room) / F64(width(text, @weight))
+  by_height = F64(@size * line_height) / F64(height(text))
   size = min(by_width, by_height)
 
   // It's rounded down to tenths, or to two digits if it's tiny.
@@ -89,12 +88,12 @@ pub fn size_to_fit(text: Str, weight: Weight, full_size: Int, room: Int) -> F64 
 }
 
 // Returns the text if it fits, or else as much of it as fits with an ellipsis.
-pub fn shortened(text: Str, weight: Weight, size: Int, room: Int) -> Text {
-  if room_for(text, weight, size) <= room { return text }
-  var start = "", used = width("…", weight)
+pub fn Style.shortened(self, text: Str, room: Int) -> Text {
+  if @room_for(text) <= room { return text }
+  var start = "", used = width("…", @weight)
   for grapheme in unicode.graphemes(text) {
-    used += width(grapheme, weight)
-    if used * size > 100 * room { break }
+    used += width(grapheme, @weight)
+    if used * @size > 100 * room { break }
     start.add(grapheme)
   }
 

@@ -1,7 +1,22 @@
 // How text in any script is put in the picture, so that it doesn't disturb what's beside it.
+import markup
 import unicode
 import ./characters
 import ./direction
+import ./font { Style }
+
+// Where a text goes. `x` is its left end, or its right one if it's set against a right edge, and
+// `y` is its baseline.
+pub data Slot { x: Int, y: Int, room: Int, is_flush_right: Bool = false }
+
+// Draws the whole text, smaller than its style if it has to be.
+pub fn draw(text: Str, style: Style, ink: Str, slot: Slot) -> Html {
+  weight: Str? = if style.weight is :bold { "bold" } else { none }
+  anchor: Str? = if slot.is_flush_right { "end" } else { none }
+  """
+    <text x="{slot.x}" y="{slot.y}" font-size="{style.size_to_fit(text, slot.room)}" font-weight="{weight}" text-anchor="{anchor}" fill="{ink}">{text}</text>
+    """
+}
 
 // Prepares a word or a title from a description to share a line with others.
 pub fn set_apart(text: Str) -> Text { direction.embedded(padded(text)) }

@@ -1,34 +1,58 @@
 // A printable SVG sheet: the keyboard with its commands on the keys, and then a list of them all.
 import markup
 import ./characters
-import ./font
+import ./font { Style }
 import ./geometry { Spot }
 import ./keyboards { Keyboard }
 import ./keymaps { Keymap }
 import ./keys { Chord, Key, Modifier, Modifiers }
 import ./labels
 import ./layouts { Keycap, Legend }
-import ./lettering { right_overhang, set_apart }
+import ./lettering { Slot, draw, right_overhang, set_apart }
 import ./modes { Scope }
 import ./systems { Family }
 
 const margin = 30
+const text_margin = margin + 4
+const gap = 10  // It parts two texts on one line.
+const heading_baseline = 56
+const keyboard_top = 84
 const quarter_width = 24
 const row_height = 88
-const keyboard_top = 84
 const page_width = 2 * margin + geometry.width * quarter_width
 const list_top = keyboard_top + geometry.height * row_height + 34
+const bottom_margin = 10
+
+const heading_style = Style { size: 28, weight: :bold }
+const legend_style = Style { size: 14 }
+const plain_ink = "#1c2430"
+const legend_ink = "#56606e"
+
+const lines_per_key = 4
+const character_style = Style { size: 17, weight: :bold }
+const key_name_style = Style { size: 13, weight: :bold }
+const other_levels_style = Style { size: 13 }
+const key_line_style = Style { size: 10 }
+const tall_key_line_style = Style { size: 9 }
+
 const list_columns = 4
 const list_line_height = 21
-const lines_per_key = 4
-
-const list_width = 310
-const gap = 10               // It parts two texts on one line.
+const list_indent = 10
+const list_width = 310       // This leaves out the indent.
 const least_title_room = 90  // A long label leaves this much of its line to the title.
+const list_heading_style = Style { size: 14, weight: :bold }
+const list_item_style = Style { size: 13 }
 
 // Each scope has a color. They're all dark enough to print in gray.
 const inks: [Str; 8] = [
-  "#1c2430", "#0b5cad", "#b3420e", "#1a7034", "#8a2b9c", "#0a6e78", "#b01848", "#6e5a00",
+  plain_ink,
+  "#0b5cad",
+  "#b3420e",
+  "#1a7034",
+  "#8a2b9c",
+  "#0a6e78",
+  "#b01848",
+  "#6e5a00",
 ]
 
 data Entry { title: Text, chord: Chord, label: Text, scope: Scope, ink: Text }
@@ -41,13 +65,14 @@ pub fn svg(keymap: Keymap) -> Text {
   columns = in_columns(list_lines(shown))
   var list = List<Html>()
   for across, column in columns {
-    x = margin + 4 + across * (page_width - 2 * margin) / list_columns
+    x = text_margin + across * (page_width - 2 * margin) / list_columns
     for down, line in column {
       list.push(draw_list_line(line, x, list_top + down * list_line_height))
     }
   }
 
-  page_height = list_top + (columns.map(column => column.size).max() else 0) * list_line_height + 10
+  page_height =
+    list_top + (columns.map(column => column.size).max() else 0) * list_line_height + bottom_margin
   title = "{keyboard.layout.title} on {keyboard.system.title}"
   page: Html = """
     <svg xmlns="http://www.w3.org/2000/svg" viewBox="0 0 {page_width} {page_height}" font-family="sans-serif">
@@ -63,13 +88,15 @@ pub fn svg(keymap: Keymap) -> Text {
 // The legend may have half of the line, or more if the heading leaves it.
 fn draw_heading(keyboard: Keyboard) -> Html {
   heading = "{set_apart(keyboard.layout.title)} on {set_apart(keyboard.system.title)}"
-  marks_legend = legend(keyboard)
-  room = page_width - 2 * (margin + 4) - 3 * gap
-  legend_room = max(room / 2, room - font.room_for(heading, :bold, 28))
-  heading_room = room - min(legend_room, font.room_for(marks_legend, :regular, 14))
+  signs_legend = legend(keyboard)
+  room = page_width - 2 * text_margin - 3 * gap
+  legend_room = max(room / 2, room - heading_style.room_for(heading))
+  heading_room = room - min(legend_room, legend_style.room_for(signs_legend))
+  left = Slot { x: text_margin, y: heading_baseline, room: heading_room }
+  right = Slot { ..left, x: page_width - text_margin, room: legend_room, is_flush_right: true }
   """
-    <text x="{margin + 4}" y="56" font-size="{font.size_to_fit(heading, :bold, 28, heading_room)}" font-weight="bold" fill="#1c2430">{heading}</text>
-    <text x="{page_width - margin - 4}" y="56" font-size="{font.size_to_fit(marks_legend, :regular, 14, legend_room)}" text-anchor="end" fill="#56606e">{marks_legend}</text>
+    {draw(heading, heading_style, plain_ink, left)}
+    {draw(signs_legend, legend_style, legend_ink, right)}
     """
 }
 
@@ -147,10 +174,8 @@ fn draw_key(keyboard: Keyboard, spot: Spot, shown: [Entry]) -> Html {
   var lines = List<Html>()
   line_room = width - 7
   for at, (text, ink) in key_lines(family, here, line_room) {
-    line_size = font.size_to_fit(text, :regular, if font.is_tall(text) { 9 } else { 10 }, line_room)
-    lines.push("""
-      <text x="{x + 5}" y="{y + 38 + 13 * at}" font-size="{line_size}" fill="{ink}">{text}</text>
-      """)
+    style = if font.is_tall(text) { tall_key_line_style } else { key_line_style }
+    lines.push(draw(text, style, ink, Slot { x: x + 5, y: y + 38 + 13 * at, room: line_room }))
   }
 
   fill = if not here.is_empty() {
@@ -163,19 +188,21 @@ fn draw_key(keyboard: Keyboard, spot: Spot, shown: [Entry]) -> Html {
 
   // A key that types has one character for a name, and the others share its line.
   name_room = width - 12
-  size =
-    font.size_to_fit(name, :bold, if spot.face is :key(:typing(_)) { 17 } else { 13 }, name_room)
+  name_style = if spot.face is :key(:typing(_)) { character_style } else { key_name_style }
   others_room = name_room
-    - if others.is_empty() {
-      0
-    } else {
-      font.room_for(name, :bold, 17) + gap + right_overhang(others)
-    }
+    - if others.is_empty() { 0 } else { name_style.room_for(name) + gap + right_overhang(others) }
+  left = Slot { x: x + 6, y: y + 20, room: name_room }
+  right = Slot {
+    x: x + width - 6 - right_overhang(others),
+    y: y + 19,
+    room: others_room,
+    is_flush_right: true,
+  }
 
   """
     <g><rect x="{x}" y="{y}" width="{width}" height="{spot.tall * row_height - 4}" rx="7" fill="{fill}" stroke="#8b94a1"/>
-    <text x="{x + 6}" y="{y + 20}" font-size="{size}" font-weight="bold" fill="#1c2430">{name}</text>
-    <text x="{x + width - 6 - right_overhang(others)}" y="{y + 19}" font-size="{font.size_to_fit(others, :regular, 13, others_room)}" text-anchor="end" fill="#6b7482">{others}</text>
+    {draw(name, name_style, plain_ink, left)}
+    {draw(others, other_levels_style, "#6b7482", right)}
     {lines}</g>
 
     """
@@ -203,13 +230,13 @@ fn printed_on(keycap: Keycap) -> (Text, Text) {
 fn key_lines(family: Family, here: [Entry], room: Int) -> List<(Text, Text)> {
   var lines = here.map(entry => {
     held = signs(family, entry.chord.modifiers)
-    title = font.shortened(entry.title, :regular, 10, room - font.room_for(held, :regular, 10))
+    title = key_line_style.shortened(entry.title, room - key_line_style.room_for(held))
     (held + set_apart(title), entry.ink)
   })
 
   if lines.size > lines_per_key {
     lines.truncate(lines_per_key - 1)
-    lines.push(("and {here.size - lines.size} more", inks[0]))
+    lines.push(("and {here.size - lines.size} more", plain_ink))
   }
 
   lines
@@ -250,23 +277,29 @@ fn scope_title(scope: Scope) -> Text {
 
 fn draw_list_line(line: ListLine, x: Int, y: Int) -> Html {
   match line {
-    :heading(entry) => """
-      <text x="{x}" y="{y}" font-size="14" font-weight="bold" fill="{entry.ink}">{font.shortened(scope_title(entry.scope), :bold, 14, 10 + list_width)}</text>
-
-      """
-    :item(entry) => draw_list_item(entry, x + 10, y)
+    :heading(entry) => draw_list_heading(entry, x, y)
+    :item(entry) => draw_list_item(entry, x + list_indent, y)
   }
 }
 
+fn draw_list_heading(entry: Entry, x: Int, y: Int) -> Html {
+  room = list_indent + list_width
+  title = list_heading_style.shortened(scope_title(entry.scope), room)
+  "{draw(title, list_heading_style, entry.ink, Slot { x, y, room })}\n"
+}
+
 fn draw_list_item(entry: Entry, x: Int, y: Int) -> Html {
+  style = list_item_style
   label_end = list_width - right_overhang(entry.label)
   room = label_end - gap
-  label_room = room - min(font.room_for(entry.title, :regular, 13), least_title_room)
-  title_room = room - min(font.room_for(entry.label, :regular, 13), label_room)
-  title = set_apart(font.shortened(entry.title, :regular, 13, title_room))
+  label_room = room - min(style.room_for(entry.title), least_title_room)
+  title_room = room - min(style.room_for(entry.label), label_room)
+  title = set_apart(style.shortened(entry.title, title_room))
+  left = Slot { x, y, room: title_room }
+  right = Slot { x: x + label_end, y, room: label_room, is_flush_right: true }
   """
-    <text x="{x}" y="{y}" font-size="{font.size_to_fit(title, :regular, 13, title_room)}" fill="{entry.ink}">{title}</text>
-    <text x="{x + label_end}" y="{y}" font-size="{font.size_to_fit(entry.label, :regular, 13, label_room)}" text-anchor="end" fill="{entry.ink}">{entry.label}</text>
+    {draw(title, style, entry.ink, left)}
+    {draw(entry.label, style, entry.ink, right)}
     <rect x="{x}" y="{y + 5}" width="{list_width}" height="1" fill="#d9dde3"/>
 
     """
