@@ -37,6 +37,7 @@ fn character_width(character: Char, weight: Weight) -> Int {
 
 // A letter and its accent may be drawn as written, or as one character with a width of its own.
 fn width(text: Str, weight: Weight) -> Int {
+  if text.is_ascii() { return width_as_written(text, weight) }
   max(width_as_written(text, weight), width_as_written(unicode.nfc(text), weight))
 }
 
