@@ -1,5 +1,5 @@
 import ./keys { Modifiers }
-import ./samples { letter, position }
+import ./samples { german_text, letter, position, us_text, without }
 import ./shortcuts { Held }
 
 const machines = """
@@ -8,19 +8,9 @@ const machines = """
     reserve position Ctrl+`
     reserve modifiers Meta
   system macos mac macOS
-  layout de iso German
-    keys  (^) 1 2 3 4 5 6 7 8 9 0 ß (´)
-    keys  q w e r t z u i o p ü +
-    shift Q W E R T Z U I O P Ü *
-    altgr @ -- € -- -- -- -- -- -- -- -- ~
-    keys  a s d f g h j k l ö ä #
-    keys  < y x c v b n m , . -
-  layout us ansi US
+  {german_text}
+  {us_text}
     on macos
-    keys ` 1 2 3 4 5 6 7 8 9 0 - =
-    keys q w e r t y u i o p [ ] \\
-    keys a s d f g h j k l ; '
-    keys z x c v b n m , . /
   """
 
 const commands = """
@@ -191,21 +181,14 @@ test "however a line is broken, the next is read or refused, and never swallowed
   expect described == read(lines.join("\n"))
 }
 
-// The lines begin at a:2.
+// The lines begin at a:2. With no shift lines, the keys are named by their small letters.
 fn layout_with(lines: Str) -> Text {
-  """
-    layout x ansi X
-    {lines}
-      keys ` 1 2 3 4 5 6 7 8 9 0 - =
-      keys q w e r t y u i o p [ ] \\
-      keys a s d f g h j k l ; '
-      keys z x c v b n m , . /
-    """
+  without("shift", us_text).replace("us ansi English", "x ansi X\n{lines}")
 }
 
 test "a call line may come anywhere in a layout, and counts for that one alone" {
   lines = machines.lines()
-  at = each(6..=12)
+  at = each(6..=14)
   text = lines[..at].join("\n") + "\n  call PageUp Bild↑\n" + lines[at..].join("\n")
   var expected = read("")
   expected.layouts[0].words["PageUp"] = "Bild↑"

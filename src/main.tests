@@ -5,28 +5,12 @@ import server/scenarios {
   CommandResult, check_concurrent, read_file, run_command, start_command, write_file,
 }
 import ./exports { Binding, KeymapFile }
+import ./samples { french_text, german_text, us_text, with_calls }
 
 const french = """
   system windows windows Windows
     reserve letter Alt+F4
-  layout fr iso French
-    keys  ² & é " ' ( - è _ ç à ) =
-    keys  a z e r t y u i o p (^) $
-    shift A Z E R T Y U I O P (¨) £
-    altgr -- -- € -- -- -- -- -- -- -- -- ¤
-    keys  q s d f g h j k l m ù *
-    keys  < w x c v b n , ; : !
-  """
-
-const english = """
-  layout us ansi English
-    keys ` 1 2 3 4 5 6 7 8 9 0 - =
-    keys q w e r t y u i o p [ ] \\
-    shift Q W E R T Y U I O P \{ } |
-    keys a s d f g h j k l ; '
-    shift A S D F G H J K L : "
-    keys z x c v b n m , . /
-    shift Z X C V B N M < > ?
+  {french_text}
   """
 
 const commands = """
@@ -46,7 +30,7 @@ fn with_tool(scene: fn()) {
     autostart: false,
     files: [
       ("fr", french),
-      ("us", english),
+      ("us", us_text),
       ("paint", commands),
       ("windows", "system windows windows Windows"),
       ("macos", "system macos mac macOS"),
@@ -209,7 +193,7 @@ test "a Mac calls Backspace, Delete and Enter by their signs" with scenarios {
 
 test "a key that types the sign for Backspace gives way to the real one, on a Mac" with scenarios {
   with_tool(() => {
-    write_file("us", english.replace("`", "⌫"))
+    write_file("us", us_text.replace("`", "⌫"))
     write_file("edit", "command back Back\n  letter Backspace\ncommand grid Grid\n  position `")
     expect run_command("edit macos gnome us") == CommandResult {
       stdout: """
@@ -759,26 +743,9 @@ test "two runs that replace the folder that they keep from take turns" with scen
   })
 }
 
-const german = """
-  layout de iso German
-    keys (^) 1 2 3 4 5 6 7 8 9 0 ß (´)
-    keys q w e r t z u i o p ü +
-    shift Q W E R T Z U I O P Ü *
-    altgr @ -- € -- -- -- -- -- -- -- -- ~
-    keys a s d f g h j k l ö ä #
-    shift A S D F G H J K L Ö Ä '
-    keys < y x c v b n m , . -
-    shift > Y X C V B N M ; : _
-  """
-
-// Each line has a key and its word. They're the layout's lines from 2 on.
-fn german_calling(lines: [Str]) -> Text {
-  german.replace("German", "German" + lines.map(line => "\n  call {line}").join(""))
-}
-
 test "a layout's words are in its report and its menu, and in no other's" with scenarios {
   with_tool(() => {
-    write_file("de", german_calling(["Ctrl Strg", "Shift Umschalt", "Delete Entf"]))
+    write_file("de", with_calls(german_text, ["Ctrl Strg", "Shift Umschalt", "Delete Entf"]))
     write_file(
       "paint",
       """
@@ -812,7 +779,7 @@ test "a layout's words are in its report and its menu, and in no other's" with s
     }
 
     expect read_file("maps/windows/de/menu.json")?.contains(`"Strg+Umschalt+Entf"`) == true
-    write_file("de", german)
+    write_file("de", german_text)
     expect run_command("paint windows us de --out plain").exit_code == 0
     for file in ["de/keymap.json", "us/keymap.json", "us/menu.json", "us/keyboard.svg"] {
       expect read_file("maps/windows/{file}") == read_file("plain/windows/{file}")
@@ -824,7 +791,7 @@ test "a Mac keeps its signs and its missing Insert, but its other keys take thei
     with scenarios {
   with_tool(() => {
     words = ["Ctrl Strg", "Shift Umschalt", "Delete Entf", "Space Leertaste", "Insert Einfg"]
-    write_file("de", german + words.map(line => "\n  call {line}").join(""))
+    write_file("de", german_text + words.map(line => "\n  call {line}").join(""))
     write_file(
       "paint",
       """
@@ -859,7 +826,7 @@ test "a Mac keeps its signs and its missing Insert, but its other keys take thei
 
 test "words may be in any script, and the report's columns still line up" with scenarios {
   with_tool(() => {
-    japanese = english
+    japanese = us_text
       .replace("us ansi English", "ja ansi Japanese\n  call Meta Logo")
       .replace("  shift Q", "  call Enter 改行\n  shift Q")
     write_file("ja", "{japanese}\n  call PageDown 次頁\n  call Alt オルト")
@@ -887,7 +854,7 @@ test "words may be in any script, and the report's columns still line up" with s
 
 test "a reason that names Shift uses the layout's word too" with scenarios {
   with_tool(() => {
-    write_file("de", german_calling(["Shift Umschalt"]))
+    write_file("de", with_calls(german_text, ["Shift Umschalt"]))
     write_file("paint", "command star Star\n  letter Shift+*\n  letter F2")
     expect run_command("paint windows macos de") == CommandResult {
       stdout: """
@@ -903,7 +870,7 @@ test "a reason that names Shift uses the layout's word too" with scenarios {
 
 test "old labels use today's words, and new words don't count as a change" with scenarios {
   with_tool(() => {
-    write_file("de", german_calling([
+    write_file("de", with_calls(german_text, [
       "Ctrl Strg", "Shift Umschalt", "Delete Entf", "Escape Abbruch",
     ]))
     write_file(
@@ -942,15 +909,21 @@ test "old labels use today's words, and new words don't count as a change" with 
 test "a mistake in a call line, or its word in a shortcut, ends the tool with 2" with scenarios {
   with_tool(() => {
     for (text, message) in [
-      (german_calling(["Primary Strg"]), "de:2: 'Primary' isn't one of Ctrl, Alt, Shift, Meta, "),
       (
-        german_calling(["Shift Umschalt"]) + "\n  call Shift Umsch",
+        with_calls(german_text, ["Primary Strg"]),
+        "de:2: 'Primary' isn't one of Ctrl, Alt, Shift, Meta, ",
+      ),
+      (
+        with_calls(german_text, ["Shift Umschalt"]) + "\n  call Shift Umsch",
         "de:11: this layout already has a word for Shift",
       ),
-      (german_calling(["PageUp Bild auf"]), "de:2: expected 'call KEY WORD'"),
-      (german_calling(["Delete Ü"]), "de:2: with this word, Ü and Del would have the same label"),
+      (with_calls(german_text, ["PageUp Bild auf"]), "de:2: expected 'call KEY WORD'"),
       (
-        german_calling(["Ctrl Strg"]) + "\ncommand save Save\n  letter Strg+S",
+        with_calls(german_text, ["Delete Ü"]),
+        "de:2: with this word, Ü and Del would have the same label",
+      ),
+      (
+        with_calls(german_text, ["Ctrl Strg"]) + "\ncommand save Save\n  letter Strg+S",
         "de:12: 'Strg' isn't Primary, Ctrl, Alt, Shift or Meta",
       ),
     ] {
@@ -967,11 +940,11 @@ test "a word is refused if it only differs from another label in how its accents
   with_tool(() => {
     write_file("fr", french + "\n  call Home e\u{301}")
     expect run_command("paint fr")
-      == mistake("fr:10: with this word, é and Home would have the same label on windows/fr")
+      == mistake("fr:14: with this word, é and Home would have the same label on windows/fr")
 
     write_file("fr", french + "\n  call Home D\u{e9}but\n  call End DE\u{301}BUT")
     expect run_command("paint fr")
-      == mistake("fr:11: with this word, Home and End would have the same label on windows/fr")
+      == mistake("fr:15: with this word, Home and End would have the same label on windows/fr")
   })
 }
 
@@ -1004,7 +977,7 @@ test "a word with a separate accent is printed as written" with scenarios {
 
 test "keys that type a semicolon and a Greek question mark are twins" with scenarios {
   with_tool(() => {
-    write_file("us", english.replace("keys q", "keys \u{37e}").replace("shift Q", "shift --"))
+    write_file("us", us_text.replace("keys  q", "keys  \u{37e}").replace("shift Q", "shift --"))
     write_file(
       "marks",
       "command ask Ask\n  position Primary+Q\ncommand guides Guides\n  position Primary+;",
@@ -1022,7 +995,7 @@ test "keys that type a semicolon and a Greek question mark are twins" with scena
 
 test "a Cyrillic letter that only looks like a Latin one is another label" with scenarios {
   with_tool(() => {
-    write_file("us", english + "\n  call Delete \u{415}")
+    write_file("us", us_text + "\n  call Delete \u{415}")
     write_file(
       "edit",
       """
@@ -1086,7 +1059,7 @@ test "modes that are exclusive in pairs only exclude their own partners" with sc
 test "a renamed layout starts afresh, unless its keymap is carried over" with scenarios {
   with_tool(() => {
     expect run_command("paint fr us --out maps").exit_code == 0
-    write_file("us", english.replace("layout us", "layout en"))
+    write_file("us", us_text.replace("layout us", "layout en"))
     expect not run_command("paint fr us --keep maps").stdout.contains("en since last time")
 
     keymap = read_file("maps/windows/us/keymap.json") else panic("it was just written")

@@ -1,7 +1,9 @@
 // Layouts, keyboards and chords for tests.
+import ./description
 import ./keyboards { Keyboard }
 import ./keys { Chord }
-import ./layouts { Board, Layout, Level }
+import ./layouts { Layout }
+import ./outline { Source }
 import ./shortcuts { Shortcut }
 import ./systems { Family, Reservation, System }
 
@@ -38,96 +40,93 @@ pub fn calling(take layout: Layout, lines: [Str]) -> Layout {
   layout
 }
 
-// Each text has a line for each row.
-fn from_rows(id: Str, board: Board, plain: Str, shifted: Str, alt_gr: Str = "") -> Layout {
-  var built = Layout { id, title: id, board }
-  for (level, text) in [(Level.plain, plain), (Level.shifted, shifted), (Level.alt_gr, alt_gr)] {
-    for row, line in text.lines() {
-      built.set_row(row, level, line.words().list()) catch e { panic("{e.message}") }
-    }
-  }
+// Layouts as a description gives them. Tests vary one by replacing a part, or by adding lines.
+pub const us_text = """
+  layout us ansi English
+    keys  ` 1 2 3 4 5 6 7 8 9 0 - =
+    shift ~ ! @ # $ % ^ & * ( ) _ +
+    keys  q w e r t y u i o p [ ] \\
+    shift Q W E R T Y U I O P \{ } |
+    keys  a s d f g h j k l ; '
+    shift A S D F G H J K L : "
+    keys  z x c v b n m , . /
+    shift Z X C V B N M < > ?
+  """
 
-  built
-}
+pub const french_text = """
+  layout fr iso French
+    keys  ² & é " ' ( - è _ ç à ) =
+    shift -- 1 2 3 4 5 6 7 8 9 0 ° +
+    altgr -- -- (~) # \{ [ | (`) \\ ^ @ ] }
+    keys  a z e r t y u i o p (^) $
+    shift A Z E R T Y U I O P (¨) £
+    altgr -- -- € -- -- -- -- -- -- -- -- ¤
+    keys  q s d f g h j k l m ù *
+    shift Q S D F G H J K L M % µ
+    keys  < w x c v b n , ; : !
+    shift > W X C V B N ? . / §
+  """
 
-pub fn us() -> Layout {
-  from_rows(
-    "us",
-    :ansi,
-    """
-      ` 1 2 3 4 5 6 7 8 9 0 - =
-      q w e r t y u i o p [ ] \\
-      a s d f g h j k l ; '
-      z x c v b n m , . /
-      """,
-    """
-      ~ ! @ # $ % ^ & * ( ) _ +
-      Q W E R T Y U I O P \{ } |
-      A S D F G H J K L : "
-      Z X C V B N M < > ?
-      """,
-  )
-}
-
-pub fn french() -> Layout {
-  from_rows(
-    "fr",
-    :iso,
-    """
-      ² & é " ' ( - è _ ç à ) =
-      a z e r t y u i o p (^) $
-      q s d f g h j k l m ù *
-      < w x c v b n , ; : !
-      """,
-    """
-      -- 1 2 3 4 5 6 7 8 9 0 ° +
-      A Z E R T Y U I O P (¨) £
-      Q S D F G H J K L M % µ
-      > W X C V B N ? . / §
-      """,
-    """
-      -- -- (~) # \{ [ | (`) \\ ^ @ ] }
-      -- -- € -- -- -- -- -- -- -- -- ¤
-      """,
-  )
-}
+pub const german_text = """
+  layout de iso German
+    keys  (^) 1 2 3 4 5 6 7 8 9 0 ß (´)
+    keys  q w e r t z u i o p ü +
+    shift Q W E R T Z U I O P Ü *
+    altgr @ -- € -- -- -- -- -- -- -- -- ~
+    keys  a s d f g h j k l ö ä #
+    shift A S D F G H J K L Ö Ä '
+    keys  < y x c v b n m , . -
+    shift > Y X C V B N M ; : _
+  """
 
 // On a European board, it has two backslash keys.
-pub fn russian() -> Layout {
-  from_rows(
-    "ru",
-    :iso,
-    """
-      ё 1 2 3 4 5 6 7 8 9 0 - =
-      й ц у к е н г ш щ з х ъ
-      ф ы в а п р о л д ж э \\
-      \\ я ч с м и т ь б ю .
-      """,
-    """
-      Ё ! " № ; % : ? * ( ) _ +
-      Й Ц У К Е Н Г Ш Щ З Х Ъ
-      Ф Ы В А П Р О Л Д Ж Э /
-      / Я Ч С М И Т Ь Б Ю ,
-      """,
-  )
-}
+const russian_text = """
+  layout ru iso Russian
+    keys  ё 1 2 3 4 5 6 7 8 9 0 - =
+    shift Ё ! " № ; % : ? * ( ) _ +
+    keys  й ц у к е н г ш щ з х ъ
+    shift Й Ц У К Е Н Г Ш Щ З Х Ъ
+    keys  ф ы в а п р о л д ж э \\
+    shift Ф Ы В А П Р О Л Д Ж Э /
+    keys  \\ я ч с м и т ь б ю .
+    shift / Я Ч С М И Т Ь Б Ю ,
+  """
 
 // The ergonomic layout is Latin, but has no easy Q, W, X or Y.
-pub fn latvian() -> Layout {
-  from_rows(
-    "lv",
-    :ansi,
-    """
-      ` 1 2 3 4 5 6 7 8 9 0 - f
-      ū g j r m v n z ē č ž h ķ
-      š u s i l d a t e c (´)
-      ņ b ī k p o ā , . ļ
-      """,
-    """
-      ? ! « » $ % / & × ( ) _ F
-      Ū G J R M V N Z Ē Č Ž H Ķ
-      Š U S I L D A T E C °
-      Ņ B Ī K P O Ā ; : Ļ
-      """,
-  )
+const latvian_text = """
+  layout lv ansi Latvian
+    keys  ` 1 2 3 4 5 6 7 8 9 0 - f
+    shift ? ! « » $ % / & × ( ) _ F
+    keys  ū g j r m v n z ē č ž h ķ
+    shift Ū G J R M V N Z Ē Č Ž H Ķ
+    keys  š u s i l d a t e c (´)
+    shift Š U S I L D A T E C °
+    keys  ņ b ī k p o ā , . ļ
+    shift Ņ B Ī K P O Ā ; : Ļ
+  """
+
+// Returns a layout's text without its shift or altgr lines.
+pub fn without(keyword: Str, text: Str) -> Text {
+  text.lines().filter(line => not line.trim().starts_with(keyword)).join("\n")
 }
+
+// Returns a layout's text with a call line for each of these, such as "Ctrl Strg", from line 2 on.
+pub fn with_calls(text: Str, calls: [Str]) -> Text {
+  lines = text.lines()
+  lines[0] + calls.map(call => "\n  call {call}").join("") + "\n" + lines[1..].join("\n")
+}
+
+// Its title is its name, which leaves a picture's heading short.
+fn read_layout(text: Str) -> Layout {
+  source = Source { name: "sample", text: "{text}\nsystem any linux Any" }
+  described = description.parse([source]) catch e { panic("{e.message}") }
+  Layout { ..described.layouts[0], title: described.layouts[0].id }
+}
+
+pub fn us() -> Layout { read_layout(us_text) }
+
+pub fn french() -> Layout { read_layout(french_text) }
+
+pub fn russian() -> Layout { read_layout(russian_text) }
+
+pub fn latvian() -> Layout { read_layout(latvian_text) }
