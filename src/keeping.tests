@@ -1,28 +1,15 @@
-import ./groups { Command }
 import ./modes { Exclusions }
 import ./old_keymaps { OldShortcut }
 import ./planner { Plan }
-import ./samples { chord, french, letter, us }
+import ./samples { chord, french, group, letter, us }
 
 fn chord_list(text: Str) -> List<Chord> { text.words().map(word => chord(word)) }
-
-fn name_list(text: Str) -> List<Text> { text.words().map(word => "{word}") }
-
-// Each preference has a letter for each command.
-fn wanting(ids: Str, preferences: [Str], in_modes: Str = "") -> Group {
-  Group {
-    commands: ids.words().map(id => Command { id, title: id }),
-    scope: if in_modes == "" { :everywhere } else { :in_modes(name_list(in_modes)) },
-    preferences: preferences.map(text => Preference {
-      shortcuts: text.words().map(word => letter(word)),
-    }),
-  }
-}
 
 // Each line has a command's name, its old chord and any modes.
 fn having(lines: [Str]) -> Request {
   var request = Request {}
-  for words in lines.map(name_list) {
+  for line in lines {
+    words = line.words().map(word => "{word}")
     request.learned.shortcuts[words[0]] = OldShortcut {
       chord: chord(words[1]),
       modes: Set.of(words[2..]),
@@ -42,26 +29,25 @@ fn given(plan: Plan) -> List<Chord> {
 }
 
 test "an old shortcut beats any preference, even its own command's" {
-  plan =
-    replan([wanting("new", ["B"]), wanting("brush", ["N"])], having(["brush B", "gone Shift+B"]))
+  plan = replan([group("new", ["B"]), group("brush", ["N"])], having(["brush B", "gone Shift+B"]))
   expect plan.verdicts == [:incomplete, :kept]
   expect given(plan) == chord_list("Shift+B B")
 }
 
 test "of two old shortcuts that clash, the one that's described first is kept" {
-  plan = replan([wanting("a", ["A"]), wanting("b", ["B"])], having(["b X", "a X"]))
+  plan = replan([group("a", ["A"]), group("b", ["B"])], having(["b X", "a X"]))
   expect plan.verdicts == [:kept, :blocked(:taken(chord("X"), 0))]
   expect given(plan) == chord_list("X B")
 }
 
 test "a command whose set of modes has changed gives way, whether it grew or shrank" {
   (before, now) = each(("brush", "brush text"), ("brush", ""), ("", "text"), ("pen text", "text"))
-  all = [wanting("a", ["A"], now), wanting("b", ["B"], "text pen text")]
+  all = [group("a", ["A"], now), group("b", ["B"], "text pen text")]
   expect given(replan(all, having(["a X {before}", "b X pen text"]))) == chord_list("A X")
 }
 
 test "partners give way if either one's modes have changed" {
-  all = [wanting("a b", ["A B", "C D"], "text"), wanting("c", ["X"], "text")]
+  all = [group("a b", ["A B", "C D"], "text"), group("c", ["X"], "text")]
   request = having(["a A text", "b B brush", "c A text"])
   expect given(replan(all, request)) == chord_list("C D A")
 }
@@ -69,13 +55,13 @@ test "partners give way if either one's modes have changed" {
 test "the verdict is the first reason that applies" {
   reserved = having(["a Ctrl+Q", "b Ctrl+W"])
   renewing = Request { ..reserved, renewed: Set.of(["b"]) }
-  expect replan([wanting("a b c", [])], renewing).verdicts == [:no_preference]
-  expect replan([wanting("a b c", ["A B C"])], renewing).verdicts == [:renewed]
-  expect replan([wanting("a b c", ["Q W E"])], reserved).verdicts == [:incomplete]
-  expect replan([wanting("a b", ["A B"])], reserved).verdicts == [:parted]
-  expect replan([wanting("a b", ["Q W"])], reserved).verdicts
+  expect replan([group("a b c", [])], renewing).verdicts == [:no_preference]
+  expect replan([group("a b c", ["A B C"])], renewing).verdicts == [:renewed]
+  expect replan([group("a b c", ["Q W E"])], reserved).verdicts == [:incomplete]
+  expect replan([group("a b", ["A B"])], reserved).verdicts == [:parted]
+  expect replan([group("a b", ["Q W"])], reserved).verdicts
     == [:blocked(:refused(chord("Ctrl+Q"), :reserved))]
-  expect replan([wanting("a b", ["A A"])], having(["a S", "b S"])).verdicts
+  expect replan([group("a b", ["A A"])], having(["a S", "b S"])).verdicts
     == [:blocked(:repeated(chord("S")))]
 }
 
@@ -86,18 +72,18 @@ test "partners are kept on any preference, or any fallback of one" {
     ("Ctrl+Alt+Shift+Z", "Ctrl+Alt+Shift+X"),
     ("Alt+F7", "Alt+F8"),
   )
-  plan = replan([wanting("a b", ["[ ]", "Alt+F1 Alt+F2"])], having(["a {a}", "b {b}"]))
+  plan = replan([group("a b", ["[ ]", "Alt+F1 Alt+F2"])], having(["a {a}", "b {b}"]))
   expect plan.verdicts == [:kept] and given(plan) == chord_list("{a} {b}")
 }
 
 test "partners aren't kept where no fallback leads" {
   (a, b) = each(("]", "["), ("[", "Alt+]"), ("Meta+[", "Meta+]"), ("F1", "F2"), ("Alt+[", "Alt+F2"))
-  plan = replan([wanting("a b", ["[ ]", "Alt+F1 Alt+F2"])], having(["a {a}", "b {b}"]))
+  plan = replan([group("a b", ["[ ]", "Alt+F1 Alt+F2"])], having(["a {a}", "b {b}"]))
   expect plan.verdicts == [:parted] and given(plan) == chord_list("[ ]")
 }
 
 test "partners with no easy keys are kept on a fallback from their US positions" {
   board = samples.keyboard(:linux, french())
-  plan = planner.plan(board, Exclusions(), [wanting("a b", ["[ ]"])], having(["a O", "b P"]))
+  plan = planner.plan(board, Exclusions(), [group("a b", ["[ ]"])], having(["a O", "b P"]))
   expect given(plan) == chord_list("O P")
 }

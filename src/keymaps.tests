@@ -1,16 +1,11 @@
-import ./groups { Command }
 import ./keys { Modifiers }
-import ./samples { chord, keyboard, letter, us }
-
-fn group(ids: Str, take scope: Scope) -> Group {
-  Group { commands: ids.words().map(id => Command { id, title: id }), scope }
-}
+import ./samples { chord, group, keyboard, letter, us }
 
 fn empty_keymap() -> Keymap {
   Keymap.new(keyboard(:mac, us(), [letter("Meta+Q")]), Exclusions([Set.of(["brush", "text"])]), [
-    group("soften", :in_modes(["brush"])),
-    group("bold", :in_modes(["text"])),
-    group("smaller larger", :everywhere),
+    group("soften", in_modes: "brush"),
+    group("bold", in_modes: "text"),
+    group("smaller larger"),
   ])
 }
 

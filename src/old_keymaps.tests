@@ -1,8 +1,7 @@
-import ./groups { Command, Group }
 import ./keymaps { Keymap }
 import ./modes { Exclusions }
 import ./moves { Move }
-import ./samples { chord, us }
+import ./samples { chord, group, us }
 
 const saved = `{"system":"linux","layout":"us","bindings":[`
   + `{"command":"undo","key":"KeyZ","modifiers":["Shift","Ctrl"],"modes":[]},`
@@ -20,8 +19,7 @@ test "an old keymap has each command's chord and modes, in the file's order" {
 }
 
 test "any chord that's written is read back" (given: Chord) {
-  group = Group { commands: [Command { id: "undo", title: "Undo" }] }
-  var keymap = Keymap.new(samples.keyboard(:linux, us()), Exclusions(), [group])
+  var keymap = Keymap.new(samples.keyboard(:linux, us()), Exclusions(), [group("undo")])
   _ = keymap.place(0, [given], Move {})
   expect read_on_linux(exports.keymap_json(keymap)).shortcuts.values().map(found => found.chord)
     == keymap.placements[0].chords

@@ -1,14 +1,14 @@
-import ./groups { Command, Group, Preference }
+import ./groups { Command, Group }
 import ./layouts { Layout }
 import ./modes { Exclusions }
 import ./planner
-import ./samples { calling, french, keyboard, letter }
+import ./samples { calling, french, group, keyboard }
 
 // Each pair is a command's title and its shortcut.
 fn drawn(family: Family, commands: [(Str, Str)], layout: Layout = french()) -> Text {
   all = commands.map(((title, shortcut)) => Group {
+    ..group("untitled", [shortcut]),
     commands: [Command { id: title, title }],
-    preferences: [Preference { shortcuts: [letter(shortcut)] }],
   })
 
   svg(planner.plan(keyboard(family, layout), Exclusions(), all).keymap)

@@ -1,5 +1,6 @@
-// Layouts, keyboards and chords for tests.
+// Layouts, keyboards, chords and groups for tests.
 import ./description
+import ./groups { Command, Group, Preference }
 import ./keyboards { Keyboard }
 import ./keys { Chord }
 import ./layouts { Layout }
@@ -20,6 +21,28 @@ pub fn chord(text: Str) -> Chord {
   shortcut = position(text)
   :position(key) = shortcut.target else panic("a position was asked for")
   Chord { modifiers: shortcut.held.modifiers, key }
+}
+
+// The commands' names and the modes are parted by spaces. Each preference has a shortcut for each
+// command, and follows their letters unless it begins with "position".
+pub fn group(ids: Str, preferences: [Str] = [], in_modes: Str = "") -> Group {
+  Group {
+    commands: ids.words().map(id => Command { id, title: id }),
+    scope: if in_modes == "" {
+      :everywhere
+    } else {
+      :in_modes(in_modes.words().map(mode => "{mode}"))
+    },
+    preferences: preferences.map(preference),
+  }
+}
+
+fn preference(text: Str) -> Preference {
+  if text.strip_prefix("position ") is some(positions) {
+    return Preference { shortcuts: positions.words().map(word => position(word)) }
+  }
+
+  Preference { shortcuts: text.words().map(word => letter(word)) }
 }
 
 pub fn keyboard(family: Family, take layout: Layout, reserved: [Shortcut] = []) -> Keyboard {
