@@ -59,6 +59,44 @@ pub fn mistake(message: Str) -> CommandResult {
   CommandResult { exit_code: 2, stderr: "shortcut-maps: {message}\n" }
 }
 
+test "files are read in the order given, with either line ending, and # can be a key"
+    with scenarios {
+  with_tool(() => {
+    tools = """
+      \u{feff}# The tools.
+      command smudge Smudge
+        in brush
+        # The next line isn't a comment.
+        letter #
+
+      command ruler Ruler
+        letter R
+
+      """
+    write_file("tools", tools.replace("\n", "\r\n"))
+    write_file(
+      "menus",
+      """
+        command grid Grid
+          letter #
+        command rotate Rotate
+          in brush
+          letter R
+        command about About
+        modes brush
+        """,
+    )
+    expect run_command("tools menus us macos") == CommandResult {
+      stdout: """
+        macos/us: 2 as preferred, 2 moved
+          grid    ⌥⇧3  ⇧3 is taken by smudge
+          rotate  ⇧R   R is taken by ruler
+
+        """,
+    }
+  })
+}
+
 test "input that's missing or wrong ends the tool with 2" with scenarios {
   with_tool(() => {
     expect run_command("x")

@@ -185,6 +185,36 @@ test "partners are kept together or not at all, and each has its own row" with s
   })
 }
 
+test "renewing one partner renews both, and no other command" with scenarios {
+  with_tool(() => {
+    write_file(
+      "paint",
+      """
+        command smaller Smaller
+          with larger Larger
+          letter [ ]
+        command undo Undo
+          letter Primary+Z
+        """,
+    )
+    write_old_keymap("windows/us", [
+      "smaller Alt+BracketLeft",
+      "larger Alt+BracketRight",
+      "undo Alt+Backspace",
+    ])
+    expect run_command("windows us paint --keep maps --renew larger") == CommandResult {
+      stdout: """
+        windows/us: 2 as preferred, 1 moved
+          undo  Alt+Backspace  kept, though its first preference is free
+        windows/us since last time: 1 same, 2 changed, 0 new, 0 lost
+          smaller  Alt+[  [  renewed
+          larger   Alt+]  ]  renewed
+
+        """,
+    }
+  })
+}
+
 test "an old key that's missing goes by its code" with scenarios {
   with_tool(() => {
     write_file(

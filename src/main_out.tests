@@ -38,7 +38,8 @@ test "a mistake in the description leaves the old files alone" with scenarios {
 test "output that can't be written ends the tool with 3" with scenarios {
   with_tool(() => {
     write_file("maps", "a file")
-    expect run_command("paint fr --out maps").exit_code == 3
+    ran = run_command("paint fr --out maps")
+    expect ran.exit_code == 3 and ran.stdout == "" and ran.stderr.contains("maps")
   })
 }
 
