@@ -1,21 +1,21 @@
 #!/usr/bin/env python3
 """Checks that the example leaves Option's dead keys alone, on every layout that it gives a Mac."""
-import json, os, subprocess
+import json
 from pathlib import Path
 
+from helpers.program import EXAMPLE, run_on
 from model import is_dead, read_layouts
 
-EXAMPLE = Path(__file__).parent.parent / "example"
-LAYOUTS = read_layouts((EXAMPLE / "layouts.keys").read_text("utf-8"))
+LAYOUTS = read_layouts(EXAMPLE["layouts"])
 
 # The accent that Option starts on a real Mac, by what the key types. A new layout needs a line here.
 ENGLISH = {"`": "`", "e": "´", "u": "¨", "i": "ˆ", "n": "˜"}
 ACCENTS = {"us": ENGLISH, "dvorak": ENGLISH, "de": {"u": "¨", "n": "~"}}
 
 wanted = sorted({f"{held}+{code}" for layout in LAYOUTS.values() for code in layout.keys for held in ("Alt", "Alt+Shift")})
-Path("option.keys").write_text("".join(f"command c{number} C\n  position {keys}\n" for number, keys in enumerate(wanted)))
-subprocess.run([os.environ["PROGRAM"], "option.keys", EXAMPLE / "systems.keys", EXAMPLE / "layouts.keys", "--out", "maps"],
-               stdout=subprocess.DEVNULL, check=True)
+commands = "".join(f"command c{number} C\n  position {keys}\n" for number, keys in enumerate(wanted))
+ran = run_on(EXAMPLE | {"paint": commands}, "--out", "maps")
+assert ran.returncode == 0, ran.stderr
 
 for folder in sorted(Path("maps/macos").iterdir()):
     layout, accents = LAYOUTS[folder.name], ACCENTS[folder.name.removesuffix("-mac")]

@@ -1,11 +1,11 @@
 #!/usr/bin/env python3
 """Checks that a large description is planned in seconds, however its exclusions are written."""
-import os, random, resource, subprocess
+import random, resource
 from itertools import combinations
-from pathlib import Path
 from string import ascii_uppercase
 
-EXAMPLE = Path(__file__).parent.parent / "example"
+from helpers.program import EXAMPLE, run_on
+
 SECONDS = 10  # Of the processor's time, since other scripts run beside this one.
 
 
@@ -16,9 +16,8 @@ def report(tools, lines):
     for number in range(2000):
         text += [f"command c{number} Command {number}", f"  in {' '.join(rng.sample(tools, rng.randint(1, 10)))}",
                  f"  letter {rng.choice(['', 'Shift+', 'Primary+'])}{rng.choice(ascii_uppercase)}"]
-    Path("paint.keys").write_text("\n".join(text))
-    ran = subprocess.run([os.environ["PROGRAM"], "paint.keys", EXAMPLE / "systems.keys", EXAMPLE / "layouts.keys"], capture_output=True,
-                         preexec_fn=lambda: resource.setrlimit(resource.RLIMIT_CPU, (SECONDS, SECONDS)))
+    ran = run_on(EXAMPLE | {"paint": "\n".join(text)},
+                 preexec_fn=lambda: resource.setrlimit(resource.RLIMIT_CPU, (SECONDS, SECONDS)))
     assert ran.returncode in (0, 1), f"{len(lines)} lines for {len(tools)} tools took too long, or failed: {ran.stderr}"
     return ran.stdout
 

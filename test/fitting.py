@@ -2,14 +2,12 @@
 """Checks that no text in a picture leaves its key, its column or the page, or overlaps other text, in DejaVu Sans."""
 import random
 from itertools import combinations
-from pathlib import Path
 from unicodedata import category
 
-from drawing import UNSEEN, Box, box_of, measure
+from helpers.drawing import UNSEEN, Box, box_of, measure
+from helpers.program import EXAMPLE, draw_pictures
 from model import MODIFIERS, NAMED_KEYS, Keyboard, System, board_rows, read_layouts
-from pictures import run
 
-EXAMPLE = {path.stem: path.read_text("utf-8") for path in (Path(__file__).parent.parent / "example").glob("*.keys")}
 # Wide and narrow letters, pairs that are kerned apart, letters that join or take accents, and some that the font lacks.
 ALPHABETS = ["abcdefghijklmnopqrstuvwxyz", "WMm@%", "il.'", "AA-JoT", "ЖШЩЮыждф", "ǄǱ‱⟶ᙱ", "אבגשם\u05b8\u05bc", "سصضطكلامهي\u064e", "ກຂຄງ\u0eb3\u0eb4",
              "ẨỄặdo\u0301\u030c\u031b\u0323", "A\u0301\u0302\u0308", "o\u0489\u20dd", "改行キー한😀𝓦", "กขค\u0e34कि"]
@@ -51,7 +49,7 @@ def check_example_with(name, keyboard, whole, *edits):
     description = EXAMPLE["systems"] + EXAMPLE["paint"] + EXAMPLE["layouts"]
     for before, after in edits:
         description = description.replace(before, after)
-    _, pictures = run(description, name)
+    _, pictures = draw_pictures(description, name)
     assert set(whole) <= texts_of(pictures[keyboard])
     for picture in pictures.values():
         check_fit(picture)
@@ -59,7 +57,7 @@ def check_example_with(name, keyboard, whole, *edits):
 
 def check_example():
     """It needs nothing shortened or printed smaller."""
-    _, pictures = run("".join(EXAMPLE.values()), "example")
+    _, pictures = draw_pictures("".join(EXAMPLE.values()), "example")
     for picture in pictures.values():
         check_fit(picture)
         assert all(text.endswith(("Open…", "Save As…", "Export…", "Curves…")) for text in texts_of(picture) if "…" in text)
@@ -93,7 +91,7 @@ def check_random(seed):
         lines += [f"  in {mode}" for mode in rng.sample(modes, rng.randint(0, 2))]
         whole.add(keyboard.label((held, code)))
 
-    _, pictures = run("\n".join(lines), f"random-{seed}")
+    _, pictures = draw_pictures("\n".join(lines), f"random-{seed}")
     assert whole <= texts_of(pictures["s/l"]), whole - texts_of(pictures["s/l"])
     check_fit(pictures["s/l"])
 
@@ -106,7 +104,7 @@ def check_every_character():
     for start in range(0, len(characters), len(NAMED_KEYS)):
         lines += [f"layout l{start} ansi L"] + ["  keys" + " --" * len(row) for row in board_rows("ansi")]
         lines += [f"  call {key} {number:02}{character * 100}" for number, (key, character) in enumerate(zip(NAMED_KEYS, characters[start:]))]
-    for picture in run("\n".join(lines), "every")[1].values():
+    for picture in draw_pictures("\n".join(lines), "every")[1].values():
         check_fit(picture)
 
 

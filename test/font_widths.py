@@ -1,7 +1,7 @@
 """Prints src/font_widths.txt, from the DejaVu Sans that's installed. It's run by hand."""
 from unicodedata import category
 
-from drawing import measure
+from helpers.drawing import measure
 
 JOINER = "\u200d"
 # The font moves some pairs apart. These characters are on the right in the widest such pairs.

@@ -3,9 +3,11 @@
 
 It refuses a link in place of a described folder, and changes nothing. With any other, a keyboard only gets its own files.
 """
-import fcntl, os, shutil, subprocess, time
+import fcntl, os, shutil, time
 from itertools import product
 from pathlib import Path
+
+from helpers.program import run, start
 
 ROWS = ["` 1 2 3 4 5 6 7 8 9 0 - =", "q w e r t y u i o p [ ] \\", "a s d f g h j k l ; '", "z x c v b n m , . /"]
 SYSTEMS, LAYOUTS = ["windows", "gnome"], ["de", "at"]
@@ -16,10 +18,6 @@ PLACES = [*SYSTEMS, *KEYBOARDS, "macos", "windows/ru",
           *(f"{keyboard}/{name}" for keyboard in ["windows/de", "gnome/at"] for name in [*FILES, ".keymap.json.new"])]
 TARGETS = ["maps", "maps/windows", "maps/gnome", "maps/windows/at", "maps/gnome/de", "maps/windows/at/keymap.json",
            "maps/gnome/de/menu.json", "maps/gnome/de/new", "maps/gone", "outside", "outside/keymap.json", "gone"]
-
-
-def run(*options):
-    return subprocess.run([os.environ["PROGRAM"], "paint.keys", *options], capture_output=True, text=True)
 
 
 def contents(top):
@@ -47,7 +45,7 @@ def check(place, target, is_absolute, out, options):
     link.symlink_to(end.absolute() if is_absolute else os.path.relpath(end, link.parent))
 
     before = contents("site")
-    ran = run("--out", out, *options)
+    ran = run("paint.keys", "--out", out, *options)
     after = contents("site")
     if place in SYSTEMS + KEYBOARDS:
         assert (ran.returncode, ran.stdout) == (2, "") and f"{out}/{place}: it's a link" in ran.stderr, ran
@@ -63,7 +61,7 @@ def check_late_link():
     shutil.copytree("old", "late")
     lock = os.open("late/windows/at", os.O_RDONLY)
     fcntl.flock(lock, fcntl.LOCK_EX)
-    with subprocess.Popen([os.environ["PROGRAM"], "paint.keys", "--out", "late"]) as running:
+    with start("paint.keys", "--out", "late") as running:
         while running.poll() is None and Path("late/windows/de/keymap.json").read_bytes() != written["maps/windows/de/keymap.json"]:
             time.sleep(0.01)
         shutil.rmtree("late/gnome/at")
@@ -74,7 +72,7 @@ def check_late_link():
 
 for shortcut, out in [("Z", "old"), ("Y", "new")]:
     describe(shortcut)
-    assert run("--out", out).returncode == 0
+    assert run("paint.keys", "--out", out).returncode == 0
 written = {f"maps/{name}": held for name, held in contents("new").items()}
 
 for place, target in product(PLACES, TARGETS):

@@ -1,10 +1,10 @@
 #!/usr/bin/env python3
 """Checks the order in which the pictures' text is drawn."""
-import os, random, subprocess
+import random
 from pathlib import Path
-from xml.etree import ElementTree
 
-from drawing import from_the_left, side_by_side
+from helpers.drawing import from_the_left, side_by_side
+from helpers.program import draw_pictures
 from model import MODIFIERS, NAMED_KEYS, Keyboard, System, board_rows, read_layouts, shown
 
 HEBREW = """
@@ -31,18 +31,9 @@ SCRIPTS = ["אבגדהוזחטי", "بتثجحسشصلم", "ﻻﺏﺕﭖﮊ", "\
 NO_DIRECTION = "0123456789+-()[]<↑!.,۱۲"
 
 
-def run(description, out):
-    """Returns the report, and each keyboard's picture."""
-    Path("paint.keys").write_text(description, "utf-8")
-    ran = subprocess.run([os.environ["PROGRAM"], "paint.keys", "--out", out], capture_output=True, text=True)
-    assert ran.returncode == 0, ran.stderr
-    return ran.stdout, {str(path.parent.relative_to(out)): ElementTree.parse(path).getroot()
-                        for path in Path(out).glob("*/*/keyboard.svg")}
-
-
 def check_hebrew():
     ctrl, alt, shift, dalet = "קונטרול", "אלט", "שיפט", "ד"
-    report, pictures = run(HEBREW, "hebrew")
+    report, pictures = draw_pictures(HEBREW, "hebrew")
     drawn = [from_the_left(text.text) for text in pictures["windows/he"].findall("{*}text")]
     assert side_by_side("⌃ ", ctrl, " · ⌥ ", alt, " · ⇧ ", shift, " · ❖ Win") in drawn
     assert side_by_side(ctrl, "+", shift, "+F1") in drawn and side_by_side(ctrl, "+", shift, "+", dalet) in drawn
@@ -89,13 +80,12 @@ def check_order(seed):
             prefix = [part for name in held for part in ([marks[name]] if family == "mac" else [words[name], "+"])]
             expected += [[*prefix, keyboard.names[code]], [*map(marks.get, held), title], [title]]
 
-    _, pictures = run("\n".join(lines), f"order-{seed}")
+    _, pictures = draw_pictures("\n".join(lines), f"order-{seed}")
     drawn = {from_the_left(text.text) for text in pictures["s/l"].findall(".//{*}text") if text.text}
     for parts in expected:
         assert side_by_side(*parts) in drawn, parts
 
 
-if __name__ == "__main__":
-    check_hebrew()
-    for seed in range(100):
-        check_order(seed)
+check_hebrew()
+for seed in range(100):
+    check_order(seed)

@@ -3,19 +3,16 @@
 import json, random
 from pathlib import Path
 
-from descriptions import draw_description, draw_keys, draw_layout, draw_next_release, tamper
-from rules import run_and_check, run_program, sizes
-
-
-def files_in(folder):
-    return {path.relative_to(folder): path.read_bytes() for path in folder.glob("*/*/*")}
+from helpers.descriptions import SIZES, draw_description, draw_keys, draw_layout, draw_next_release, tamper
+from helpers.program import files_in
+from helpers.rules import run_and_check, run_random
 
 
 def check_keeping_changes_nothing(described, layouts, out, exit_code):
     again = Path(f"{out}-again")
-    ran = run_program(described, layouts, "--keep", out, "--out", again)
+    ran = run_random(described, layouts, "--keep", out, "--out", again)
     assert ran.returncode == exit_code and files_in(again) == files_in(out), ran.stderr
-    assert ran.stdout.count(b" same, 0 changed, 0 new, 0 lost\n") == len(list(out.glob("*/*")))
+    assert ran.stdout.count(" same, 0 changed, 0 new, 0 lost\n") == len(list(out.glob("*/*")))
 
 
 def run(seed, group_count, mode_count, keys, odd_boards):
@@ -25,7 +22,7 @@ def run(seed, group_count, mode_count, keys, odd_boards):
     described = draw_description(rng, group_count, mode_count, keys)
     layouts = [draw_layout(rng, board, keys) for board in odd_boards]
     out = Path(f"maps-{seed}")
-    exit_code = run_program(described, layouts, "--out", out).returncode
+    exit_code = run_random(described, layouts, "--out", out).returncode
     check_keeping_changes_nothing(described, layouts, out, exit_code)
 
     removed, *edited = rng.sample(sorted(out.glob("*/*/keymap.json")), 7)
@@ -42,5 +39,5 @@ def run(seed, group_count, mode_count, keys, odd_boards):
     check_keeping_changes_nothing(described, layouts, out, exit_code)
 
 
-for seed, size in enumerate(sizes):
+for seed, size in enumerate(SIZES):
     run(seed, *size)

@@ -1,12 +1,11 @@
 #!/usr/bin/env python3
 """Gives a layout awkward words. They have to be refused just if two chords would share a label, and else change no shortcut."""
-import os, random, re, subprocess
+import random, re
 from itertools import combinations
-from pathlib import Path
 
-from descriptions import draw_description, draw_keys, draw_layout
+from helpers.descriptions import BOARDS, draw_description, draw_keys, draw_layout
+from helpers.program import files_in, run_on
 from model import MODIFIERS, Keyboard, as_read, read_layouts
-from rules import BOARDS
 
 AWKWARD = ["Ctrl", "shift", "Alt", "Win", "Super", "Ctrl+Alt", "Alt+Shift", "Ctrl+A", "Shift+F1", "Alt+", "Ctrl++", "+", "++",
            "E", "ü", "Я", "F1", "F13", "End", "E\u200dnd", "Del", "Delete", "Insert", "Enter", "⌫", "↩", "⌘", "⌘Q", "⇧⌘", "⌘⇧Q",
@@ -23,11 +22,8 @@ def has_lookalikes(keyboard):
     return len({as_read(label) for label in labels}) < len(labels)
 
 
-def run_program(described, layouts, out):
-    Path("random.keys").write_text(described.text, "utf-8")
-    Path("layouts.keys").write_text(layouts, "utf-8")
-    ran = subprocess.run([os.environ["PROGRAM"], "random.keys", "layouts.keys", "--out", out], capture_output=True, text=True)
-    return ran, {path.relative_to(out): path.read_bytes() for path in Path(out).glob("*/*/*")}
+def answer_to(described, layouts, out):
+    return run_on({"random": described.text, "layouts": layouts}, "--out", out), files_in(out)
 
 
 def run(seed, draw_words):
@@ -40,7 +36,7 @@ def run(seed, draw_words):
     systems = rng.sample(list(described.systems), rng.randint(1, 3))
     layouts = draw_layout(rng, board, keys, draw_words(rng)) + f"  on {' '.join(systems)}\n"
     layouts += draw_layout(rng, other_board, keys, [])
-    ran, files = run_program(described, layouts, f"maps-{seed}")
+    ran, files = answer_to(described, layouts, f"maps-{seed}")
 
     layout = read_layouts(layouts)[f"odd-{board}"]
     if any(has_lookalikes(Keyboard(described.systems[name], layout)) for name in systems):
@@ -49,7 +45,7 @@ def run(seed, draw_words):
         assert layouts.split("\n")[int(blamed[1]) - 1].startswith("  call "), ran.stderr
         return True
 
-    plain, plain_files = run_program(described, re.sub("  call .*\n", "", layouts), f"plain-{seed}")
+    plain, plain_files = answer_to(described, re.sub("  call .*\n", "", layouts), f"plain-{seed}")
     assert ran.returncode == plain.returncode and files.keys() == plain_files.keys() and files, ran.stderr
     for path in files:
         if path.name == "keymap.json" or path.parent.name == f"odd-{other_board}":

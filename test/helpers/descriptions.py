@@ -21,6 +21,11 @@ HELD = [(), (), ("Shift",), ("Alt",), ("Ctrl",), ("Meta",), ("Primary",), ("Prim
 RESERVED_HELD = [("Meta",), ("Primary",), ("Alt",), ("Ctrl", "Alt"), ("Primary", "Shift"), ("Meta", "Ctrl")]
 # Whichever keys have these words, no two chords get the same label.
 OWN_WORDS = ["Strg", "Umschalt", "Échap", "Bild↑", "Bild+", "Ввод", "改行", "オルト", "<&\">", "#1", "on", "--", "Steuerungstaste" * 2]
+BOARDS = ["ansi", "iso", "abnt", "jis"]
+# Many small descriptions that crowd a few keys, and two that have more commands than there are keys. Each size has
+# the number of groups and of modes, the keys unless they're to be drawn, and the boards that get an odd layout.
+SIZES = [(25, 5, "AQWZME", [])] * 20 + [(25, 5, None, BOARDS)] * 30
+SIZES += [(1200, 40, ascii_uppercase, []), (300, 5, sum(KINDS_OF_KEY, []), BOARDS)]
 
 
 def title(name):
