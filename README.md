@@ -264,16 +264,16 @@ same name in a label.
 It's also proved that no two keys, or sets of modifiers, have the same names in keymap.json. No rule
 rests on a check of the finished keymap at run time.
 
-test/rules.py runs the built program on random descriptions of up to about 1,900 commands, with every
+test/check_rules.py runs the built program on random descriptions of up to about 1,900 commands, with every
 kind of key and reservation, on the example's layouts and on odd ones for all four boards. It checks
 the rules again from the files and the report alone, and compares every keymap with the one from a
-plain planner in test/model.py. test/releases.py does the same with `--keep`, after random edits to
-the descriptions and the old keymaps. test/words.py gives layouts awkward words, and checks which are
-refused and that the rest change no keymap. test/example.py checks that none of Option's dead keys is
+plain planner in test/model.py. test/check_releases.py does the same with `--keep`, after random edits to
+the descriptions and the old keymaps. test/check_words.py gives layouts awkward words, and checks which are
+refused and that the rest change no keymap. test/check_example.py checks that none of Option's dead keys is
 given out on the example's Mac layouts. Replacing a kept folder is tested with simulated crashes and
 disk failures, and with two runs at once.
 
-test/links.py puts links all over the `--out` folder. test/exclusions.py times 2,000 commands, with
-their exclusions written in lines of many lengths. test/pictures.py checks the order in which random
-scripts are drawn, and test/fitting.py measures random pictures and every character of DejaVu Sans.
+test/check_links.py puts links all over the `--out` folder. test/check_exclusion_speed.py times 2,000 commands, with
+their exclusions written in lines of many lengths. test/check_text_order.py checks the order in which random
+scripts are drawn, and test/check_text_fit.py measures random pictures and every character of DejaVu Sans.
 Those two are skipped on a machine that lacks FriBidi, Pango or that font.

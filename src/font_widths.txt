@@ -1,6 +1,6 @@
 # The widths of the characters in DejaVu Sans 2.37, in hundredths of the font's size. Each line has
 # a code point, and then a regular and a bold width for it and for each one after it.
-# test/font_widths.py prints this file.
+# test/generate_font_widths.py prints this file.
 0020 32 35 41 46 46 53 84 84 64 70 96 101 78 88 28 31 40 46 40 46 50 53 84 84 32 38 42 42 32 38 34 37 64 70 64 70 64 70 64 70 64 70 64 70 64 70 64 70 64 70 64 70 34 40 34 40 84 84 84 84 84 84 54 58
 0040 100 100 72 83 69 77 72 78 77 85 64 69 58 71 78 83 76 84 30 38 35 43 68 83 58 64 87 100 75 84 82 87 63 77 82 87 70 79 66 73 62 71 74 82 69 78 99 111 69 79 62 75 69 73 40 46 34 37 40 46 84 84 52 50
 0060 50 50 62 68 64 72 55 60 64 72 62 68 41 52 64 72 64 72 28 35 30 38 58 69 28 35 98 105 64 72 64 69 64 72 64 72 46 54 53 60 40 48 64 72 60 66 82 93 60 65 60 66 53 59 64 72 34 37 64 72 84 84

@@ -1,5 +1,5 @@
 #!/usr/bin/env python3
-"""Goes from a random release to the next with --keep, and checks that one as rules.py does."""
+"""Goes from a random release to the next with --keep, and checks that one as check_rules.py does."""
 import json, random
 from pathlib import Path
 

@@ -27,7 +27,7 @@ def width(character, is_bold):
 
 print("# The widths of the characters in DejaVu Sans 2.37, in hundredths of the font's size. Each line has")
 print("# a code point, and then a regular and a bold width for it and for each one after it.")
-print("# test/font_widths.py prints this file.", end="")
+print("# test/generate_font_widths.py prints this file.", end="")
 last = count = 0
 for code in range(0x20, 0x20000):
     character = chr(code)
